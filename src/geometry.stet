@@ -1,0 +1,119 @@
+// Exact geometry, in whole hundredths of a millimeter. These tests decide where a button may lie,
+// so nothing here rounds.
+
+pub const units_per_mm = 100
+
+// 100 meters, which keeps every product below within its type.
+pub const max_length = 10_000_000
+
+pub type Coordinate = Int where 0 <= it <= max_length
+pub type Length = Int where 1 <= it <= max_length
+
+pub data Point { x: Coordinate, y: Coordinate }
+pub data Disc { center: Point, diameter: Length }
+
+// One straight piece of the outline, or of a hole's.
+pub data Edge { from: Point, to: Point }
+
+// The centers are at least the two radii apart. Discs may touch.
+pub spec fn are_apart(a: Disc, b: Disc) -> Bool {
+  4 * (squared(a.center.x - b.center.x) + squared(a.center.y - b.center.y))
+    >= squared(a.diameter + b.diameter)
+}
+
+pub fn Disc.overlaps(self, other: Disc) -> Bool {
+  claim result == not are_apart(self, other)
+
+  x = @center.x - other.center.x
+  y = @center.y - other.center.y
+  reach = @diameter + other.diameter
+  4 * (x * x + y * y) < reach * reach
+}
+
+spec fn squared(n: Int) -> Int { n * n }
+
+data Fraction { part: Int, whole: Int } where 0 <= part <= whole
+
+// The point that's this fraction of the way along the edge is at least a radius from the center.
+// Both sides are multiplied by the fraction's `whole`, to stay in whole numbers.
+spec fn misses_point(disc: Disc, edge: Edge, at: Fraction) -> Bool {
+  x = at.whole * (disc.center.x - edge.from.x) - at.part * (edge.to.x - edge.from.x)
+  y = at.whole * (disc.center.y - edge.from.y) - at.part * (edge.to.y - edge.from.y)
+  4 * (squared(x) + squared(y)) >= squared(disc.diameter) * at.whole * at.whole
+}
+
+// The disc covers no point of the edge, though it may touch it.
+pub spec fn stays_off(disc: Disc, edge: Edge) -> Bool {
+  every at: Fraction { misses_point(disc, edge, at) }
+}
+
+pub fn Disc.crosses(self, edge: Edge) -> Bool {
+  claim if not result { stays_off(self, edge) }
+
+  x = @center.x - edge.from.x
+  y = @center.y - edge.from.y
+  run = edge.to.x - edge.from.x
+  rise = edge.to.y - edge.from.y
+  along = x * run + y * rise
+  length_squared = run * run + rise * rise
+  diameter_squared = @diameter * @diameter
+
+  // The nearest point of the edge is its start, its end, or somewhere between them.
+  across = i128(x * rise - y * run)
+  is_too_near = if along <= 0 {
+    4 * (x * x + y * y) < diameter_squared
+  } else if along >= length_squared {
+    4 * ((x - run) * (x - run) + (y - rise) * (y - rise)) < diameter_squared
+  } else {
+    4 * across * across < i128(diameter_squared) * length_squared
+  }
+
+  prove every at: Fraction { is_too_near or misses_point(self, edge, at) } by {
+    start_is_nearest(x, y, run, rise, diameter_squared, at.part, at.whole)
+    start_is_nearest(x - run, y - rise, -run, -rise, diameter_squared, at.whole - at.part, at.whole)
+    foot_is_nearest(x, y, run, rise, diameter_squared, at.part, at.whole)
+  }
+
+  is_too_near
+}
+
+// An edge that heads away from the center never comes nearer than its start.
+proof fn start_is_nearest(x: Int, y: Int, run: Int, rise: Int, limit: Int, part: Int, whole: Int) {
+  claim if 0 <= part <= whole and x * run + y * rise <= 0 and 4 * (x * x + y * y) >= limit {
+    4 * (squared(whole * x - part * run) + squared(whole * y - part * rise))
+      >= limit * whole * whole
+  }
+
+  if 0 <= part <= whole and x * run + y * rise <= 0 and 4 * (x * x + y * y) >= limit {
+    mul_nonnegative(part, whole)
+    mul_nonnegative(part * whole, -(x * run + y * rise))
+    mul_monotonic(limit, 4 * (x * x + y * y), whole * whole)
+    prove squared(part * run) + squared(part * rise) >= 0
+  }
+}
+
+// No point of a line is nearer than the foot of the perpendicular (Lagrange's identity).
+proof fn foot_is_nearest(x: Int, y: Int, run: Int, rise: Int, limit: Int, part: Int, whole: Int) {
+  length = run * run + rise * rise
+  across = x * rise - y * run
+  distance = squared(whole * x - part * run) + squared(whole * y - part * rise)
+  claim if length > 0 and 4 * across * across >= limit * length {
+    4 * distance >= limit * whole * whole
+  }
+
+  if length > 0 and 4 * across * across >= limit * length {
+    prove distance * length
+      == squared(whole * across) + squared(whole * (x * run + y * rise) - part * length)
+    prove distance * length >= squared(whole * across)
+    mul_monotonic(limit * length, 4 * across * across, whole * whole)
+    prove (4 * distance - limit * whole * whole) * length >= 0
+  }
+}
+
+// Whether a ray that goes right from the point meets the edge. An edge owns only its end with the
+// smaller y, so that a ray through a corner counts once if it passes through the outline there.
+pub fn Edge.is_right_of(self, point: Point) -> Bool {
+  if (@from.y > point.y) == (@to.y > point.y) { return false }
+  side = (@to.x - @from.x) * (point.y - @from.y) - (point.x - @from.x) * (@to.y - @from.y)
+  if @to.y > @from.y { side > 0 } else { side < 0 }
+}
