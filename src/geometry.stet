@@ -9,6 +9,13 @@ pub const max_length = 10_000_000
 pub type Coordinate = Int where 0 <= it <= max_length
 pub type Length = Int where 1 <= it <= max_length
 
+// A length as people write it.
+pub type Millimeters = Hundredths where 0.01 <= it <= 100_000, "must be from 0.01 to 100000 mm"
+pub type Hundredths = Decimal(2)
+
+// Writes a length in millimeters, as in "12.5".
+pub fn in_mm(units: Int) -> Text { Hundredths.units(units).text().without_trailing_zeros() }
+
 pub data Point { x: Coordinate, y: Coordinate }
 pub data Disc { center: Point, diameter: Length }
 

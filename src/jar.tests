@@ -1,0 +1,36 @@
+fn summary(text: Str) -> List<Text> {
+  parse(text).map(kind => "{kind.count} {kind.color} {kind.diameter} {kind.paint}")
+}
+
+fn refusal(rows: Str) -> Text {
+  _ = parse("diameter,color,count,paint\n{rows}") catch e { return e.message }
+  "accepted"
+}
+
+test "kinds are sorted by size, and rows of one kind are added up" {
+  expect summary("diameter,color,count\n20,Red,3\n12.5,light blue,4\n20.0, red ,2\n9,RED,0\n")
+    == ["0 Red 900 #ff0000", "4 light blue 1250 #add8e6", "5 Red 2000 #ff0000"]
+}
+
+test "a color of her own needs its paint only once" {
+  expect summary("diameter,color,count,paint\n10,pearl,1,#f2ead8\n15,Pearl,2,\n")
+    == ["1 pearl 1000 #f2ead8", "2 pearl 1500 #f2ead8"]
+}
+
+test "a spreadsheet's semicolons, decimal commas, capitals and empty rows are read" {
+  expect summary("\u{feff}Count;Colour;Diameter\r\n7;tan;11,5\r\n;;\r\n") == ["7 tan 1150 #d2b48c"]
+}
+
+test refusal {
+  ""                              => "the jar has no buttons"
+  "10,red,0,"                     => "the jar has no buttons"
+  "0,red,1,"                      => "diameter: must be from 0.01 to 100000 mm, on line 2"
+  "10.125,red,1,"                 => "diameter: must be a number with at most 2 decimal places, on line 2"
+  "10,red,-1,"                    => "count: must be from 0 to 4294967295, on line 2"
+  "10,red"                        => "a row has a different number of cells than the header, on line 2"
+  "10, ,1,"                       => "the color is blank, on line 2"
+  "10,pearl,1,"                   => "pearl isn't a CSS color, so it needs one such as #f2ead8 in a paint column, on line 2"
+  "10,pearl,1,shiny"              => "the paint shiny isn't a CSS color, on line 2"
+  "10,red,1,\n12,red,1,blue"      => "red is given a second paint, on line 3"
+  "10,red,4294967295,\n10,red,1," => "there are too many red buttons to count, on line 3"
+}
