@@ -1,0 +1,22 @@
+// Shapes and jars for the tests, in whole millimeters.
+import ./geometry { Point }
+import ./jar { Kind }
+import ./silhouette { Silhouette }
+
+pub fn point(x: Int, y: Int) -> Point { Point { x: x * 100, y: y * 100 } }
+
+pub fn polygon(corners: [(Int, Int)]) -> List<Point> { corners.map(((x, y)) => point(x, y)) }
+
+pub fn rectangle(left: Int, top: Int, right: Int, bottom: Int) -> List<Point> {
+  polygon([(left, top), (right, top), (right, bottom), (left, bottom)])
+}
+
+// A square of 100 mm, with a hole of 30 mm in its middle.
+pub fn frame() -> Silhouette {
+  Silhouette.of_loops([rectangle(0, 0, 100, 100), rectangle(35, 35, 65, 65)])
+}
+
+// Each row is a diameter, a color and a count.
+pub fn jar_of(rows: Str) -> List<Kind> {
+  jar.parse("diameter,color,count\n{rows}") catch e { panic("{e.message}") }
+}

@@ -1,0 +1,34 @@
+// The shape to fill, at its finished size.
+import ./geometry { Disc, Edge, Point, stays_off }
+
+// The closed loops of the outline and its holes, which may run in either direction. The edges of a
+// loop follow one another.
+pub data Silhouette { edges: List<Edge> }
+
+pub fn Silhouette.of_loops(loops: [List<Point>]) -> Silhouette {
+  var edges = List<Edge>()
+  for corners in loops {
+    for at, from in corners {
+      to = corners[(at + 1) % corners.size]
+      if from != to { edges.push(Edge { from, to }) }
+    }
+  }
+
+  Silhouette { edges }
+}
+
+// A point is inside if an odd number of loops are around it, so a loop within a loop is a hole.
+pub fn Silhouette.surrounds(self, point: Point) -> Bool {
+  @edges.count(edge => edge.is_right_of(point)) % 2 == 1
+}
+
+// A disc whose center is inside, and which covers no part of any edge, is wholly inside.
+pub spec fn lies_within(disc: Disc, shape: Silhouette) -> Bool {
+  shape.surrounds(disc.center) and every edge in shape.edges { stays_off(disc, edge) }
+}
+
+pub fn Silhouette.holds(self, disc: Disc) -> Bool {
+  claim if result { lies_within(disc, self) }
+
+  @surrounds(disc.center) and @edges.all(edge => not disc.crosses(edge))
+}
