@@ -1,0 +1,83 @@
+// The curves of a drawing, before it's scaled and cut into straight edges.
+import math { tau }
+import vectors { Vec2, vec2 }
+
+pub type Vector = Vec2<F64>
+
+// A cubic Bézier curve. Lines and arcs are turned into these too, so a transform only has to move
+// four points.
+pub data Curve { from: Vector, first: Vector, second: Vector, to: Vector }
+
+// Curves that follow one another. A straight line closes the loop if they don't.
+pub type Contour = List<Curve>
+
+pub fn line(from: Vector, to: Vector) -> Curve {
+  Curve { from, first: from.mix(to, 1.0 / 3.0), second: from.mix(to, 2.0 / 3.0), to }
+}
+
+pub fn quadratic(from: Vector, control: Vector, to: Vector) -> Curve {
+  Curve { from, first: from.mix(control, 2.0 / 3.0), second: to.mix(control, 2.0 / 3.0), to }
+}
+
+pub fn Curve.at(self, t: F64) -> Vector {
+  middle = @first.mix(@second, t)
+  @from.mix(@first, t).mix(middle, t).mix(middle.mix(@second.mix(@to, t), t), t)
+}
+
+// How many straight pieces keep within `tolerance` of the curve (Wang's formula).
+pub fn Curve.pieces_within(self, tolerance: F64) -> F64 {
+  bend = max((@from - @first * 2.0 + @second).length(), (@first - @second * 2.0 + @to).length())
+  max((0.75 * bend / tolerance).sqrt().ceil(), 1.0)
+}
+
+pub fn direction(angle: F64) -> Vector { vec2(angle.cos(), angle.sin()) }
+
+// `tilt` is the direction of the first radius.
+pub data Ellipse { center: Vector, radii: Vector, tilt: Vector = vec2(1.0, 0.0) }
+
+// Sixteen curves stay within a ten-millionth of the radius, even for a whole turn.
+pub fn Ellipse.arc(self, start: F64, sweep: F64) -> List<Curve> {
+  step = sweep / 16.0
+  handle = 4.0 / 3.0 * (step / 4.0).tan()
+  List.filled_by(16, i => {
+    from = direction(start + step * F64(i))
+    to = direction(start + step * F64(i + 1))
+    Curve {
+      from: @place(from),
+      first: @place(from + from.perpendicular() * handle),
+      second: @place(to - to.perpendicular() * handle),
+      to: @place(to),
+    }
+  })
+}
+
+pub fn Ellipse.whole(self) -> Contour { @arc(0.0, tau) }
+
+fn Ellipse.place(self, on_unit_circle: Vector) -> Vector {
+  @center + on_unit_circle.times(@radii).rotate(@tilt)
+}
+
+// An arc as SVG gives it: by its ends, and which of the four arcs between them is meant.
+pub data Arc { radii: Vector, tilt: Vector, is_large: Bool, is_clockwise: Bool }
+
+pub fn Arc.between(self, from: Vector, to: Vector) -> List<Curve> {
+  if from == to { return [] }
+  if @radii.x == 0.0 or @radii.y == 0.0 { return [line(from, to)] }
+
+  // Work where the ellipse is a unit circle and the chord's middle is the origin. Radii that are
+  // too short to span the chord grow until they do.
+  unscaled = ((from - to) * 0.5).rotate(vec2(@tilt.x, -@tilt.y)).over(@radii.abs())
+  growth = max(unscaled.length(), 1.0)
+  radii = @radii.abs() * growth
+  half_chord = unscaled * (1.0 / growth)
+  offset = max(1.0 / half_chord.length_squared() - 1.0, 0.0).sqrt()
+  center = half_chord.perpendicular() * if @is_large == @is_clockwise { offset } else { -offset }
+
+  start = half_chord - center
+  short_sweep = 2.0 * min(half_chord.length(), 1.0).asin()
+  sweep = if @is_large { tau - short_sweep } else { short_sweep }
+  Ellipse { center: from.mix(to, 0.5) + center.times(radii).rotate(@tilt), radii, tilt: @tilt }.arc(
+    start.y.atan2(start.x),
+    if @is_clockwise { sweep } else { -sweep },
+  )
+}
