@@ -1,0 +1,162 @@
+// Reads the outline and its holes from an SVG drawing.
+import html { Tag }
+import scan
+import vectors { vec2 }
+import ./curves { Contour, Ellipse, Vector }
+import ./geometry { Length, Point, max_length }
+import ./path_data
+import ./silhouette { Silhouette }
+import ./transform { Transform }
+
+// How far the straight edges may stray from a curve, in hundredths of a millimeter.
+const curve_tolerance = 2.0
+
+pub data BadOutline { message: Text }
+
+// Scales the drawing's shapes so that together they're `width` wide, with the top left at 0, 0.
+pub fn parse(svg: Str, width: Length) -> Silhouette {
+  contours = read_contours(svg)
+
+  // How finely to cut the curves depends on the scale, so measure a rough cut first.
+  (_, rough_scale) = fit(contours.map(contour => corners(contour, _ => 64)), width)
+  loops = contours.map(contour => corners(contour, curve => {
+    curve.pieces_within(curve_tolerance / rough_scale).to_int()
+      else panic("a curve that fits the page has few pieces")
+  }))
+
+  (origin, scale) = fit(loops, width)
+  Silhouette.of_loops(loops.map(points => points.map(point => rounded((point - origin) * scale))))
+}
+
+fn corners(contour: Contour, piece_count: fn(curves.Curve) -> Int) -> List<Vector> {
+  var points: List<Vector> = [contour[0].from]
+  for curve in contour {
+    count = piece_count(curve)
+    for i in 1..count { points.push(curve.at(F64(i) / F64(count))) }
+    points.push(curve.to)
+  }
+
+  points
+}
+
+// Returns the top left corner of the loops, and the scale that makes them `width` wide.
+fn fit(loops: [List<Vector>], width: Length) -> (Vector, F64) {
+  points = loops.flat_map(corners => corners)
+  var low = points.first() else fail BadOutline { message: "it has no shapes" }
+  var high = low
+  for point in points {
+    low = low.min(point)
+    high = high.max(point)
+  }
+
+  size = high - low
+  if points.any(point => not (point.max_abs_component() < 1e100 and point.is_finite())) {
+    fail BadOutline { message: "it has a number that's too large" }
+  }
+
+  if min(size.x, size.y) < 1e-100 { fail BadOutline { message: "its shapes have no area" } }
+  scale = F64(width) / size.x
+  if (size.y * scale).round() > F64(max_length) {
+    fail BadOutline { message: "at this width it would be over 100 m tall" }
+  }
+
+  (low, scale)
+}
+
+fn rounded(point: Vector) -> Point {
+  x = point.x.round().to_int(0, max_length) else panic("the outline was scaled to fit")
+  y = point.y.round().to_int(0, max_length) else panic("the outline was scaled to fit")
+  Point { x, y }
+}
+
+// What an element passes on to those inside it.
+data Context { transform: Transform = Transform {}, is_shown: Bool = true }
+
+fn read_contours(svg: Str) -> List<Contour> {
+  var contours = List<Contour>(), open = List<Context>()
+  for token in html.tokenizer(svg) {
+    match token {
+      :start(tag) if tag.name == "svg" or not open.is_empty() => {
+        outer = open.last() else Context {}
+        context = enter(tag, outer, edit contours) catch scan.ParseError(e) {
+          fail BadOutline { message: "in a <{tag.name}>: {e.message}" }
+        }
+
+        if tag.name == "svg" and context.is_shown and not open.is_empty() { fail unsupported(tag) }
+        if not tag.is_self_closing { open.push(context) }
+      }
+      :end(_) => if open.pop() is not none and open.is_empty() { return contours }
+      else => {}
+    }
+  }
+
+  fail BadOutline { message: "it isn't a complete SVG drawing" }
+}
+
+// Adds the element's own shape, if it has one.
+fn enter(tag: Tag, outer: Context, edit contours: List<Contour>) -> Context {
+  if not outer.is_shown or is_hidden(tag) { return Context { is_shown: false } }
+  placement = outer.transform.after(transform.parse(tag.get("transform") else ""))
+  for contour in shape_of(tag) {
+    contours.push(contour.map(curve => placement.move_curve(curve)))
+  }
+
+  Context { transform: placement }
+}
+
+fn is_hidden(tag: Tag) -> Bool {
+  tag.name is "defs" | "clippath" | "mask" | "marker" | "pattern" | "symbol" | "metadata"
+    or tag.get("display") == "none"
+    or (tag.get("style") else "").replace(" ", "").contains("display:none")
+}
+
+fn shape_of(tag: Tag) -> List<Contour> {
+  match tag.name {
+    "path" => path_data.parse(tag.get("d") else "")
+    "polygon" | "polyline" => path_data.parse("M{tag.get("points") else ""}")
+    "circle" => ellipse(tag, vec2(length(tag, "r"), length(tag, "r")))
+    "ellipse" => ellipse(tag, radii(tag))
+    "rect" => rectangle(tag)
+    "use" | "text" => fail unsupported(tag)
+    else => []
+  }
+}
+
+fn unsupported(tag: Tag) -> BadOutline {
+  BadOutline { message: "a <{tag.name}> in the drawing has to be converted to a path first" }
+}
+
+fn ellipse(tag: Tag, radii: Vector) -> List<Contour> {
+  if radii.x <= 0.0 or radii.y <= 0.0 { return [] }
+  [Ellipse { center: vec2(length(tag, "cx"), length(tag, "cy")), radii }.whole()]
+}
+
+fn rectangle(tag: Tag) -> List<Contour> {
+  size = vec2(length(tag, "width"), length(tag, "height"))
+  if size.x <= 0.0 or size.y <= 0.0 { return [] }
+  round = radii(tag).abs().min(size * 0.5)
+  side = size - round * 2.0
+  (x, y) = (round.x, round.y)
+  arc = "a{x} {y} 0 0 1"
+  path_data.parse("""
+    M{length(tag, "x") + x} {length(tag, "y")}
+    h{side.x} {arc} {x} {y} v{side.y} {arc} {-x} {y}
+    h{-side.x} {arc} {-x} {-y} v{-side.y} {arc} {x} {-y}
+    """)
+}
+
+// If only one radius is given, it stands for both.
+fn radii(tag: Tag) -> Vector {
+  vec2(
+    length(tag, if tag.get("rx") is none { "ry" } else { "rx" }),
+    length(tag, if tag.get("ry") is none { "rx" } else { "ry" }),
+  )
+}
+
+// SVG takes a missing length as 0.
+fn length(tag: Tag, name: Str) -> F64 {
+  text = tag.get(name) else return 0.0
+  [number] = (path_data.numbers(text.trim().trim_suffix("px")) catch _ { [] })
+    else fail BadOutline { message: "in a <{tag.name}>: {name} has to be a number with no unit" }
+  number
+}

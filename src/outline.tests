@@ -1,0 +1,59 @@
+import ./samples { frame, point }
+
+fn drawing(body: Str) -> Text { "<svg xmlns='http://www.w3.org/2000/svg'>{body}</svg>" }
+
+test "an editor's file is scaled to the width, without its hidden parts" {
+  svg = """
+    <?xml version="1.0" encoding="UTF-8"?>
+    <!DOCTYPE svg PUBLIC "-//W3C//DTD SVG 1.1//EN" "svg11.dtd">
+    <svg width="210mm" viewBox="0 0 210 297" xmlns="http://www.w3.org/2000/svg">
+      <title>Frame</title>
+      <sodipodi:namedview id="view"/>
+      <defs><clipPath><rect width="900" height="900"/></clipPath></defs>
+      <g style="fill:red; display: none"><text>Sketch</text></g>
+      <g transform="translate(-7 3)">
+        <g transform="scale(2)"><rect width="10px" height="10"></rect></g>
+        <polygon points="7,7 13,7 13,13 7,13"/>
+      </g>
+    </svg>
+    """
+  expect parse(svg, 10_000) == frame()
+}
+
+test "a circle's edges stay within the tolerance, however large it's made" {
+  width = each(1000, 30_000, max_length)
+  body = each(
+    "<circle cx='9' cy='4' r='3'/>",
+    "<ellipse rx='1' ry='2' transform='scale(2 1)'/>",
+    "<rect width='8' height='8' rx='9'/>",
+    "<path d='M0 0 a5 5 0 0 0 10 0 a5 5 0 0 0 -10 0'/>",
+  )
+  radius = F64(width) / 2.0
+  for edge in parse(drawing(body), width).edges {
+    middle = vec2(F64(edge.from.x + edge.to.x), F64(edge.from.y + edge.to.y)) * 0.5
+    expect ((middle - vec2(radius, radius)).length() - radius).abs() <= curve_tolerance + 1.0
+  }
+}
+
+test "a second loop in a path is a hole" {
+  shape = parse(drawing("<path d='M0 0H9V9H0z M3 3H6V6H3z'/>"), 9000)
+  expect shape.surrounds(point(10, 45)) and not shape.surrounds(point(45, 45))
+}
+
+fn refusal(svg: Str) -> Text {
+  _ = parse(svg, 10_000) catch e { return e.message }
+  "accepted"
+}
+
+test refusal {
+  "hare"                                => "it isn't a complete SVG drawing"
+  "<svg><circle r='1'/>"                => "it isn't a complete SVG drawing"
+  "<svg><circle r='0'/></svg>"          => "it has no shapes"
+  "<svg><path d='M0 0H5'/></svg>"       => "its shapes have no area"
+  "<svg><path d='M0 0H5V'/></svg>"      => "in a <path>: expected a number"
+  "<svg><path d='M0 0H1e300V5'/></svg>" => "it has a number that's too large"
+  "<svg><path d='M0 0H1V1001'/></svg>"  => "at this width it would be over 100 m tall"
+  "<svg><circle r='5%'/></svg>"         => "in a <circle>: r has to be a number with no unit"
+  "<svg><use href='#ear'/></svg>"       => "a <use> in the drawing has to be converted to a path first"
+  "<svg><svg x='5'></svg></svg>"        => "a <svg> in the drawing has to be converted to a path first"
+}
