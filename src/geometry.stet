@@ -1,7 +1,6 @@
 // Exact geometry, in whole hundredths of a millimeter. These tests decide where a button may lie,
-// so nothing here rounds.
-
-pub const units_per_mm = 100
+// so none of them rounds.
+import vectors { Vec2, vec2 }
 
 // 100 meters, which keeps every product below within its type.
 pub const max_length = 10_000_000
@@ -21,6 +20,16 @@ pub data Disc { center: Point, diameter: Length }
 
 // One straight piece of the outline, or of a hole's.
 pub data Edge { from: Point, to: Point }
+
+pub fn Point.vector(self) -> Vec2<F64> { vec2(F64(@x), F64(@y)) }
+
+pub fn Point.nearest(vector: Vec2<F64>) -> Point {
+  x = vector.x.round().to_int(0, max_length)
+    else panic("every point is within the silhouette's box")
+  y = vector.y.round().to_int(0, max_length)
+    else panic("every point is within the silhouette's box")
+  Point { x, y }
+}
 
 // The centers are at least the two radii apart. Discs may touch.
 pub spec fn are_apart(a: Disc, b: Disc) -> Bool {

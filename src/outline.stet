@@ -25,7 +25,9 @@ pub fn parse(svg: Str, width: Length) -> Silhouette {
   }))
 
   (origin, scale) = fit(loops, width)
-  Silhouette.of_loops(loops.map(points => points.map(point => rounded((point - origin) * scale))))
+  Silhouette.of_loops(
+    loops.map(points => points.map(point => Point.nearest((point - origin) * scale)))
+  )
 }
 
 fn corners(contour: Contour, piece_count: fn(curves.Curve) -> Int) -> List<Vector> {
@@ -61,12 +63,6 @@ fn fit(loops: [List<Vector>], width: Length) -> (Vector, F64) {
   }
 
   (low, scale)
-}
-
-fn rounded(point: Vector) -> Point {
-  x = point.x.round().to_int(0, max_length) else panic("the outline was scaled to fit")
-  y = point.y.round().to_int(0, max_length) else panic("the outline was scaled to fit")
-  Point { x, y }
 }
 
 // What an element passes on to those inside it.

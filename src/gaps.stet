@@ -1,0 +1,88 @@
+// Fills the largest remaining gap, again and again.
+//
+// The room at two points differs by no more than the distance between them. So the room at the
+// center of a square puts a bound on the room anywhere in it, and splitting the square with the
+// highest bound closes in on the largest gap. New buttons only take room away, so the bounds stay
+// true, and one queue of squares serves for the whole job.
+import ./board { Board, room_for }
+import ./curves { Vector }
+import ./geometry { Length }
+import ./obstacles { Nearest, Square }
+
+// A gap is measured to within this fraction of its size.
+const precision = 0.01
+
+// A button is moved to the side of its gap if the gap is less than this many times its size.
+const snug_ratio = 3.0
+
+data Cell { square: Square, bound: F64 }
+
+fn is_roomier(a: Cell, b: Cell) -> Bool { a.bound > b.bound }
+
+// Goes on until no button that's left fits anywhere.
+pub fn fill(edit board: Board) {
+  var queue = Heap<Cell>()
+  queue.push(Cell { square: board.square, bound: F64.infinity() }, is_roomier)
+  while board.smallest_left() is some(smallest) and queue.pop(is_roomier) is some(cell) {
+    square = cell.square
+    reach = square.half * 2.0.sqrt()
+    room = signed_room(board, square.center)
+    bound = room + reach
+    if bound < room_for(smallest) { continue }
+
+    if queue.peek() is some(next) and next.bound > bound {
+      queue.push(Cell { square, bound }, is_roomier)
+    } else if reach > bound * precision {
+      for quarter in square.quarters() { queue.push(Cell { square: quarter, bound }, is_roomier) }
+    } else if board.largest_left(room) is some(diameter) {
+      board.place(settle(board, square.center, room, diameter), diameter, :fill)
+      queue.push(Cell { square, bound }, is_roomier)
+    }
+  }
+}
+
+// The room at a point, which is negative outside the silhouette.
+fn signed_room(board: Board, point: Vector) -> F64 {
+  if board.walls.surround(point) { board.room_at(point) } else { -board.walls.distance(point) }
+}
+
+// In wide open space a button stays in the middle, which scatters the large ones over the picture.
+// In a tighter gap it moves to where it touches two buttons and comes closest to a third, which
+// leaves the rest of the gap in one piece.
+fn settle(board: Board, middle: Vector, room: F64, diameter: Length) -> Vector {
+  needed = room_for(diameter)
+  if room > needed * snug_ratio { return middle }
+
+  neighbors = board.buttons.all_within(middle, room + needed)
+  var best = middle, least_slack = F64.infinity()
+  for i, a in neighbors {
+    for j, b in neighbors {
+      if i == j { continue }
+      center = touching(a, b, needed) else continue
+      if (center - middle).length() > room { continue }
+      var slack = room * 2.0
+      for k, c in neighbors {
+        if k != i and k != j {
+          slack = min(slack, (center - c.core).length() - c.radius - needed)
+        }
+      }
+
+      if -0.01 < slack < least_slack and board.fits(center, diameter) {
+        best = center
+        least_slack = slack
+      }
+    }
+  }
+
+  best
+}
+
+// The point that's `distance` from both discs, on one side. Swapping the discs gives the other.
+fn touching(a: Nearest, b: Nearest, distance: F64) -> Vector? {
+  span = b.core - a.core
+  (from_a, from_b) = (a.radius + distance, b.radius + distance)
+  along = 0.5 + (from_a * from_a - from_b * from_b) / (2.0 * span.length_squared())
+  across_squared = from_a * from_a / span.length_squared() - along * along
+  if across_squared < 0.0 { return none }
+  a.core + span * along + span.perpendicular() * across_squared.sqrt()
+}

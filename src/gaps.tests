@@ -1,0 +1,30 @@
+import ./samples { jar_of, polygon, rectangle }
+import ./silhouette { Silhouette }
+
+fn filled(shape: Silhouette, rows: Str) -> Board {
+  var board = Board.new(shape, jar_of(rows))
+  fill(edit board)
+  board
+}
+
+test "the largest gap is filled first, with the largest button that fits it" {
+  islands = Silhouette.of_loops([
+    rectangle(0, 0, 12, 12),
+    rectangle(20, 0, 42, 22),
+    rectangle(50, 0, 66, 16),
+  ])
+  spots = filled(islands, "10,red,9\n15,red,9\n20,red,9\n25,red,9").spots
+  expect spots.map(spot => (spot.disc.diameter / 100, (spot.disc.center.x + 50) / 100))
+    == [(20, 31), (15, 58), (10, 6)]
+}
+
+test "filling stops when the jar is empty" {
+  board = filled(samples.frame(), "10,red,2\n10,blue,1\n20,red,1")
+  expect board.spots.size == 4 and board.supplies.is_empty()
+}
+
+test "a silhouette that's too thin for any button gets none" {
+  sliver = Silhouette.of_loops([polygon([(0, 0), (100, 100), (95, 100)])])
+  expect filled(sliver, "10,red,5").spots.is_empty()
+  expect filled(Silhouette { edges: [] }, "10,red,5").spots.is_empty()
+}
