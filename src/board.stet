@@ -68,6 +68,18 @@ pub fn Board.largest_left(self, room: F64) -> Length? {
   @supplies.last_where(supply => room_for(supply.diameter) <= room)?.diameter
 }
 
+// The size that's reached this far through the buttons that are left, from the smallest up.
+pub fn Board.size_at(self, percent: Int) -> Length? {
+  total = @supplies.sum(supply => supply.left)
+  var passed = 0
+  for supply in @supplies {
+    passed += supply.left
+    if passed * 100 >= total * percent { return supply.diameter }
+  }
+
+  none
+}
+
 pub fn Board.place(edit self, center: Vector, diameter: Length, stage: Stage) {
   at = @supplies.find_where(supply => supply.diameter == diameter)
     else panic("only a size that's left is placed")

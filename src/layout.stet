@@ -1,7 +1,9 @@
 // Turns a silhouette and a jar into a plan.
 import ./board { Board }
+import ./border { Border }
 import ./gaps
 import ./jar { Kind }
+import ./lining
 import ./plan { Plan }
 import ./silhouette { Silhouette }
 
@@ -9,6 +11,10 @@ pub fn make(shape: Silhouette, stock: [Kind]) -> Plan {
   claim result.shape == shape and result.stock == stock
 
   var board = Board.new(shape, stock)
+  if board.size_at(percent: 75) is some(edge_size) {
+    lining.line(edit board, Border.new(shape, board), edge_size)
+  }
+
   gaps.fill(edit board)
 
   var plan = Plan.new(shape, stock)

@@ -1,0 +1,39 @@
+// Lines the outline and the holes with a row of buttons.
+import random
+import ./board { Board }
+import ./border { Border }
+import ./geometry { Length }
+
+// Uses buttons over `largest` only when the others have run out, since they'd blur the shape.
+pub fn line(edit board: Board, border: Border, largest: Length) {
+  var rng = random.new(1)
+
+  // Corners go first, since a row that runs into one seldom ends just there.
+  var is_past_corner = true
+  for at, station in border.stations {
+    if is_past_corner {
+      count = board.spots.size
+      border.occupy(edit board, at, :edge, now => draw_size(now, largest, edit rng))
+      is_past_corner = board.spots.size == count
+    }
+
+    if station.is_before_corner { is_past_corner = true }
+  }
+
+  for at in 0..border.stations.size {
+    border.occupy(edit board, at, :edge, now => draw_size(now, largest, edit rng))
+  }
+}
+
+// Picks a size as a hand in the jar would, which finds wide buttons more often than slim ones. That
+// varies the row, and leaves some of every size for the filling.
+fn draw_size(board: Board, largest: Length, edit rng: random.Rng) -> Length {
+  choices = board.supplies.filter(supply => supply.diameter <= largest)
+  var mark = rng.float() * choices.sum(supply => F64(supply.left) * F64(supply.diameter))
+  for supply in choices {
+    mark -= F64(supply.left) * F64(supply.diameter)
+    if mark < 0.0 { return supply.diameter }
+  }
+
+  largest
+}
