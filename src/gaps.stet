@@ -6,8 +6,9 @@
 // true, and one queue of squares serves for the whole job.
 import ./board { Board, room_for }
 import ./curves { Vector }
-import ./geometry { Length }
-import ./obstacles { Nearest, Square }
+import ./geometry { Length, max_length }
+import ./obstacles { Nearest, Obstacles, Square }
+import ./plan { Stage }
 
 // A gap is measured to within this fraction of its size.
 const precision = 0.01
@@ -19,24 +20,64 @@ data Cell { square: Square, bound: F64 }
 
 fn is_roomier(a: Cell, b: Cell) -> Bool { a.bound > b.bound }
 
-// Goes on until no button that's left fits anywhere.
-pub fn fill(edit board: Board) {
-  var queue = Heap<Cell>()
-  queue.push(Cell { square: board.square, bound: F64.infinity() }, is_roomier)
-  while board.smallest_left() is some(smallest) and queue.pop(is_roomier) is some(cell) {
-    square = cell.square
+data Gap { middle: Vector, room: F64 }
+
+// Where the centers of buttons may go.
+pub type Region = everywhere | within(discs: Obstacles)
+
+fn Region.distance(self, point: Vector, limit: F64) -> F64 {
+  match self {
+    :everywhere => 0.0
+    :within(discs) => discs.distance(point, limit)
+  }
+}
+
+fn Region.has(self, point: Vector) -> Bool { @distance(point, 1.0) <= 0.0 }
+
+// Goes on until no button that's left fits anywhere in the region. Buttons over `largest` are only
+// used when the others have run out.
+pub fn fill(
+  edit board: Board,
+  stage: Stage,
+  region: Region = :everywhere,
+  largest: Length = max_length,
+) {
+  var queue = whole_board(board)
+  while next_gap(edit queue, board, region) is some(gap) {
+    diameter = board.largest_left(min(gap.room, room_for(largest)))
+      else board.smallest_left()
+      else panic("a gap is only found for a button that's left")
+    board.place(settle(board, gap, diameter, region), diameter, stage)
+  }
+}
+
+// The width of the largest gap, or none if no button fits.
+pub fn widest(board: Board) -> F64? {
+  var queue = whole_board(board)
+  (try next_gap(edit queue, board, :everywhere)).room * 2.0
+}
+
+fn whole_board(board: Board) -> Heap<Cell> {
+  Heap.of([Cell { square: board.square, bound: F64.infinity() }], is_roomier)
+}
+
+fn next_gap(edit queue: Heap<Cell>, board: Board, region: Region) -> Gap? {
+  needed = room_for(try board.smallest_left())
+  loop {
+    square = (try queue.pop(is_roomier)).square
     reach = square.half * 2.0.sqrt()
+    if region.distance(square.center, reach) >= reach { continue }
     room = signed_room(board, square.center)
     bound = room + reach
-    if bound < room_for(smallest) { continue }
+    if bound < needed { continue }
 
     if queue.peek() is some(next) and next.bound > bound {
       queue.push(Cell { square, bound }, is_roomier)
     } else if reach > bound * precision {
       for quarter in square.quarters() { queue.push(Cell { square: quarter, bound }, is_roomier) }
-    } else if board.largest_left(room) is some(diameter) {
-      board.place(settle(board, square.center, room, diameter), diameter, :fill)
+    } else if room >= needed and region.has(square.center) {
       queue.push(Cell { square, bound }, is_roomier)
+      return Gap { middle: square.center, room }
     }
   }
 }
@@ -49,7 +90,8 @@ fn signed_room(board: Board, point: Vector) -> F64 {
 // In wide open space a button stays in the middle, which scatters the large ones over the picture.
 // In a tighter gap it moves to where it touches two buttons and comes closest to a third, which
 // leaves the rest of the gap in one piece.
-fn settle(board: Board, middle: Vector, room: F64, diameter: Length) -> Vector {
+fn settle(board: Board, gap: Gap, diameter: Length, region: Region) -> Vector {
+  Gap { middle, room } = gap
   needed = room_for(diameter)
   if room > needed * snug_ratio { return middle }
 
@@ -67,7 +109,7 @@ fn settle(board: Board, middle: Vector, room: F64, diameter: Length) -> Vector {
         }
       }
 
-      if -0.01 < slack < least_slack and board.fits(center, diameter) {
+      if -0.01 < slack < least_slack and board.fits(center, diameter) and region.has(center) {
         best = center
         least_slack = slack
       }

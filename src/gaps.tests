@@ -3,7 +3,7 @@ import ./silhouette { Silhouette }
 
 fn filled(shape: Silhouette, rows: Str) -> Board {
   var board = Board.new(shape, jar_of(rows))
-  fill(edit board)
+  fill(edit board, :fill)
   board
 }
 
@@ -27,4 +27,19 @@ test "a silhouette that's too thin for any button gets none" {
   sliver = Silhouette.of_loops([polygon([(0, 0), (100, 100), (95, 100)])])
   expect filled(sliver, "10,red,5").spots.is_empty()
   expect filled(Silhouette { edges: [] }, "10,red,5").spots.is_empty()
+}
+
+test "a region is filled with small buttons while they last, and nothing else is" {
+  var board = Board.new(samples.frame(), jar_of("8,red,2\n12,red,99\n20,red,99"))
+  var discs = Obstacles.new(board.square)
+  discs.add(obstacles.disc(samples.point(20, 20).vector(), 1500.0))
+  fill(edit board, :narrow, :within(discs), largest: 800)
+
+  expect board.spots[..3].map(spot => spot.disc.diameter) == [800, 800, 1200]
+  expect board.spots.all(spot => discs.distance(spot.disc.center.vector()) < 1.0)
+}
+
+test "the widest place is measured" {
+  board = Board.new(Silhouette.of_loops([rectangle(0, 0, 90, 40)]), jar_of("8,red,1"))
+  expect widest(board) is some(width) and 3960.0 <= width <= 4000.0
 }

@@ -15,7 +15,7 @@ pub fn make(shape: Silhouette, stock: [Kind]) -> Plan {
     lining.line(edit board, Border.new(shape, board), edge_size)
   }
 
-  gaps.fill(edit board)
+  gaps.fill(edit board, :fill)
 
   var plan = Plan.new(shape, stock)
   for spot in board.spots {
