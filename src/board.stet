@@ -1,5 +1,6 @@
 // The picture while places are being found. It knows sizes but not colors, and works in floats, in
 // hundredths of a millimeter.
+import random
 import vectors { vec2 }
 import ./curves { Vector }
 import ./geometry { Disc, Length, Point }
@@ -68,17 +69,27 @@ pub fn Board.largest_left(self, room: F64) -> Length? {
   @supplies.last_where(supply => room_for(supply.diameter) <= room)?.diameter
 }
 
-// The size that's reached this far through the buttons that are left, from the smallest up.
-pub fn Board.size_at(self, percent: Int) -> Length? {
-  total = @supplies.sum(supply => supply.left)
-  var passed = 0
-  for supply in @supplies {
-    passed += supply.left
-    if passed * 100 >= total * percent { return supply.diameter }
+// Lays the buttons that are left in a row, from the smallest up, and returns the size that's this
+// fraction of the way along it.
+pub fn Board.size_at(self, fraction: F64) -> Length? { size_along(@supplies, fraction) }
+
+// Picks a size as a hand in the jar would, which finds wide buttons more often than slim ones. That
+// varies a row, and leaves some of every size for the filling.
+pub fn Board.draw_size(self, largest: Length, edit rng: random.Rng) -> Length {
+  size_along(@supplies.filter(supply => supply.diameter <= largest), rng.float()) else largest
+}
+
+fn size_along(supplies: [Supply], fraction: F64) -> Length? {
+  var mark = fraction * supplies.sum(supply => supply.row_length())
+  for supply in supplies {
+    mark -= supply.row_length()
+    if mark <= 0.0 { return supply.diameter }
   }
 
   none
 }
+
+fn Supply.row_length(self) -> F64 { F64(@left) * F64(@diameter) }
 
 pub fn Board.place(edit self, center: Vector, diameter: Length, stage: Stage) {
   at = @supplies.find_where(supply => supply.diameter == diameter)

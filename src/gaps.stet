@@ -6,7 +6,7 @@
 // true, and one queue of squares serves for the whole job.
 import ./board { Board, room_for }
 import ./curves { Vector }
-import ./geometry { Length, max_length }
+import ./geometry { Length }
 import ./obstacles { Nearest, Obstacles, Square }
 import ./plan { Stage }
 
@@ -22,31 +22,22 @@ fn is_roomier(a: Cell, b: Cell) -> Bool { a.bound > b.bound }
 
 data Gap { middle: Vector, room: F64 }
 
-// Where the centers of buttons may go.
-pub type Region = everywhere | within(discs: Obstacles)
+// Where the centers of buttons may go: in one of `discs`, and in none of `except`.
+pub type Region = everywhere | within(discs: Obstacles, except: Obstacles)
 
-fn Region.distance(self, point: Vector, limit: F64) -> F64 {
-  match self {
-    :everywhere => 0.0
-    :within(discs) => discs.distance(point, limit)
-  }
+// Whether the region may come within `reach` of the point.
+fn Region.is_near(self, point: Vector, reach: F64) -> Bool {
+  :within(discs, except) = self else return true
+  discs.nearest(point, reach) is not none and except.nearest(point, -reach) is none
 }
 
-fn Region.has(self, point: Vector) -> Bool { @distance(point, 1.0) <= 0.0 }
+pub fn Region.has(self, point: Vector) -> Bool { @is_near(point, 0.0) }
 
-// Goes on until no button that's left fits anywhere in the region. Buttons over `largest` are only
-// used when the others have run out.
-pub fn fill(
-  edit board: Board,
-  stage: Stage,
-  region: Region = :everywhere,
-  largest: Length = max_length,
-) {
+// Goes on until no button that's left fits anywhere in the region.
+pub fn fill(edit board: Board, stage: Stage, region: Region = :everywhere) {
   var queue = whole_board(board)
   while next_gap(edit queue, board, region) is some(gap) {
-    diameter = board.largest_left(min(gap.room, room_for(largest)))
-      else board.smallest_left()
-      else panic("a gap is only found for a button that's left")
+    diameter = board.largest_left(gap.room) else panic("a gap fits the smallest button")
     board.place(settle(board, gap, diameter, region), diameter, stage)
   }
 }
@@ -66,7 +57,7 @@ fn next_gap(edit queue: Heap<Cell>, board: Board, region: Region) -> Gap? {
   loop {
     square = (try queue.pop(is_roomier)).square
     reach = square.half * 2.0.sqrt()
-    if region.distance(square.center, reach) >= reach { continue }
+    if not region.is_near(square.center, reach) { continue }
     room = signed_room(board, square.center)
     bound = room + reach
     if bound < needed { continue }

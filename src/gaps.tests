@@ -29,14 +29,16 @@ test "a silhouette that's too thin for any button gets none" {
   expect filled(Silhouette { edges: [] }, "10,red,5").spots.is_empty()
 }
 
-test "a region is filled with small buttons while they last, and nothing else is" {
-  var board = Board.new(samples.frame(), jar_of("8,red,2\n12,red,99\n20,red,99"))
-  var discs = Obstacles.new(board.square)
-  discs.add(obstacles.disc(samples.point(20, 20).vector(), 1500.0))
-  fill(edit board, :narrow, :within(discs), largest: 800)
+test "a region is filled, and nothing else is" {
+  var board = Board.new(samples.frame(), jar_of("8,red,99"))
+  var discs = Obstacles.new(board.square), except = Obstacles.new(board.square)
+  middle = samples.point(18, 18).vector()
+  discs.add(obstacles.disc(middle, 1500.0))
+  except.add(obstacles.disc(middle, 800.0))
+  fill(edit board, :narrow, :within(discs, except))
 
-  expect board.spots[..3].map(spot => spot.disc.diameter) == [800, 800, 1200]
-  expect board.spots.all(spot => discs.distance(spot.disc.center.vector()) < 1.0)
+  expect board.spots.size >= 6
+  expect board.spots.all(spot => 799.0 < (spot.disc.center.vector() - middle).length() < 1501.0)
 }
 
 test "the widest place is measured" {

@@ -1,24 +1,20 @@
 // Turns a silhouette and a jar into a plan.
-import ./board { Board }
+import ./board { Board, Spot }
 import ./border { Border }
 import ./gaps
+import ./geometry { Length }
 import ./jar { Kind }
 import ./lining
+import ./narrows
 import ./plan { Plan }
 import ./silhouette { Silhouette }
 
-pub fn make(shape: Silhouette, stock: [Kind]) -> Plan {
+// With no `narrow_width`, one is chosen to suit the jar and the silhouette.
+pub fn make(shape: Silhouette, stock: [Kind], narrow_width: Length? = none) -> Plan {
   claim result.shape == shape and result.stock == stock
 
-  var board = Board.new(shape, stock)
-  if board.size_at(percent: 75) is some(edge_size) {
-    lining.line(edit board, Border.new(shape, board), edge_size)
-  }
-
-  gaps.fill(edit board, :fill)
-
   var plan = Plan.new(shape, stock)
-  for spot in board.spots {
+  for spot in find_spots(shape, stock, narrow_width) {
     kind = List
         .filled_by(stock.size, at => at)
         .find_where(at => stock[at].diameter == spot.disc.diameter and plan.left[at] > 0)
@@ -29,4 +25,20 @@ pub fn make(shape: Silhouette, stock: [Kind]) -> Plan {
   }
 
   plan
+}
+
+fn find_spots(shape: Silhouette, stock: [Kind], narrow_width: Length?) -> List<Spot> {
+  // The narrow parts have finished picking before anything else takes a button.
+  claim before lining.line(_, _, _) { narrows.reserve returned _ }
+
+  var board = Board.new(shape, stock)
+  small = board.size_at(0.5) else return []
+  edge_size = board.size_at(0.75) else return []
+  width = narrow_width.map(given => F64(given)) else narrows.usual_width(board, small)
+  border = Border.new(shape, board)
+
+  narrows.reserve(edit board, border, width, small)
+  lining.line(edit board, border, edge_size)
+  gaps.fill(edit board, :fill)
+  board.spots
 }

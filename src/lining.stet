@@ -13,7 +13,7 @@ pub fn line(edit board: Board, border: Border, largest: Length) {
   for at, station in border.stations {
     if is_past_corner {
       count = board.spots.size
-      border.occupy(edit board, at, :edge, now => draw_size(now, largest, edit rng))
+      border.occupy(edit board, at, :edge, now => now.draw_size(largest, edit rng))
       is_past_corner = board.spots.size == count
     }
 
@@ -21,19 +21,6 @@ pub fn line(edit board: Board, border: Border, largest: Length) {
   }
 
   for at in 0..border.stations.size {
-    border.occupy(edit board, at, :edge, now => draw_size(now, largest, edit rng))
+    border.occupy(edit board, at, :edge, now => now.draw_size(largest, edit rng))
   }
-}
-
-// Picks a size as a hand in the jar would, which finds wide buttons more often than slim ones. That
-// varies the row, and leaves some of every size for the filling.
-fn draw_size(board: Board, largest: Length, edit rng: random.Rng) -> Length {
-  choices = board.supplies.filter(supply => supply.diameter <= largest)
-  var mark = rng.float() * choices.sum(supply => F64(supply.left) * F64(supply.diameter))
-  for supply in choices {
-    mark -= F64(supply.left) * F64(supply.diameter)
-    if mark < 0.0 { return supply.diameter }
-  }
-
-  largest
 }

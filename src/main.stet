@@ -1,4 +1,4 @@
-// buttons OUTLINE JAR --width MM --out PLAN
+// buttons OUTLINE JAR --width MM --out PLAN [--narrow MM]
 //
 // Exits with 1 for a mistake in the outline or the jar, with 2 for a wrong option or a file that
 // can't be read, and with 3 if the output couldn't be written.
@@ -15,10 +15,11 @@ import ./report
 // Packs a jar of buttons into a silhouette. Saves a numbered gluing plan, and lists what stays in
 // the jar.
 data Options {
-  outline: cli.File,   // an SVG drawing of the silhouette and its holes
-  jar: cli.File,       // a CSV file with the columns diameter, color and count
-  width: Millimeters,  // how wide the finished silhouette is
-  out: cli.File,       // where to save the plan, as SVG
+  outline: cli.File,     // an SVG drawing of the silhouette and its holes
+  jar: cli.File,         // a CSV file with the columns diameter, color and count
+  width: Millimeters,    // how wide the finished silhouette is
+  out: cli.File,         // where to save the plan, as SVG
+  narrow: Millimeters?,  // parts thinner than this get the small buttons first
 }
 
 Options is cli.Cli {
@@ -26,6 +27,7 @@ Options is cli.Cli {
   jar as "JAR"
   width as "-w --width MM"
   out as "-o --out PLAN"
+  narrow as "--narrow MM"
 }
 
 data Failure { exit_code: u8, message: Text }
@@ -56,7 +58,7 @@ fn run(options: Options) {
 
   stock = jar.parse(csv) catch e { fail mistake_in(options.jar, e.message) }
 
-  plan = layout.make(shape, stock)
+  plan = layout.make(shape, stock, options.narrow.map(width => width.units))
   {
     io.save_or_print(options.out.path(), add => add(drawing.svg(plan)))
     io.with_stdout(add => add(report.text(plan)))

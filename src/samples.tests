@@ -20,3 +20,15 @@ pub fn frame() -> Silhouette {
 pub fn jar_of(rows: Str) -> List<Kind> {
   jar.parse("diameter,color,count\n{rows}") catch e { panic("{e.message}") }
 }
+
+// A body of 80 by 60 mm, with two upright ears of these widths. They're 40 mm long, and start at
+// x = 5 and x = 45.
+pub fn eared(first: Int, second: Int) -> Silhouette {
+  ears = [(5, 5 + first), (45, 45 + second)].flat_map(((left, right)) => polygon([
+    (left, 40),
+    (left, 0),
+    (right, 0),
+    (right, 40),
+  ]))
+  Silhouette.of_loops([ears + polygon([(80, 40), (80, 100), (0, 100), (0, 40)])])
+}
