@@ -91,17 +91,20 @@ fn discs_of(spans: [Span], board: Board, is_wanted: fn(Span) -> Bool) -> Obstacl
 
 // Shrinks a disc of radius `limit` until it's clear of the walls.
 fn span_at(station: Station, walls: Obstacles, limit: F64) -> Span {
-  var span = Span { center: station.at_depth(limit), radius: limit, touch: :nothing }
-  while span.radius >= board.play
-      and walls.nearest(span.center, span.radius * (1.0 - roughness)) is some(wall) {
+  var radius = limit
+  while radius >= board.play
+      and walls.nearest(station.at_depth(radius), radius * (1.0 - roughness)) is some(wall) {
     chord = wall.core - station.point
     radius = chord.length_squared() / (2.0 * chord.dot(station.inward))
-    center = station.at_depth(radius)
-    is_across = (wall.core - center).dot(station.inward) > radius * facing
-    span = Span { center, radius, touch: if is_across { :across } else { :beside } }
   }
 
-  span
+  center = station.at_depth(radius)
+  if radius == limit { return Span { center, radius, touch: :nothing } }
+
+  // A little deeper, the nearest wall is the one that stopped the disc, and not the station's own.
+  wall = walls.nearest(station.at_depth(radius * (1.0 + roughness))) else panic("there are walls")
+  is_across = (wall.core - center).dot(station.inward) > radius * facing
+  Span { center, radius, touch: if is_across { :across } else { :beside } }
 }
 
 // Places that fewer sizes fit go first, since they have the least choice. Among equals, the

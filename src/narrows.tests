@@ -64,3 +64,7 @@ test "a neck is narrow, and so is the strip between a hole and the edge" {
   // Each is 20 mm long, so a button of 8 mm that reaches into it is within 14 mm of its middle.
   expect distances.size == 2 and distances.all(distance => distance < 1400.0)
 }
+
+test "a corner of the body isn't narrow just because an ear's mouth is beside it" {
+  expect reserved(eared(5, 3), "8,red,1\n10,red,1").is_empty()
+}

@@ -1,0 +1,84 @@
+// Checks whole plans against plain searches, which use none of the packing's code.
+import math
+import ./plan { Button, Stage }
+import ./samples { eared, jar_of }
+
+type EarWidth = Int where 3 <= it <= 25
+type Diameter = Int where 6 <= it <= 22
+type Count = Int where 1 <= it <= 25
+type Rows = List<(Diameter, Count)> where 1 <= it.size <= 4
+
+fn jar_with(rows: Rows) -> List<Kind> {
+  jar_of(rows.map(((diameter, count)) => "{diameter},red,{count}").join("\n"))
+}
+
+// Whether a button could be added with its center at a point of a 1 mm grid in this box. It needs a
+// little to spare, since the search keeps 0.05 mm of play and measures gaps to within 2%.
+fn has_room(
+  shape: Silhouette,
+  buttons: [Button],
+  diameter: Length,
+  box: (Int, Int, Int, Int),
+) -> Bool {
+  (left, top, right, bottom) = box
+  for x in left..=right {
+    for y in top..=bottom {
+      disc = geometry.Disc { center: samples.point(x, y), diameter: (diameter + 10) * 103 / 100 }
+      if not buttons.any(button => disc.overlaps(button.disc)) and shape.holds(disc) { return true }
+    }
+  }
+
+  false
+}
+
+test "no button goes elsewhere, or stays in the jar, while an ear has room for it" (
+  first: EarWidth,
+  second: EarWidth,
+  rows: Rows,
+) {
+  plan = make(eared(first, second), jar_with(rows), narrow_width: 3000)
+  picked = plan.buttons.filter(button => button.stage == :narrow)
+  for at, kind in plan.stock {
+    if picked.count(button => button.kind == at) == kind.count { continue }
+
+    // The broad part reaches up to 7 mm into the mouth of the widest ear.
+    expect not has_room(plan.shape, picked, kind.diameter, (0, 0, 80, 32))
+  }
+
+  // What they picked went to the ears or their mouths, which are never deeper than they're wide.
+  expect picked.all(button => button.disc.center.y < (40 + max(first, second)) * 100)
+}
+
+type Corners = List<(Place, Place)> where 3 <= it.size <= 7
+type Place = Int where 0 <= it <= 70
+
+// These loops may cross themselves and each other, double back, or have no area. `make` panics if
+// the search proposes a button that overlaps, isn't inside or isn't in stock.
+test "in any shape, no button stays in the jar while there's a gap for it" (
+  outer: Corners,
+  inner: Corners,
+  rows: Rows,
+) {
+  shape =
+    Silhouette.of_loops([outer, inner].map(corners => corners.map(((x, y)) => samples.point(x, y))))
+  plan = make(shape, jar_with(rows))
+  if plan.left.find_where(count => count > 0) is some(smallest) {
+    expect not has_room(shape, plan.buttons, plan.stock[smallest].diameter, (0, 0, 70, 70))
+  }
+}
+
+test "the ears get the only small buttons, though the body has gaps that they'd fit" {
+  plan = make(eared(9, 9), jar_of("8,red,8\n18,blue,99"))
+  small = plan.buttons.filter(button => button.disc.diameter == 800)
+  expect small.size == 8 and small.all(button => button.disc.center.y < 4000)
+  expect has_room(plan.shape, plan.buttons, 800, (0, 45, 80, 100))
+}
+
+test "the stages come in order, and a full jar covers most of the picture" {
+  plan = make(eared(15, 20), jar_of("5,red,99\n8,red,99\n12,red,99\n20,red,4"))
+  expect plan.buttons.map(button => Int(button.stage)).is_sorted()
+  expect Stage.all.all(stage => plan.buttons.any(button => button.stage == stage))
+
+  covered = plan.buttons.sum(button => (F64(button.disc.diameter) / 200.0).powi(2) * math.pi)
+  expect covered / (80.0 * 60.0 + 35.0 * 40.0) > 0.7
+}
