@@ -5,26 +5,32 @@ import ./gaps
 import ./geometry { Length }
 import ./jar { Kind }
 import ./lining
+import ./mixing
 import ./narrows
 import ./plan { Plan }
 import ./silhouette { Silhouette }
+import ./tour
 
 // With no `narrow_width`, one is chosen to suit the jar and the silhouette.
 pub fn make(shape: Silhouette, stock: [Kind], narrow_width: Length? = none) -> Plan {
   claim result.shape == shape and result.stock == stock
 
+  spots = find_spots(shape, stock, narrow_width).sorted_by(gluing_order)
+  kinds = mixing.choose_kinds(spots.map(spot => spot.disc), stock)
   var plan = Plan.new(shape, stock)
-  for spot in find_spots(shape, stock, narrow_width) {
-    kind = List
-        .filled_by(stock.size, at => at)
-        .find_where(at => stock[at].diameter == spot.disc.diameter and plan.left[at] > 0)
-      else panic("the board only places sizes that are in stock")
-    plan.glue(kind, spot.disc.center, spot.stage) catch refusal {
+  for at, spot in spots {
+    plan.glue(kinds[at], spot.disc.center, spot.stage) catch refusal {
       panic("the search proposed a button that breaks a rule: {refusal}")
     }
   }
 
   plan
+}
+
+// Numbers go stage by stage, and the next one is usually close by. The edge's row is in order
+// already.
+fn gluing_order(spot: Spot) -> (Int, Int) {
+  (Int(spot.stage), if spot.stage == :edge { 0 } else { tour.position(spot.disc.center) })
 }
 
 fn find_spots(shape: Silhouette, stock: [Kind], narrow_width: Length?) -> List<Spot> {

@@ -1,0 +1,145 @@
+// Gives each place a color, so that the colors are spread evenly.
+import vectors { vec2 }
+import ./geometry { Disc, Length, Point, max_length }
+import ./jar { Kind }
+import ./obstacles { Obstacles, Square }
+import ./tour
+
+// A button may trade colors with this many of the next ones of its size along the tour.
+const partner_count = 12
+const trading_rounds = 6
+
+// Returns a position in `stock` for each disc. The stock has to have enough of each size.
+pub fn choose_kinds(discs: [Disc], stock: [Kind]) -> List<Size> {
+  order =
+    List.filled_by(discs.size, at => Size(at)).sorted_by(at => tour.position(discs[at].center))
+  by_size = order.group_by(at => discs[at].diameter)
+  var first_with_color = Map<Text, Size>()
+  colors =
+    List.filled_by(stock.size, at => Size(first_with_color.get_or_insert(stock[at].color, at)))
+
+  kinds = deal(discs, order, portions(by_size, stock), colors)
+  var totals = List.filled(stock.size, 0)
+  for kind in kinds { totals[colors[kind]] += 1 }
+
+  var mix = Mix { kinds, neighbors: neighbors_of(discs), colors, totals }
+  for _ in 0..trading_rounds {
+    for _, places in by_size {
+      for i, place in places {
+        for partner in places[i + 1..].first_items(partner_count) {
+          mix.trade_if_better(place, partner)
+        }
+      }
+    }
+  }
+
+  mix.kinds
+}
+
+// How many of one kind are still to be dealt, and its share of the places of its size.
+data Portion { kind: Size, left: Int, share: F64 }
+
+// Divides the places of each size among its colors, in the jar's proportions. Rounding the running
+// total keeps each portion within one of its exact share, and never above its stock.
+fn portions(by_size: Map<Length, List<Size>>, stock: [Kind]) -> Map<Length, List<Portion>> {
+  var all = Map<Length, List<Portion>>()
+  for diameter, places in by_size {
+    total = stock.sum(kind => if kind.diameter == diameter { Int(kind.count) } else { 0 })
+    var counted = 0, given = 0
+    for at, kind in stock {
+      if kind.diameter != diameter { continue }
+      counted += kind.count
+      due = counted.mul_div(places.size, total, :half_up) else panic("a placed size is in stock")
+      portion = Portion { kind: at, left: due - given, share: F64(due - given) / F64(places.size) }
+      all.get_or_insert(diameter, []).push(portion)
+      given = due
+    }
+  }
+
+  all
+}
+
+// Walks the tour, and gives each place the color that has fallen furthest behind its share. So
+// every part of the picture gets its share of each color, even of a rare one.
+fn deal(
+  discs: [Disc],
+  order: [Size],
+  take portions: Map<Length, List<Portion>>,
+  colors: [Size],
+) -> List<Size> {
+  var kinds = List.filled(discs.size, Size(0)), owed = List.filled(colors.size, 0.0)
+  for place in order {
+    edit choices = portions.get(discs[place].diameter) else panic("every size has its portions")
+    for portion in choices { owed[colors[portion.kind]] += portion.share }
+    best = choices.find_max_by(portion => (portion.left > 0, owed[colors[portion.kind]]))
+      else panic("every size has its portions")
+    choices[best].left -= 1
+    kinds[place] = choices[best].kind
+    owed[colors[kinds[place]]] -= 1.0
+  }
+
+  kinds
+}
+
+// `closeness` is 1 for buttons that touch, and falls away quickly.
+data Neighbor { place: Size, closeness: F64 }
+
+// Buttons are neighbors if the smaller of them couldn't lie twice over between them.
+fn neighbors_of(discs: [Disc]) -> List<List<Neighbor>> {
+  half = F64(max_length) / 2.0
+  var tree = Obstacles.new(Square { center: vec2(half, half), half }), places = Map<Point, Size>()
+  for place, disc in discs {
+    tree.add(obstacles.disc(disc.center.vector(), F64(disc.diameter) / 2.0))
+    places[disc.center] = place
+  }
+
+  discs.map(disc => {
+    radius = F64(disc.diameter) / 2.0
+    tree.all_within(disc.center.vector(), 5.0 * radius).filter_map(other => {
+      center = Point.nearest(other.core)
+      if center == disc.center or other.distance - radius >= 4.0 * other.radius { return none }
+      place = places.get(center) else panic("every disc in the tree has a place")
+      Neighbor {
+        place,
+        closeness: ((radius + other.radius) / (other.distance + other.radius)).powi(4),
+      }
+    })
+  })
+}
+
+// `kinds` and `neighbors` are by place. `colors` is by kind, and is the same for kinds of one
+// color. `totals` is by color, and counts its places.
+type Mix {
+  kinds: List<Size>,
+  neighbors: List<List<Neighbor>>,
+  colors: List<Size>,
+  totals: List<Int>,
+}
+
+fn Mix.color_at(self, place: Size) -> Size { @colors[@kinds[place]] }
+
+// How closely a place is surrounded by its own color.
+fn Mix.sameness(self, place: Size) -> F64 {
+  color = @color_at(place)
+  @neighbors[place].sum(other => if @color_at(other.place) == color {
+    other.closeness
+  } else {
+    0.0
+  })
+}
+
+// A much rarer color only moves for its own sake. Otherwise the common one, which can't avoid
+// itself, would herd it away from the edge and undo its even spread.
+fn Mix.pair_sameness(self, a: Size, b: Size) -> F64 {
+  (total_a, total_b) = (@totals[@color_at(a)], @totals[@color_at(b)])
+  if total_a * 3 < total_b { return @sameness(a) }
+  if total_b * 3 < total_a { return @sameness(b) }
+  @sameness(a) + @sameness(b)
+}
+
+fn Mix.trade_if_better(edit self, a: Size, b: Size) {
+  if @kinds[a] == @kinds[b] { return }
+  before = @pair_sameness(a, b)
+  @kinds.swap(a, b)
+  if @pair_sameness(a, b) >= before { @kinds.swap(a, b) }
+}
