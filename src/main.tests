@@ -22,10 +22,29 @@ test "it saves the plan, and lists what stays in the jar" with scenarios {
         30  pearl    2     0     2
             total    9     1     8
 
+        Buttons by stage: narrow parts 0, edge 1, filling 0.
+
         """,
     }
 
     expect (read_file("plan.svg") else "").contains("10 mm red: use 1, 6 left")
+  })
+}
+
+test "it says when the picture is too small or too large for the jar" with scenarios {
+  with_tool(() => {
+    expect run_command("tile.svg tin.csv -w 9 -o plan.svg").stdout
+      .ends_with("\nNo button fits. Try a larger --width.\n")
+
+    // The buttons cover 1,963 square mm, and the tile is 10,333.
+    expect run_command("tile.svg tin.csv -w 100 -o plan.svg").stdout
+      .ends_with("\nThe jar ran out with 19% of the picture covered. Try --width 52.\n")
+  })
+}
+
+test "--narrow says what counts as a narrow part" with scenarios {
+  with_tool(() => {
+    expect run_command("{command} --narrow 20").stdout.contains("narrow parts 1, edge 0")
   })
 }
 

@@ -1,9 +1,17 @@
 // The list of what's used and what stays in the jar.
+import math
 import unicode
 import ./geometry { in_mm }
-import ./plan { Plan }
+import ./plan { Plan, Stage }
 
-pub fn text(plan: Plan) -> Text {
+// About how much of a picture is covered when buttons of mixed sizes fill it, and the share below
+// which it looks bare.
+const full_cover = 0.72
+const bare_cover = 0.6
+
+pub fn text(plan: Plan) -> Text { "{counts(plan)}\n{verdict(plan)}" }
+
+fn counts(plan: Plan) -> Text {
   var rows: List<List<Text>> = [["mm", "color", "had", "used", "left"]]
   for at, kind in plan.stock {
     rows.push([
@@ -18,4 +26,21 @@ pub fn text(plan: Plan) -> Text {
   had = plan.stock.sum(kind => Int(kind.count))
   rows.push(["", "total", "{had}", "{plan.buttons.size}", "{plan.left.sum(count => Int(count))}"])
   unicode.format_table(rows, [:right, :left, :right, :right, :right])
+}
+
+fn verdict(plan: Plan) -> Text {
+  if plan.buttons.is_empty() { return "No button fits. Try a larger --width.\n" }
+  stages = Stage.all.map(stage => {
+    "{stage.title} {plan.buttons.count(button => button.stage == stage)}"
+  })
+
+  summary = "Buttons by stage: {stages.join(", ")}.\n"
+  area = plan.shape.rough_area()
+  cover = plan.buttons.sum(button => (F64(button.disc.diameter) / 2.0).powi(2) * math.pi) / area
+  if cover >= bare_cover or plan.left.any(count => count > 0) { return summary }
+
+  width = F64(plan.shape.edges.map(edge => edge.from.x).max() else 0) / 100.0
+  better_width = (width * (cover / full_cover).sqrt()).ceil()
+  summary
+    + "The jar ran out with {(cover * 100.0).round()}% of the picture covered. Try --width {better_width}.\n"
 }

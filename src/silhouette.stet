@@ -32,3 +32,21 @@ pub fn Silhouette.holds(self, disc: Disc) -> Bool {
 
   @surrounds(disc.center) and @edges.all(edge => not disc.crosses(edge))
 }
+
+// The area in square hundredths of a millimeter, measured along a thousand level lines.
+pub fn Silhouette.rough_area(self) -> F64 {
+  step = F64(@edges.map(edge => edge.from.y).max() else 0) / 1000.0
+  var area = 0.0
+  for row in 0..1000 {
+    y = (F64(row) + 0.5) * step
+    crossings = @edges.filter_map(edge => {
+      (from, to) = (edge.from.vector(), edge.to.vector())
+      if (from.y > y) == (to.y > y) { return none }
+      from.mix(to, (y - from.y) / (to.y - from.y)).x
+    })
+
+    for pair in crossings.sorted_by(x => x).chunks(2) { area += (pair[1] - pair[0]) * step }
+  }
+
+  area
+}

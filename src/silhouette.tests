@@ -28,3 +28,5 @@ test "a disc may touch the outline, but may not cross it or swallow a hole" {
   pricked = Silhouette.of_loops([rectangle(0, 0, 100, 100), rectangle(55, 55, 56, 56)])
   expect not pricked.holds(Disc { center: point(50, 50), diameter: 4000 })
 }
+
+expect (frame().rough_area() / 10_000.0).round() == 9100.0
