@@ -36,6 +36,7 @@ fn gluing_order(spot: Spot) -> (Int, Int) {
 fn find_spots(shape: Silhouette, stock: [Kind], narrow_width: Length?) -> List<Spot> {
   // The narrow parts have finished picking before anything else takes a button.
   claim before lining.line(_, _, _) { narrows.reserve returned _ }
+  claim before gaps.fill(_, stage, _) { stage == :narrow or narrows.reserve returned _ }
 
   var board = Board.new(shape, stock)
   small = board.size_at(0.5) else return []
