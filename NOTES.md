@@ -3,11 +3,15 @@
 ## Open questions
 The spec is a short brief. These are the readings that were chosen, and the owner may want others.
 
-- **What is narrow?** A place where two sides of the outline face each other, closer together than
-  three middling buttons. `--narrow` sets another width.
-- **What is small?** A button that's no larger than the jar's middling (median) button.
+- **What is narrow?** A place where two walls face each other, within 60 degrees, and are closer than
+  the narrow width that README.md gives. A square corner isn't narrow.
+- **What is small?** Lay the whole jar in a row, by size. Buttons up to the size at its middle are small.
+- **Do narrow parts get only small buttons?** No. Their walls get small ones while those last, and the
+  gaps between get the largest that fit, since small buttons alone left a wide ear sparse.
 - **What is an even mix?** Each size is used in the jar's own proportions of color, and each color is
   spread over the picture. It doesn't mean equal numbers of every color.
+- **What if the jar is far too small?** The stages keep their order, so the interior stays bare. The
+  command succeeds, and suggests a smaller width if the jar is empty and under 60% is covered.
 
 ## Rules that must always hold
 1. No two buttons overlap.
@@ -18,3 +22,18 @@ The spec is a short brief. These are the readings that were chosen, and the owne
 5. No button stays in the jar while the picture has a gap that it fits.
 6. The colors are spread evenly, without patches of one color.
 7. The plan shows each button once, with its own number, at its true size and place.
+
+## Other rules
+- Each button keeps 0.05 mm from its neighbors and the walls. A gap that it fits with under 2% to spare
+  may be missed.
+- Thinner places pick before wider ones, and places that the same sizes fit take turns.
+- The edge is lined corners first, from the smaller three quarters of that row while they last. Holes
+  are lined too.
+- Numbers go through the narrow parts, then the edge, then the filling.
+- The same inputs always give the same plan.
+- Lengths have at most two decimal places, and go up to 100 m, as does the silhouette's height.
+- Rows of the same size and color are added up. A color's name ignores case, and has one paint.
+- The jar's cells may be separated by commas, semicolons or tabs, and "colour" is accepted.
+- The drawing's fills, strokes and page size are ignored, as are its images, lines and hidden parts.
+  An open path is closed by a straight line. `<use>`, `<text>` and a nested `<svg>` are refused.
+- The plan replaces an older file of its name, but never the outline or the jar.
