@@ -99,13 +99,6 @@ proof fn start_is_nearest(x: Int, y: Int, run: Int, rise: Int, limit: Int, part:
     4 * (squared(whole * x - part * run) + squared(whole * y - part * rise))
       >= limit * whole * whole
   }
-
-  if 0 <= part <= whole and x * run + y * rise <= 0 and 4 * (x * x + y * y) >= limit {
-    mul_nonnegative(part, whole)
-    mul_nonnegative(part * whole, -(x * run + y * rise))
-    mul_monotonic(limit, 4 * (x * x + y * y), whole * whole)
-    prove squared(part * run) + squared(part * rise) >= 0
-  }
 }
 
 // No point of a line is nearer than the foot of the perpendicular (Lagrange's identity).
@@ -122,7 +115,6 @@ proof fn foot_is_nearest(x: Int, y: Int, run: Int, rise: Int, limit: Int, part: 
       == squared(whole * across) + squared(whole * (x * run + y * rise) - part * length)
     prove distance * length >= squared(whole * across)
     mul_monotonic(limit * length, 4 * across * across, whole * whole)
-    prove (4 * distance - limit * whole * whole) * length >= 0
   }
 }
 
