@@ -64,7 +64,7 @@ pub spec fn stays_off(disc: Disc, edge: Edge) -> Bool {
 }
 
 pub fn Disc.crosses(self, edge: Edge) -> Bool {
-  claim if not result { stays_off(self, edge) }
+  claim result == not stays_off(self, edge)
 
   x = @center.x - edge.from.x
   y = @center.y - edge.from.y
@@ -88,6 +88,18 @@ pub fn Disc.crosses(self, edge: Edge) -> Bool {
     start_is_nearest(x, y, run, rise, diameter_squared, at.part, at.whole)
     start_is_nearest(x - run, y - rise, -run, -rise, diameter_squared, at.whole - at.part, at.whole)
     foot_is_nearest(x, y, run, rise, diameter_squared, at.part, at.whole)
+  }
+
+  spec nearest = if along <= 0 {
+    Fraction { part: 0, whole: 1 }
+  } else if along >= length_squared {
+    Fraction { part: 1, whole: 1 }
+  } else {
+    Fraction { part: along, whole: length_squared }
+  }
+
+  prove if is_too_near { not misses_point(self, edge, nearest) } by {
+    foot_is_covered(x, y, run, rise, diameter_squared, nearest.part, nearest.whole)
   }
 
   is_too_near
@@ -118,10 +130,64 @@ proof fn foot_is_nearest(x: Int, y: Int, run: Int, rise: Int, limit: Int, part: 
   }
 }
 
-// Whether a ray that goes right from the point meets the edge. An edge owns only its end with the
-// smaller y, so that a ray through a corner counts once if it passes through the outline there.
+// If a line is too near, then so is the foot of the perpendicular.
+proof fn foot_is_covered(x: Int, y: Int, run: Int, rise: Int, limit: Int, part: Int, whole: Int) {
+  across = x * rise - y * run
+  is_foot = whole > 0 and whole == run * run + rise * rise and part == x * run + y * rise
+  distance = squared(whole * x - part * run) + squared(whole * y - part * rise)
+  claim if is_foot and 4 * across * across < limit * whole { 4 * distance < limit * whole * whole }
+
+  if is_foot { prove distance == across * across * whole }
+}
+
+// How far right of `point`, and how far below it, the edge is at this fraction of its way. Both are
+// multiplied by the fraction's `whole`.
+spec fn x_from(point: Point, edge: Edge, at: Fraction) -> Int {
+  at.whole * (edge.from.x - point.x) + at.part * (edge.to.x - edge.from.x)
+}
+
+spec fn y_from(point: Point, edge: Edge, at: Fraction) -> Int {
+  at.whole * (edge.from.y - point.y) + at.part * (edge.to.y - edge.from.y)
+}
+
+// A ray that goes right from the point meets the edge. An edge doesn't own its end with the larger
+// y, so that a ray through a corner counts once if it passes through the outline there.
+pub spec fn ray_meets(point: Point, edge: Edge) -> Bool {
+  point.y < max(edge.from.y, edge.to.y)
+    and any at: Fraction { y_from(point, edge, at) == 0 and x_from(point, edge, at) > 0 }
+}
+
 pub fn Edge.is_right_of(self, point: Point) -> Bool {
+  claim result == ray_meets(point, self)
+
+  proof ray_meets_by_side(point, self)
   if (@from.y > point.y) == (@to.y > point.y) { return false }
   side = (@to.x - @from.x) * (point.y - @from.y) - (point.x - @from.x) * (@to.y - @from.y)
   if @to.y > @from.y { side > 0 } else { side < 0 }
+}
+
+// Its sign says which side of the edge's line the point is on.
+spec fn side_of(point: Point, edge: Edge) -> Int {
+  (edge.to.x - edge.from.x) * (point.y - edge.from.y)
+    - (point.x - edge.from.x) * (edge.to.y - edge.from.y)
+}
+
+// The ray meets an edge if the point is level with a part of it, and on its left.
+proof fn ray_meets_by_side(point: Point, edge: Edge) {
+  claim ray_meets(point, edge)
+    == ((edge.from.y <= point.y < edge.to.y and side_of(point, edge) > 0)
+      or (edge.to.y <= point.y < edge.from.y and side_of(point, edge) < 0))
+
+  rise = edge.to.y - edge.from.y
+  prove every at: Fraction {
+    at.whole * side_of(point, edge)
+      == x_from(point, edge, at) * rise - y_from(point, edge, at) * (edge.to.x - edge.from.x)
+  }
+
+  if (edge.from.y > point.y) != (edge.to.y > point.y) {
+    level = Fraction { part: (point.y - edge.from.y).abs(), whole: rise.abs() }
+    prove y_from(point, edge, level) == 0
+    prove x_from(point, edge, level)
+      == if rise > 0 { side_of(point, edge) } else { -side_of(point, edge) }
+  }
 }

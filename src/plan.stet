@@ -48,10 +48,17 @@ pub fn Plan.new(shape: Silhouette, stock: [Kind]) -> Plan {
   Plan { shape, stock, buttons: [], left: stock.map(kind => kind.count) }
 }
 
+spec fn has_room(shape: Silhouette, buttons: [Button], disc: Disc) -> Bool {
+  lies_within(disc, shape) and every other in buttons { are_apart(disc, other.disc) }
+}
+
 // Takes a button from the jar, and gives it the next number.
 pub fn Plan.glue(edit self, kind: Size, center: Point, stage: Stage) {
   require kind < @stock.size
   claim @shape == old @shape and @stock == old @stock
+  claim succeeds
+    == (old @left[kind] > 0
+      and has_room(@shape, old @buttons, Disc { center, diameter: @stock[kind].diameter }))
   claim if fails { @buttons == old @buttons }
   claim if succeeds {
     disc = Disc { center, diameter: @stock[kind].diameter }

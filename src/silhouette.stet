@@ -1,5 +1,5 @@
 // The shape to fill, at its finished size.
-import ./geometry { Disc, Edge, Point, stays_off }
+import ./geometry { Disc, Edge, Point, ray_meets, stays_off }
 
 // The closed loops of the outline and its holes, which may run in either direction. The edges of a
 // loop follow one another.
@@ -18,17 +18,23 @@ pub fn Silhouette.of_loops(loops: [List<Point>]) -> Silhouette {
 }
 
 // A point is inside if an odd number of loops are around it, so a loop within a loop is a hole.
+pub spec fn is_inside(point: Point, shape: Silhouette) -> Bool {
+  shape.edges.count(edge => ray_meets(point, edge)) % 2 == 1
+}
+
 pub fn Silhouette.surrounds(self, point: Point) -> Bool {
+  claim result == is_inside(point, self)
+
   @edges.count(edge => edge.is_right_of(point)) % 2 == 1
 }
 
 // A disc whose center is inside, and which covers no part of any edge, is wholly inside.
 pub spec fn lies_within(disc: Disc, shape: Silhouette) -> Bool {
-  shape.surrounds(disc.center) and every edge in shape.edges { stays_off(disc, edge) }
+  is_inside(disc.center, shape) and every edge in shape.edges { stays_off(disc, edge) }
 }
 
 pub fn Silhouette.holds(self, disc: Disc) -> Bool {
-  claim if result { lies_within(disc, self) }
+  claim result == lies_within(disc, self)
 
   @surrounds(disc.center) and @edges.all(edge => not disc.crosses(edge))
 }
