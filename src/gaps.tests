@@ -26,7 +26,7 @@ test "filling stops when the jar is empty" {
 test "a silhouette that's too thin for any button gets none" {
   sliver = Silhouette.of_loops([polygon([(0, 0), (100, 100), (95, 100)])])
   expect filled(sliver, "10,red,5").spots.is_empty()
-  expect filled(Silhouette { edges: [] }, "10,red,5").spots.is_empty()
+  expect filled(Silhouette.of_loops([]), "10,red,5").spots.is_empty()
 }
 
 test "a region is filled, and nothing else is" {

@@ -1,6 +1,6 @@
 // Exact geometry, in whole hundredths of a millimeter. These tests decide where a button may lie,
 // so none of them rounds.
-part proofs/geometry
+part proofs/geometry, proofs/rays
 
 import vectors { Vec2, vec2 }
 
@@ -46,6 +46,11 @@ pub fn Disc.overlaps(self, other: Disc) -> Bool {
   y = @center.y - other.center.y
   reach = @diameter + other.diameter
   4 * (x * x + y * y) < reach * reach
+}
+
+// The point is under the disc, and not just on its rim.
+pub spec fn covers(disc: Disc, point: Point) -> Bool {
+  4 * (squared(point.x - disc.center.x) + squared(point.y - disc.center.y)) < squared(disc.diameter)
 }
 
 spec fn squared(n: Int) -> Int { n * n }
