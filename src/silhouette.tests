@@ -1,3 +1,4 @@
+import ./plain
 import ./samples { frame, point, polygon, rectangle }
 
 test "a loop within a loop is a hole, and one within a hole is an island" {
@@ -16,6 +17,24 @@ test "the inside of a diamond is found, even level with its corners" {
     for y in 0..13 {
       steps = (x - 6).abs() + (y - 6).abs()
       if steps != 5 { expect diamond.surrounds(point(x, y)) == (steps < 5) }
+    }
+  }
+}
+
+// On so small a grid, many points are level with a corner or with a whole edge.
+type Place = Int where 0 <= it <= 6
+type Corners = List<(Place, Place)> where 3 <= it.size <= 8
+
+test "a point is inside if the loops go around it an odd number of times" (
+  first: Corners,
+  second: Corners,
+) {
+  shape = Silhouette.of_loops([first, second].map(corners => corners.map(((x, y)) => point(x, y))))
+  for x in 0..=7 {
+    for y in 0..=7 {
+      here = plain.place(point(x, y))
+      if plain.distance_to_wall(shape, here) < 0.001 { continue }
+      expect shape.surrounds(point(x, y)) == plain.is_inside(shape, here)
     }
   }
 }
