@@ -4,7 +4,8 @@
 The spec is a short brief. These are the readings that were chosen, and the owner may want others.
 
 - **What is narrow?** A place where two walls face each other, within 60 degrees, and are closer than
-  the narrow width that README.md gives. A square corner isn't narrow.
+  the narrow width that README.md gives. A square corner isn't narrow, unless it's shut in by narrow
+  places, as at the tip of a square ear.
 - **What is small?** Lay the whole jar in a row, by size. Buttons up to the size at its middle are small.
 - **Do narrow parts get only small buttons?** No. Their walls get small ones while those last, and the
   gaps between get the largest that fit, since small buttons alone left a wide ear sparse.

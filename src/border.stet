@@ -21,16 +21,16 @@ pub data Station { point: Vector, inward: Vector, is_before_corner: Bool = false
 
 pub fn Station.at_depth(self, depth: F64) -> Vector { @point + @inward * depth }
 
-// The stations are in order along each loop.
-pub data Border { stations: List<Station> }
+// The stations are in order along each loop. `loop_ends` has the position after each loop's last.
+pub data Border { stations: List<Station> = [], loop_ends: List<Size> = [] }
 
 pub fn Border.new(shape: Silhouette, board: Board) -> Border {
-  smallest = board.smallest_left() else return Border { stations: [] }
+  smallest = board.smallest_left() else return Border {}
   perimeter = shape.edges.sum(edge => span(edge).length())
   step = max(room_for(smallest) * spacing, perimeter / max_stations)
 
   // A loop may run either way, or cross itself, so try both of its sides.
-  var stations = List<Station>()
+  var stations = List<Station>(), loop_ends = List<Size>()
   for side in [1.0, -1.0] {
     var loop_start = 0
     for at, edge in shape.edges {
@@ -40,10 +40,12 @@ pub fn Border.new(shape: Silhouette, board: Board) -> Border {
       for station in along(edge, next, side, step) {
         if board.walls.surround(station.at_depth(0.01)) { stations.push(station) }
       }
+
+      if is_last { loop_ends.push(stations.size) }
     }
   }
 
-  Border { stations }
+  Border { stations, loop_ends }
 }
 
 fn span(edge: Edge) -> Vector { edge.to.vector() - edge.from.vector() }

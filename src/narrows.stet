@@ -2,6 +2,7 @@
 //
 // A place is narrow if a disc of less than the narrow width touches walls on both sides of it. That
 // takes in tapering tips, necks, and the strip between a hole and the edge, but not plain corners.
+// A corner that's shut in by narrow places, as at the tip of a square ear, is narrow too.
 import random
 import ./board { Board, room_for }
 import ./border { Border, Station }
@@ -57,17 +58,25 @@ fn size_for(site: Site, board: Board, small: Length, edit rng: random.Rng) -> Le
 fn find(board: Board, border: Border, narrow_width: F64) -> Narrows? {
   least_radius = room_for(try board.smallest_left()) * (1.0 - 2.0 * roughness)
   spans = border.stations.map(station => span_at(station, board.walls, narrow_width / 2.0))
-  across = discs_of(spans, board, span => span.touch == :across and span.radius >= least_radius)
+  is_across = spans.map(span => span.touch == :across and span.radius >= least_radius)
+  shut_in = shut_in_widths(spans, is_across, border.loop_ends)
+  across = discs_of(spans, board, at => is_across[at])
+  narrow = discs_of(
+    spans,
+    board,
+    at => is_across[at] or (shut_in[at] is not none and spans[at].radius >= least_radius),
+  )
 
   // The last disc at the base of an ear bulges into the head, where the full-size discs reach too.
-  broad = discs_of(spans, board, span => span.touch == :nothing)
-  region = Region.within(across, except: broad)
+  broad = discs_of(spans, board, at => spans[at].touch == :nothing)
+  region = Region.within(narrow, except: broad)
 
   // This also takes in the walls around a blunt tip, which face nothing themselves.
   var sites = List<Site>(), stretch = 0
   for at, span in spans {
-    if region.has(span.center) and across.nearest(span.center, 0.0) is some(disc) {
-      sites.push(Site { station: at, width: disc.radius * 2.0, stretch })
+    width = across.nearest(span.center, 0.0).map(disc => disc.radius * 2.0) else shut_in[at]
+    if region.has(span.center) and width is some(known) {
+      sites.push(Site { station: at, width: known, stretch })
     } else {
       stretch += 1
     }
@@ -76,11 +85,33 @@ fn find(board: Board, border: Border, narrow_width: F64) -> Narrows? {
   Narrows { region, sites }
 }
 
+// A run of wall is shut in if it leads from one narrow span to the next, and no full-size disc
+// touches it. Its stations get the width of the part that they're in, and not of their own corner,
+// so that they don't pick ahead of a thinner part.
+fn shut_in_widths(spans: [Span], is_narrow: [Bool], loop_ends: [Size]) -> List<F64?> {
+  var widths = List<F64?>(), start = 0
+  widths.grow_to(spans.size, none)
+  for end in loop_ends {
+    narrow = List.filled_by(end - start, i => start + i).filter(at => is_narrow[at])
+    for i, from in narrow {
+      to = narrow[(i + 1) % narrow.size]
+      count = (to - from - 1).floor_mod(end - start)
+      run = List.filled_by(count, step => start + (from - start + 1 + step) % (end - start))
+      if run.any(at => spans[at].touch == :nothing) { continue }
+      for at in run { widths[at] = max(spans[from].radius, spans[to].radius) * 2.0 }
+    }
+
+    start = end
+  }
+
+  widths
+}
+
 // Neighboring discs are nearly the same, so this keeps only those that have moved on a little.
-fn discs_of(spans: [Span], board: Board, is_wanted: fn(Span) -> Bool) -> Obstacles {
+fn discs_of(spans: [Span], board: Board, is_wanted: fn(Int) -> Bool) -> Obstacles {
   var discs = Obstacles.new(board.square), last: Vector? = none
-  for span in spans {
-    if not is_wanted(span) { continue }
+  for at, span in spans {
+    if not is_wanted(at) { continue }
     if last is some(center) and (span.center - center).length() < span.radius / 8.0 { continue }
     discs.add(obstacles.disc(span.center, span.radius))
     last = span.center

@@ -3,7 +3,7 @@
 import math { tau }
 import vectors { vec2 }
 import ./curves { Vector }
-import ./geometry { Disc, Point }
+import ./geometry { Disc, Length, Point }
 import ./silhouette { Silhouette }
 
 pub fn place(point: Point) -> Vector { vec2(F64(point.x), F64(point.y)) * 0.01 }
@@ -33,4 +33,13 @@ pub fn distance_to_wall(shape: Silhouette, point: Vector) -> F64 {
 
 pub fn distance_to_rim(disc: Disc, point: Vector) -> F64 {
   (place(disc.center) - point).length() - radius(disc)
+}
+
+// Whether a button of this size could be added at the point. It needs a little to spare, since the
+// search keeps 0.05 mm of play and measures gaps to within 2%.
+pub fn has_room(shape: Silhouette, discs: [Disc], diameter: Length, point: Vector) -> Bool {
+  needed = (F64(diameter) / 200.0 + 0.05) * 1.02
+  discs.all(disc => distance_to_rim(disc, point) >= needed)
+    and distance_to_wall(shape, point) >= needed
+    and is_inside(shape, point)
 }
