@@ -1,5 +1,7 @@
 // Checks whole plans against plain searches, which use none of the packing's code.
 import math
+import random
+import ./plain
 import ./plan { Button, Stage }
 import ./samples { eared, jar_of }
 
@@ -81,4 +83,18 @@ test "the stages come in order, and a full jar covers most of the picture" {
 
   covered = plan.buttons.sum(button => (F64(button.disc.diameter) / 200.0).powi(2) * math.pi)
   expect covered / (80.0 * 60.0 + 35.0 * 40.0) > 0.7
+}
+
+test "in any shape, no button goes elsewhere while there's room for it between two close walls" (
+  seed: u32,
+) {
+  var rng = random.new(seed)
+  shape = Silhouette.of_loops(List.filled_by(1 + rng.below(3), _ => {
+    List.filled_by(3 + rng.below(5), _ => samples.point(rng.below(90), rng.below(90)))
+  }))
+
+  plan = make(shape, jar_of("{3 + rng.below(5)},red,999\n12,red,99"), narrow_width: 2000)
+  for place in plain.passed_over(plan, plain.between_walls(shape, 18.0)) {
+    expect plain.is_broad(shape, place, 19.0)
+  }
 }

@@ -6,7 +6,6 @@ import ./curves { Vector, direction }
 import ./geometry { Length, Point }
 import ./layout
 import ./plain
-import ./plan { Plan }
 import ./samples { jar_of }
 import ./silhouette { Silhouette }
 
@@ -86,23 +85,13 @@ fn Limb.places(self) -> List<Vector> {
 
 fn fractions(steps: Int) -> List<F64> { List.filled_by(steps + 1, i => F64(i) / F64(steps)) }
 
-// The places that had room, when the narrow stage ended, for a button that it didn't take.
-fn passed_over(plan: Plan, places: [Vector]) -> List<Vector> {
-  picked = plan.buttons.filter(button => button.stage == :narrow).map(button => button.disc)
-  smallest = plan.stock.first_where(kind => {
-    picked.count(disc => disc.diameter == kind.diameter) < kind.count
-  }) else return []
-
-  places.filter(place => plain.has_room(plan.shape, picked, smallest.diameter, place))
-}
-
 type Diameter = Int where 3 <= it <= 22
 type Count = Int where 1 <= it <= 60
 type Rows = List<(Diameter, Count)> where 1 <= it.size <= 4
 
 fn check_picks_first(limb: Limb, rows: Str) {
   plan = layout.make(limb.shape(), jar_of(rows), narrow_width: 3000)
-  expect passed_over(plan, limb.places()) == []
+  expect plain.passed_over(plan, limb.places()) == []
 
   // Calling everything narrow would pass that too. A sharp shoulder is narrow, but not this far in.
   for button in plan.buttons {
