@@ -98,3 +98,43 @@ test "in any shape, no button goes elsewhere while there's room for it between t
     expect plain.is_broad(shape, place, 19.0)
   }
 }
+
+// Whether the only ear of this width counts as narrow, when no narrow width is given. The other ear
+// is too thin for any button, and the body's widest place is about 60 mm.
+fn is_narrow_by_default(ear: Int, rows: Str) -> Bool {
+  make(eared(ear, 1), jar_of(rows)).buttons.any(button => button.stage == :narrow)
+}
+
+test is_narrow_by_default {
+  // Five small buttons.
+  19, "4,red,50"                     => true
+  21, "4,red,50"                     => false
+  24, "5,red,50"                     => true
+  26, "5,red,50"                     => false
+
+  // Half of the widest place, if that's less.
+  29, "8,red,50"                     => true
+  33, "8,red,50"                     => false
+
+  // Small is the size at the middle of a row of the whole jar, and not that of the middle button.
+  21, "4,red,26\n4,tan,25\n5,red,40" => false
+  21, "4,red,49\n5,red,40"           => true
+}
+
+test "a narrow width that's given replaces the default, whether it's less or more" {
+  (ear, width, is_narrow) = each((15, 1400, false), (15, 1600, true), (35, 3600, true))
+  plan = make(eared(ear, 1), jar_of("4,red,50"), narrow_width: width)
+  expect plan.buttons.any(button => button.stage == :narrow) == is_narrow
+}
+
+test "an ear's walls get small buttons, and the edge gets none from the largest quarter" {
+  plan = make(eared(24, 1), jar_of("4,red,150\n6,red,200\n9,red,100\n14,red,30"))
+  for stage, largest in Map.of_pairs([(Stage.narrow, 600), (:edge, 900)]) {
+    on_walls = plan.buttons.filter(button => {
+      to_wall = plain.distance_to_wall(plan.shape, plain.place(button.disc.center))
+      button.stage == stage and to_wall < plain.radius(button.disc) + 0.1
+    })
+
+    expect on_walls.map(button => button.disc.diameter).max() == largest
+  }
+}
