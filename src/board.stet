@@ -28,6 +28,8 @@ pub type Board {
 }
 
 pub fn Board.new(shape: Silhouette, stock: [Kind]) -> Board {
+  claim result.spots.is_empty()
+
   half = F64(shape.edges.map(edge => max(edge.from.x, edge.from.y)).max() else 0) / 2.0
   square = Square { center: vec2(half, half), half }
   var walls = Obstacles.new(square)
@@ -91,7 +93,16 @@ fn size_along(supplies: [Supply], fraction: F64) -> Length? {
 
 fn Supply.row_length(self) -> F64 { F64(@left) * F64(@diameter) }
 
+// The earlier spots are all kept, and any that follow them are from this stage.
+pub spec fn only_adds(before: [Spot], after: [Spot], stage: Stage) -> Bool {
+  before.size <= after.size and every at, spot in after {
+    if at < before.size { spot == before[at] } else { spot.stage == stage }
+  }
+}
+
 pub fn Board.place(edit self, center: Vector, diameter: Length, stage: Stage) {
+  claim only_adds(old @spots, @spots, stage)
+
   at = @supplies.find_where(supply => supply.diameter == diameter)
     else panic("only a size that's left is placed")
   @supplies[at].left -= 1

@@ -1,5 +1,5 @@
 // Places along the outline and the holes, where a button can sit against the wall.
-import ./board { Board, room_for }
+import ./board { Board, only_adds, room_for }
 import ./curves { Vector }
 import ./geometry { Edge, Length }
 import ./plan { Stage }
@@ -78,8 +78,12 @@ fn steps_in(amount: F64, step: F64) -> Int {
 // Puts buttons against the wall at this station or beside it, until none that's left fits there.
 // `wanted` gives the size to try first, and smaller ones are tried if that doesn't fit.
 pub fn Border.occupy(self, edit board: Board, at: Size, stage: Stage, wanted: fn(Board) -> Length) {
+  claim only_adds(old board.spots, board.spots, stage)
+
   while board.smallest_left() is some(smallest)
       and seat(board, @stations[at], smallest) is not none {
+    invariant only_adds(old board.spots, board.spots, stage)
+
     (center, diameter) = @largest_seat(board, at, max(wanted(board), smallest))
       else panic("the smallest size fits here")
     board.place(center, diameter, stage)

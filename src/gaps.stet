@@ -4,7 +4,7 @@
 // center of a square puts a bound on the room anywhere in it, and splitting the square with the
 // highest bound closes in on the largest gap. New buttons only take room away, so the bounds stay
 // true, and one queue of squares serves for the whole job.
-import ./board { Board, room_for }
+import ./board { Board, only_adds, room_for }
 import ./curves { Vector }
 import ./geometry { Length }
 import ./obstacles { Nearest, Obstacles, Square }
@@ -35,8 +35,17 @@ pub fn Region.has(self, point: Vector) -> Bool { @is_near(point, 0.0) }
 
 // Goes on until no button that's left fits anywhere in the region.
 pub fn fill(edit board: Board, stage: Stage, region: Region = :everywhere) {
+  claim only_adds(old board.spots, board.spots, stage)
+
+  // It stops only when a search of this region, on the board as it's left, has found no gap.
+  claim last next_gap(_, searched, within) returned none
+    and identical(searched, board)
+    and identical(within, region)
+
   var queue = whole_board(board)
   while next_gap(edit queue, board, region) is some(gap) {
+    invariant only_adds(old board.spots, board.spots, stage)
+
     diameter = board.largest_left(gap.room) else panic("a gap fits the smallest button")
     board.place(settle(board, gap, diameter, region), diameter, stage)
   }

@@ -38,6 +38,15 @@ fn find_spots(shape: Silhouette, stock: [Kind], narrow_width: Length?) -> List<S
   claim before lining.line(_, _, _) { narrows.reserve returned _ }
   claim before gaps.fill(_, stage, _) { stage == :narrow or narrows.reserve returned _ }
 
+  // The spots are in the order that they took their buttons, and no stage cuts in on an earlier
+  // one.
+  claim every i in 0..result.size {
+    every j in 0..i { Int(result[j].stage) <= Int(result[i].stage) }
+  }
+
+  // Once it has begun, it ends with a search of the whole picture for gaps.
+  claim after lining.line returned _ { gaps.fill(_, :fill, :everywhere) returned _ }
+
   var board = Board.new(shape, stock)
   small = board.size_at(0.5) else return []
   edge_size = board.size_at(0.75) else return []

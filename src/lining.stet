@@ -1,16 +1,20 @@
 // Lines the outline and the holes with a row of buttons.
 import random
-import ./board { Board }
+import ./board { Board, only_adds }
 import ./border { Border }
 import ./geometry { Length }
 
 // Uses buttons over `largest` only when the others have run out, since they'd blur the shape.
 pub fn line(edit board: Board, border: Border, largest: Length) {
+  claim only_adds(old board.spots, board.spots, :edge)
+
   var rng = random.new(1)
 
   // Corners go first, since a row that runs into one seldom ends just there.
   var is_past_corner = true
   for at, station in border.stations {
+    invariant only_adds(old board.spots, board.spots, :edge)
+
     if is_past_corner {
       count = board.spots.size
       border.occupy(edit board, at, :edge, now => now.draw_size(largest, edit rng))
@@ -21,6 +25,8 @@ pub fn line(edit board: Board, border: Border, largest: Length) {
   }
 
   for at in 0..border.stations.size {
+    invariant only_adds(old board.spots, board.spots, :edge)
+
     border.occupy(edit board, at, :edge, now => now.draw_size(largest, edit rng))
   }
 }

@@ -4,7 +4,7 @@
 // takes in tapering tips, necks, and the strip between a hole and the edge, but not plain corners.
 // A corner that's shut in by narrow places, as at the tip of a square ear, is narrow too.
 import random
-import ./board { Board, room_for }
+import ./board { Board, only_adds, room_for }
 import ./border { Border, Station }
 import ./curves { Vector }
 import ./gaps { Region }
@@ -37,9 +37,19 @@ pub fn usual_width(board: Board, small: Length) -> F64 {
 // Lines the narrow parts and fills them, until they have no room for any button that's left. Their
 // walls only get buttons over `small` when the others have run out.
 pub fn reserve(edit board: Board, border: Border, narrow_width: F64, small: Length) {
+  claim only_adds(old board.spots, board.spots, :narrow)
+
+  // It always looks for narrow parts, and fills the whole region that it finds.
+  claim any find(_, _, width) returned _ { identical(width, narrow_width) }
+  claim after find returned some(found) {
+    any gaps.fill(_, _, filled) returned _ { identical(filled, found.region) }
+  }
+
   narrows = find(board, border, narrow_width) else return
   var rng = random.new(1)
   for site in thinnest_first(narrows.sites, board) {
+    invariant only_adds(old board.spots, board.spots, :narrow)
+
     border.occupy(edit board, site.station, :narrow, now => size_for(site, now, small, edit rng))
   }
 
