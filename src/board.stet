@@ -102,6 +102,7 @@ pub spec fn only_adds(before: [Spot], after: [Spot], stage: Stage) -> Bool {
 
 pub fn Board.place(edit self, center: Vector, diameter: Length, stage: Stage) {
   claim only_adds(old @spots, @spots, stage)
+  claim @spots.size == old @spots.size + 1 and @spots[old @spots.size].disc.diameter == diameter
 
   at = @supplies.find_where(supply => supply.diameter == diameter)
     else panic("only a size that's left is placed")

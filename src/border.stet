@@ -79,6 +79,7 @@ fn steps_in(amount: F64, step: F64) -> Int {
 // `wanted` gives the size to try first, and smaller ones are tried if that doesn't fit.
 pub fn Border.occupy(self, edit board: Board, at: Size, stage: Stage, wanted: fn(Board) -> Length) {
   claim only_adds(old board.spots, board.spots, stage)
+  claim if board.smallest_left() is some(smallest) { seat(board, @stations[at], smallest) is none }
 
   while board.smallest_left() is some(smallest)
       and seat(board, @stations[at], smallest) is not none {
