@@ -7,7 +7,7 @@ import ./jar { Kind }
 import ./lining
 import ./mixing
 import ./narrows
-import ./plan { Plan }
+import ./plan { Button, Plan }
 import ./silhouette { Silhouette }
 import ./tour
 
@@ -15,10 +15,21 @@ import ./tour
 pub fn make(shape: Silhouette, stock: [Kind], narrow_width: Length? = none) -> Plan {
   claim result.shape == shape and result.stock == stock
 
+  // The plan has each spot that was found once, at its size and in its place.
+  claim any find_spots returned found { is_permutation(result.buttons.map(spot_of), found) }
+
+  // Numbers go through the narrow parts, then the edge, then the filling.
+  claim every i in 0..result.buttons.size {
+    every j in 0..i { Int(result.buttons[j].stage) <= Int(result.buttons[i].stage) }
+  }
+
   spots = find_spots(shape, stock, narrow_width).sorted_by(gluing_order)
   kinds = mixing.choose_kinds(spots.map(spot => spot.disc), stock)
   var plan = Plan.new(shape, stock)
   for at, spot in spots {
+    invariant plan.shape == shape and plan.stock == stock
+    invariant plan.buttons.map(spot_of) == spots[..at]
+
     plan.glue(kinds[at], spot.disc.center, spot.stage) catch refusal {
       panic("the search proposed a button that breaks a rule: {refusal}")
     }
@@ -26,6 +37,8 @@ pub fn make(shape: Silhouette, stock: [Kind], narrow_width: Length? = none) -> P
 
   plan
 }
+
+spec fn spot_of(button: Button) -> Spot { Spot { disc: button.disc, stage: button.stage } }
 
 // Numbers go stage by stage, and the next one is usually close by. The edge's row is in order
 // already.

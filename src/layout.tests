@@ -2,7 +2,7 @@
 import math
 import random
 import ./plain
-import ./plan { Button, Stage }
+import ./plan { Stage }
 import ./samples { eared, jar_of }
 
 type EarWidth = Int where 3 <= it <= 25

@@ -9,8 +9,19 @@ import ./tour
 const partner_count = 12
 const trading_rounds = 6
 
+spec fn has_size(stock: [Kind], kind: Int, diameter: Int) -> Bool {
+  0 <= kind < stock.size and stock[kind].diameter == diameter
+}
+
+// Each disc has a kind of its own size.
+pub spec fn keeps_sizes(kinds: [Size], discs: [Disc], stock: [Kind]) -> Bool {
+  kinds.size == discs.size and every at, disc in discs { has_size(stock, kinds[at], disc.diameter) }
+}
+
 // Returns a position in `stock` for each disc. The stock has to have enough of each size.
 pub fn choose_kinds(discs: [Disc], stock: [Kind]) -> List<Size> {
+  claim keeps_sizes(result, discs, stock)
+
   order =
     List.filled_by(discs.size, at => Size(at)).sorted_by(at => tour.position(discs[at].center))
   by_size = order.group_by(at => discs[at].diameter)
@@ -18,15 +29,25 @@ pub fn choose_kinds(discs: [Disc], stock: [Kind]) -> List<Size> {
   colors =
     List.filled_by(stock.size, at => Size(first_with_color.get_or_insert(stock[at].color, at)))
 
+  prove every at in 0..discs.size { order.has(at) }
   kinds = deal(discs, order, portions(by_size, stock), colors)
   var totals = List.filled(stock.size, 0)
   for kind in kinds { totals[colors[kind]] += 1 }
 
   var mix = Mix { kinds, neighbors: neighbors_of(discs), colors, totals }
   for _ in 0..trading_rounds {
-    for _, places in by_size {
+    invariant keeps_sizes(mix.kinds, discs, stock)
+
+    for diameter, places in by_size {
+      invariant keeps_sizes(mix.kinds, discs, stock)
+
+      prove every place in places { place < discs.size and discs[place].diameter == diameter }
       for i, place in places {
+        invariant keeps_sizes(mix.kinds, discs, stock)
+
         for partner in places[i + 1..].first_items(partner_count) {
+          invariant keeps_sizes(mix.kinds, discs, stock)
+
           mix.trade_if_better(place, partner)
         }
       }
@@ -39,14 +60,26 @@ pub fn choose_kinds(discs: [Disc], stock: [Kind]) -> List<Size> {
 // How many of one kind are still to be dealt, and its share of the places of its size.
 data Portion { kind: Size, left: Int, share: F64 }
 
+spec fn are_by_size(portions: Map<Length, List<Portion>>, stock: [Kind]) -> Bool {
+  every diameter, choices in portions {
+    every portion in choices { has_size(stock, portion.kind, diameter) }
+  }
+}
+
 // Divides the places of each size among its colors, in the jar's proportions. Rounding the running
 // total keeps each portion within one of its exact share, and never above its stock.
 fn portions(by_size: Map<Length, List<Size>>, stock: [Kind]) -> Map<Length, List<Portion>> {
+  claim are_by_size(result, stock)
+
   var all = Map<Length, List<Portion>>()
   for diameter, places in by_size {
+    invariant are_by_size(all, stock)
+
     total = stock.sum(kind => if kind.diameter == diameter { Int(kind.count) } else { 0 })
     var counted = 0, given = 0
     for at, kind in stock {
+      invariant are_by_size(all, stock)
+
       if kind.diameter != diameter { continue }
       counted += kind.count
       due = counted.mul_div(places.size, total, :half_up) else panic("a placed size is in stock")
@@ -59,6 +92,10 @@ fn portions(by_size: Map<Length, List<Size>>, stock: [Kind]) -> Map<Length, List
   all
 }
 
+spec fn offers(portions: Map<Length, List<Portion>>, diameter: Length, kind: Int) -> Bool {
+  portions.get(diameter) is some(choices) and any portion in choices { portion.kind == kind }
+}
+
 // Walks the tour, and gives each place the color that has fallen furthest behind its share. So
 // every part of the picture gets its share of each color, even of a rare one.
 fn deal(
@@ -67,8 +104,22 @@ fn deal(
   take portions: Map<Length, List<Portion>>,
   colors: [Size],
 ) -> List<Size> {
+  claim result.size == discs.size
+  claim every place in order {
+    place < discs.size and offers(old portions, discs[place].diameter, result[place])
+  }
+
   var kinds = List.filled(discs.size, Size(0)), owed = List.filled(colors.size, 0.0)
-  for place in order {
+  for at, place in order {
+    invariant kinds.size == discs.size
+    invariant every done in order[..at] {
+      done < discs.size and offers(old portions, discs[done].diameter, kinds[done])
+    }
+
+    invariant every diameter, choices in portions {
+      every portion in choices { offers(old portions, diameter, portion.kind) }
+    }
+
     edit choices = portions.get(discs[place].diameter) else panic("every size has its portions")
     for portion in choices { owed[colors[portion.kind]] += portion.share }
     best = choices.find_max_by(portion => (portion.left > 0, owed[colors[portion.kind]]))
@@ -138,6 +189,9 @@ fn Mix.pair_sameness(self, a: Size, b: Size) -> F64 {
 }
 
 fn Mix.trade_if_better(edit self, a: Size, b: Size) {
+  claim @kinds == old @kinds
+    or @kinds == (old @kinds).with_item_at(a, old @kinds[b]).with_item_at(b, old @kinds[a])
+
   if @kinds[a] == @kinds[b] { return }
   before = @pair_sameness(a, b)
   @kinds.swap(a, b)
