@@ -76,17 +76,45 @@ fn ink_on(paint: Color) -> Str {
 
 fn name_of(kind: Kind) -> Text { "{in_mm(kind.diameter)} mm {kind.color}" }
 
+// The numbers of each kind's buttons.
+fn numbers_by_kind(plan: Plan) -> List<List<Int>> {
+  claim result.size == plan.stock.size
+
+  // Each button is listed once, in order, and only under its own kind.
+  claim every kind, numbers in result {
+    numbers == range_list(1, plan.buttons.size + 1).filter(n => plan.buttons[n - 1].kind == kind)
+  }
+
+  // A list is as long as its heading says.
+  claim every kind, numbers in result { numbers.size == plan.used(kind) }
+
+  var numbers = List.filled(plan.stock.size, List<Int>())
+  for at, button in plan.buttons {
+    invariant numbers.size == plan.stock.size
+    invariant every kind, listed in numbers {
+      listed == range_list(1, at + 1).filter(n => plan.buttons[n - 1].kind == kind)
+    }
+
+    invariant every kind, listed in numbers {
+      listed.size == plan.buttons[..at].count(each => each.kind == kind)
+    }
+
+    numbers[button.kind].push(at + 1)
+  }
+
+  numbers
+}
+
 // Lists the numbers of each kind that's used, in rows of `columns`. Also returns where it ends.
 fn key(plan: Plan, columns: Int, top: Int) -> (List<Html>, Int) {
-  var numbers = List.filled(plan.stock.size, List<Text>())
-  for at, button in plan.buttons { numbers[button.kind].push("{at + 1}") }
-
+  numbers = numbers_by_kind(plan)
   var entries = List<Html>(), column = 0, row_top = top, bottom = top
   for at, kind in plan.stock {
     if numbers[at].is_empty() { continue }
     if column == columns { (column, row_top) = (0, bottom) }
     heading = "{name_of(kind)}: use {plan.used(at)}, {plan.left[at]} left"
-    lines = wrapping.at_spaces(numbers[at].join(", "), characters_per_line, line => F64(line.size))
+    listed = numbers[at].map(number => "{number}").join(", ")
+    lines = wrapping.at_spaces(listed, characters_per_line, line => F64(line.size))
     entries.push(key_entry(kind.paint, heading, lines, column * column_width, row_top))
     bottom = max(bottom, row_top + (lines.size + 2) * line_height)
     column += 1

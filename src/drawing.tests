@@ -1,4 +1,7 @@
 import html
+import random
+import ./layout
+import ./path_data
 import ./samples { frame, point }
 
 fn sample_plan() -> Plan {
@@ -53,6 +56,101 @@ test "buttons are numbered in order, and the key lists the numbers of each kind 
     "12.25 mm <b> & navy: use 1, 0 left",
     "2",
   ]
+}
+
+// A button or an entry of the key, as someone reads it off the page.
+data Group {
+  x: F64,
+  y: F64,
+  radius: F64 = 0.0,
+  paint: Text = "",
+  texts: List<Text> = [],
+  depth: F64 = 0.0,
+}
+
+fn numbers_in(text: Str?) -> List<F64> {
+  path_data.numbers((text else "0").trim_chars(ascii_set("translate()"))) catch e { panic("{e}") }
+}
+
+fn groups_in(part: Str) -> List<Group> {
+  var groups = List<Group>()
+  for token in html.tokens(part) {
+    if token is :start(tag) and tag.get("transform") is some(moved) {
+      groups.push(Group { x: numbers_in(moved)[0], y: numbers_in(moved)[1] })
+    }
+
+    edit group = groups.last() else continue
+    match token {
+      :start(tag) if tag.name == "circle" and tag.get("fill") is some(paint) => {
+        group.radius = numbers_in(tag.get("r"))[0]
+        group.paint = paint
+      }
+      :start(tag) if tag.name == "text" => group.depth = numbers_in(tag.get("y"))[0]
+      :text(text) if not text.is_blank() => group.texts.push(text)
+      else => {}
+    }
+  }
+
+  groups
+}
+
+type Width = Int where 60 <= it <= 300
+
+fn mixed_plan(seed: u32, width: Width) -> Plan {
+  var rng = random.new(seed)
+  layout.make(samples.hare(width), samples.mixed_jar(edit rng))
+}
+
+test "a whole plan shows each button once, and its key names the same ones" (
+  seed: u32,
+  width: Width,
+) {
+  plan = mixed_plan(seed, width)
+  (picture, some(legend)) = svg(plan).cut_text(`<g id="key"`) else panic("there's a key")
+  buttons = groups_in(picture)
+  expect buttons.size == plan.buttons.size
+  for at, button in plan.buttons {
+    drawn = buttons[at]
+    expect (drawn.x, drawn.y)
+      == (F64(button.disc.center.x) / 100.0, F64(button.disc.center.y) / 100.0)
+    expect drawn.radius * 2.0 == F64(button.disc.diameter) / 100.0
+    expect drawn.paint == plan.stock[button.kind].paint.text()
+    expect drawn.texts[1] == "{at + 1}"
+  }
+
+  // What the key should say is worked out from the picture.
+  var expected = List<(Text, Text, Text)>()
+  for kind in plan.stock {
+    size = F64(kind.diameter) / 100.0
+    alike = buttons.filter(drawn => drawn.radius * 2.0 == size and drawn.paint == kind.paint.text())
+    if alike.is_empty() { continue }
+    heading = "{size} mm {kind.color}: use {alike.size}, {Int(kind.count) - alike.size} left"
+    expected.push((kind.paint.text(), heading, alike.map(drawn => drawn.texts[1]).join(", ")))
+  }
+
+  expect groups_in(legend).map(entry => (entry.paint, entry.texts[0], entry.texts[1..].join(" ")))
+    == expected
+}
+
+test "the key's entries are on the page, clear of the picture and of each other" (
+  seed: u32,
+  width: Width,
+) {
+  plan = mixed_plan(seed, width)
+  page = svg(plan)
+  box = numbers_in(page.cut_text(`viewBox="`).1?.cut('"').0)
+  picture_bottom = F64(plan.shape.edges.map(edge => edge.from.y).max() else 0) / 100.0
+  entries = groups_in(page.cut_text(`<g id="key"`).1 else "")
+  for at, entry in entries {
+    // A digit of the key is 1.6 mm wide, a line begins 9 mm in, and a heading is 3.5 mm tall.
+    right = entry.x + 9.0 + 1.6 * F64(entry.texts[1..].map(line => line.size).max() else 0)
+    expect right <= box[0] + box[2] and entry.y + entry.depth <= box[1] + box[3]
+    expect entry.y - 3.5 > picture_bottom
+    expect entry.depth >= 2.8 * F64(entry.texts.size - 1)
+    for later in entries[at + 1..] {
+      expect later.x >= right or later.y - 3.5 > entry.y + entry.depth
+    }
+  }
 }
 
 expect ink_on(colors.rgb(0, 0, 128)) == "white" and ink_on(colors.rgb(255, 255, 240)) == "black"

@@ -1,7 +1,11 @@
 // Shapes and jars for the tests, in whole millimeters.
+import random
 import ./geometry { Point }
 import ./jar { Kind }
+import ./outline
 import ./silhouette { Silhouette }
+
+const hare_drawing: Str = embed "../examples/hare.svg"
 
 pub fn point(x: Int, y: Int) -> Point { Point { x: x * 100, y: y * 100 } }
 
@@ -31,4 +35,22 @@ pub fn eared(first: Int, second: Int) -> Silhouette {
     (right, 40),
   ]))
   Silhouette.of_loops([ears + polygon([(80, 40), (80, 100), (0, 100), (0, 40)])])
+}
+
+// From one to five sizes, each in two colors or more, and in uneven amounts.
+pub fn mixed_jar(edit rng: random.Rng) -> List<Kind> {
+  colors = ["red", "navy", "gold", "tan", "teal", "pink"][..2 + rng.below(5)]
+  var rows = ""
+  for diameter in ["6", "8.5", "11.25", "15", "22"][..1 + rng.below(5)] {
+    for at, color in colors {
+      if at < 2 or rng.below(4) > 0 { rows.add("{diameter},{color},{1 + rng.below(60)}\n") }
+    }
+  }
+
+  jar_of(rows)
+}
+
+// A silhouette with no straight walls, a hole and several narrow parts.
+pub fn hare(width: Int) -> Silhouette {
+  outline.parse(hare_drawing, width * 100) catch e { panic("{e.message}") }
 }
