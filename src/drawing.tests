@@ -1,8 +1,6 @@
 import html
-import random
-import ./layout
 import ./path_data
-import ./samples { frame, point }
+import ./samples { HareWidth, frame, mixed_plan, point }
 
 fn sample_plan() -> Plan {
   stock = jar.parse("diameter,color,count,paint\n10,red,3,\n12.25,<b> & navy,1,navy\n30,tan,4,")
@@ -94,16 +92,9 @@ fn groups_in(part: Str) -> List<Group> {
   groups
 }
 
-type Width = Int where 60 <= it <= 300
-
-fn mixed_plan(seed: u32, width: Width) -> Plan {
-  var rng = random.new(seed)
-  layout.make(samples.hare(width), samples.mixed_jar(edit rng))
-}
-
 test "a whole plan shows each button once, and its key names the same ones" (
   seed: u32,
-  width: Width,
+  width: HareWidth,
 ) {
   plan = mixed_plan(seed, width)
   (picture, some(legend)) = svg(plan).cut_text(`<g id="key"`) else panic("there's a key")
@@ -134,7 +125,7 @@ test "a whole plan shows each button once, and its key names the same ones" (
 
 test "the key's entries are on the page, clear of the picture and of each other" (
   seed: u32,
-  width: Width,
+  width: HareWidth,
 ) {
   plan = mixed_plan(seed, width)
   page = svg(plan)

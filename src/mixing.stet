@@ -169,6 +169,9 @@ type Mix {
 
 fn Mix.color_at(self, place: Size) -> Size { @colors[@kinds[place]] }
 
+// Whether its neighbors come to less than one button that touches it.
+fn Mix.is_alone(self, place: Size) -> Bool { @neighbors[place].sum(other => other.closeness) < 1.0 }
+
 // How closely a place is surrounded by its own color.
 fn Mix.sameness(self, place: Size) -> F64 {
   color = @color_at(place)
@@ -193,6 +196,9 @@ fn Mix.trade_if_better(edit self, a: Size, b: Size) {
     or @kinds == (old @kinds).with_item_at(a, old @kinds[b]).with_item_at(b, old @kinds[a])
 
   if @kinds[a] == @kinds[b] { return }
+
+  // Any color does well where nothing is near, so such places would collect the hardest to place.
+  if @is_alone(a) or @is_alone(b) { return }
   before = @pair_sameness(a, b)
   @kinds.swap(a, b)
   if @pair_sameness(a, b) >= before { @kinds.swap(a, b) }

@@ -93,3 +93,5 @@ pub fn is_broad(shape: Silhouette, point: Vector, width: F64) -> Bool {
 
   false
 }
+
+pub fn gap_between(a: Disc, b: Disc) -> F64 { distance_to_rim(a, place(b.center)) - radius(b) }

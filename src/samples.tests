@@ -2,7 +2,9 @@
 import random
 import ./geometry { Point }
 import ./jar { Kind }
+import ./layout
 import ./outline
+import ./plan { Plan }
 import ./silhouette { Silhouette }
 
 const hare_drawing: Str = embed "../examples/hare.svg"
@@ -38,7 +40,7 @@ pub fn eared(first: Int, second: Int) -> Silhouette {
 }
 
 // From one to five sizes, each in two colors or more, and in uneven amounts.
-pub fn mixed_jar(edit rng: random.Rng) -> List<Kind> {
+fn mixed_jar(edit rng: random.Rng) -> List<Kind> {
   colors = ["red", "navy", "gold", "tan", "teal", "pink"][..2 + rng.below(5)]
   var rows = ""
   for diameter in ["6", "8.5", "11.25", "15", "22"][..1 + rng.below(5)] {
@@ -53,4 +55,11 @@ pub fn mixed_jar(edit rng: random.Rng) -> List<Kind> {
 // A silhouette with no straight walls, a hole and several narrow parts.
 pub fn hare(width: Int) -> Silhouette {
   outline.parse(hare_drawing, width * 100) catch e { panic("{e.message}") }
+}
+
+pub type HareWidth = Int where 60 <= it <= 300
+
+pub fn mixed_plan(seed: u32, width: HareWidth) -> Plan {
+  var rng = random.new(seed)
+  layout.make(hare(width), mixed_jar(edit rng))
 }

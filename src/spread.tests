@@ -1,0 +1,103 @@
+// Tries "the colors are spread evenly" on whole plans, from jars of mixed sizes and colors.
+import ./geometry { Disc }
+import ./layout
+import ./plain
+import ./plan { Plan }
+import ./samples { HareWidth, hare, jar_of, mixed_plan }
+
+// `chances` has each color's share of the jar's buttons of this size. Colors are judged against
+// those, since one that only comes in a small size has to go where the small buttons go.
+data Seen { disc: Disc, color: Size, chances: List<F64> }
+
+fn seen_in(plan: Plan) -> List<Seen> {
+  colors = Set.of(plan.stock.map(kind => kind.color)).keys()
+  plan.buttons.map(button => {
+    same_size = plan.stock.filter(kind => kind.diameter == button.disc.diameter)
+    total = same_size.sum(kind => F64(kind.count))
+    Seen {
+      disc: button.disc,
+      color: colors.find(plan.stock[button.kind].color) else panic("it's in the jar"),
+      chances: colors.map(color => {
+        same_size.sum(kind => if kind.color == color { F64(kind.count) / total } else { 0.0 })
+      }),
+    }
+  })
+}
+
+// The worst in any neighborhood, for any color. `error` is how far its count among 30 buttons is
+// from its share of them. `missing` is its share of a patch that has none of it.
+data Unevenness { error: F64 = 0.0, missing: F64 = 0.0 }
+
+fn unevenness(plan: Plan) -> Unevenness {
+  all = seen_in(plan)
+  var worst = Unevenness {}
+  for middle in all {
+    center = middle.disc.center
+    var near = List.filled_by(all.size, at => at)
+    near.sort_by_int(at => {
+      (x, y) = (all[at].disc.center.x - center.x, all[at].disc.center.y - center.y)
+      x * x + y * y
+    })
+
+    for color in 0..middle.chances.size {
+      error =
+        near.first_items(30).sum(at => F64(Int(all[at].color == color)) - all[at].chances[color])
+      patch = near[..near.find_where(at => all[at].color == color) else near.size]
+      worst.error = max(worst.error, error.abs())
+      worst.missing = max(worst.missing, patch.sum(at => all[at].chances[color]))
+    }
+  }
+
+  worst
+}
+
+test "each size is used in the jar's proportions of color" (seed: u32, width: HareWidth) {
+  plan = mixed_plan(seed, width)
+  all = seen_in(plan)
+  for _, same_size in all.group_by(seen => seen.disc.diameter) {
+    for color, chance in same_size[0].chances {
+      expect (
+        F64(same_size.count(seen => seen.color == color)) - chance * F64(same_size.size)
+      ).abs() < 1.0
+    }
+  }
+}
+
+// The worst of 2,000 such plans had an error of 7.4, and 5.4 missing.
+test "every neighborhood has about its share of every color" (seed: u32, width: HareWidth) {
+  worst = unevenness(mixed_plan(seed, width))
+  expect worst.error < 8.5 and worst.missing < 6.5
+}
+
+// Trading once left the sparse middle of these pictures with hardly any of one color.
+test "no color is herded to the buttons that stand alone" {
+  (width, rows) = each(
+    (
+      250,
+      "6,red,48 6,navy,54 8.5,red,46 8.5,navy,9 11.25,red,25 11.25,navy,9 15,red,34 15,navy,22",
+    ),
+    (
+      282,
+      "6,red,56 6,navy,5 6,gold,12 8.5,red,39 8.5,navy,17 8.5,gold,17 11.25,red,59 11.25,navy,25 11.25,gold,15",
+    ),
+  )
+  worst = unevenness(layout.make(hare(width), jar_of(rows.replace(" ", "\n"))))
+  expect worst.error < 6.0 and worst.missing < 4.0
+}
+
+test "buttons of one color touch far less often than by chance" (seed: u32, width: HareWidth) {
+  all = seen_in(mixed_plan(seed, width))
+  var touching = 0.0, alike = 0.0, by_chance = 0.0
+  for at, a in all {
+    for b in all[..at] {
+      if plain.gap_between(a.disc, b.disc) > 1.0 { continue }
+      touching += 1.0
+      if a.color == b.color { alike += 1.0 }
+      for color, chance in a.chances { by_chance += chance * b.chances[color] }
+    }
+  }
+
+  // Touching buttons form triangles, so a color that's over a third of them can't avoid itself.
+  commonest = all.group_by(seen => seen.color).map((_, same) => same.size).max() else 0
+  if commonest * 3 <= all.size and touching >= 100.0 { expect alike < by_chance / 2.0 }
+}
