@@ -31,7 +31,8 @@ The spec is a short brief. These are the readings that were chosen, and the owne
 - Thinner places pick before wider ones, and places that the same sizes fit take turns.
 - The edge is lined corners first, from the smaller three quarters of that row while they last. Holes
   are lined too.
-- Numbers go through the narrow parts, then the edge, then the filling.
+- Numbers go through the narrow parts, then the edge, then the filling. The edge's go corners first, and
+  then along each wall. In the other two, the next number is usually on one of the nearest buttons.
 - The same inputs always give the same plan.
 - Lengths have at most two decimal places, and go up to 100 m, as does the silhouette's height.
 - Rows of the same size and color are added up. A color's name ignores case, and has one paint.

@@ -23,6 +23,16 @@ pub fn make(shape: Silhouette, stock: [Kind], narrow_width: Length? = none) -> P
     every j in 0..i { Int(result.buttons[j].stage) <= Int(result.buttons[i].stage) }
   }
 
+  // Within the narrow parts, and within the filling, they follow the tour.
+  claim every i in 0..result.buttons.size {
+    every j in 0..i {
+      (earlier, later) = (result.buttons[j], result.buttons[i])
+      if earlier.stage == later.stage and later.stage != :edge {
+        tour.position(earlier.disc.center) <= tour.position(later.disc.center)
+      }
+    }
+  }
+
   spots = find_spots(shape, stock, narrow_width).sorted_by(gluing_order)
   kinds = mixing.choose_kinds(spots.map(spot => spot.disc), stock)
   var plan = Plan.new(shape, stock)

@@ -3,7 +3,7 @@ import math
 import random
 import ./plain
 import ./plan { Stage }
-import ./samples { eared, jar_of }
+import ./samples { HareWidth, eared, jar_of, mixed_plan }
 
 type EarWidth = Int where 3 <= it <= 25
 type Diameter = Int where 6 <= it <= 22
@@ -137,4 +137,33 @@ test "an ear's walls get small buttons, and the edge gets none from the largest 
 
     expect on_walls.map(button => button.disc.diameter).max() == largest
   }
+}
+
+// By chance, hardly any would be. The worst of 600 such plans had three quarters.
+test "within a stage, the next number is usually one of the nearest buttons" (
+  seed: u32,
+  width: HareWidth,
+) {
+  for _, buttons in mixed_plan(seed, width).buttons.group_by(button => Int(button.stage)) {
+    if buttons.size < 25 { continue }
+    var near = 0
+    for at, button in buttons[..buttons.size - 1] {
+      step = plain.gap_between(button.disc, buttons[at + 1].disc)
+      if buttons.count(other => plain.gap_between(button.disc, other.disc) < step) <= 6 {
+        near += 1
+      }
+    }
+
+    expect near * 10 >= buttons.size * 6
+  }
+}
+
+test "the edge is numbered corners first, and then along the outline" {
+  plan = make(Silhouette.of_loops([samples.rectangle(0, 0, 41, 41)]), jar_of("10,red,12"))
+
+  // Each is given by its column and row.
+  expect plan.buttons
+      .map(button => "{button.disc.center.x / 1000}{button.disc.center.y / 1000}")
+      .join(" ")
+    == "00 30 33 03 10 20 31 32 23 13 02 01"
 }
