@@ -34,3 +34,34 @@ test refusal {
   "10,red,1,\n12,red,1,blue"      => "red is given a second paint, on line 3"
   "10,red,4294967295,\n10,red,1," => "there are too many red buttons to count, on line 3"
 }
+
+// With so few sizes and spellings, many rows are of the same kind.
+table Spelling | written: Str | color: Str {
+  red          | "red"        | "red"
+  shouted      | " RED "      | "red"
+  navy         | "Navy"       | "navy"
+  tan          | "tan"        | "tan"
+}
+
+table Width | written: Str | diameter: Int {
+  large     | "20"         | 2000
+  small     | "9.5"        | 950
+  padded    | "9.50"       | 950
+  nearly    | "9.51"       | 951
+}
+
+test "each size and color is listed once, with all that its rows add up to" (
+  rows: List<(Width, Spelling, u8)>,
+) {
+  var text = "diameter,color,count\n1,gold,1\n", had = Map<(Int, Text), Int>()
+  had[(100, "gold")] = 1
+  for (width, spelling, count) in rows {
+    text.add("{width.written},{spelling.written},{count}\n")
+    had.get_or_insert((width.diameter, spelling.color), 0) += count
+  }
+
+  kinds = parse(text)
+  expect kinds.size == had.size
+  expect Map.of(kinds, kind => ((Int(kind.diameter), kind.color.lower_ascii()), Int(kind.count)))
+    == had
+}

@@ -12,6 +12,20 @@ const bare_cover = 0.6
 pub fn text(plan: Plan) -> Text { "{counts(plan)}\n{verdict(plan)}" }
 
 fn counts(plan: Plan) -> Text {
+  unicode.format_table(count_rows(plan), [:right, :left, :right, :right, :right])
+}
+
+// A heading, a row for each kind, and the totals.
+fn count_rows(plan: Plan) -> List<List<Text>> {
+  claim result.size == plan.stock.size + 2
+
+  // "Used" is what the picture shows, and "left" is the rest of what she had.
+  claim every at, kind in plan.stock {
+    shown = plan.buttons.count(button => button.kind == at)
+    result[at + 1]
+      == [in_mm(kind.diameter), kind.color, "{kind.count}", "{shown}", "{kind.count - shown}"]
+  }
+
   var rows: List<List<Text>> = [["mm", "color", "had", "used", "left"]]
   for at, kind in plan.stock {
     rows.push([
@@ -25,7 +39,7 @@ fn counts(plan: Plan) -> Text {
 
   had = plan.stock.sum(kind => Int(kind.count))
   rows.push(["", "total", "{had}", "{plan.buttons.size}", "{plan.left.sum(count => Int(count))}"])
-  unicode.format_table(rows, [:right, :left, :right, :right, :right])
+  rows
 }
 
 fn verdict(plan: Plan) -> Text {
