@@ -69,6 +69,26 @@ test "in any shape, no button stays in the jar while there's a gap for it" (
   }
 }
 
+// A larger hare empties most of these jars, and then there's nothing to check.
+type SmallHare = Int where 60 <= it <= 150
+
+test "in a curved shape, no button stays in a mixed jar while there's a gap for it" (
+  seed: u32,
+  width: SmallHare,
+) {
+  plan = mixed_plan(seed, width)
+  smallest = plan.left.find_where(count => count > 0) else return
+  for y in 0..=width * 13 / 10 {
+    // Buttons that are further from this row can't be in the way.
+    near =
+      plan.buttons.map(button => button.disc).filter(disc => (disc.center.y - y * 100).abs() < 2500)
+    for x in 0..=width {
+      here = plain.place(samples.point(x, y))
+      expect not plain.has_room(plan.shape, near, plan.stock[smallest].diameter, here)
+    }
+  }
+}
+
 test "the ears get the only small buttons, though the body has gaps that they'd fit" {
   plan = make(eared(9, 9), jar_of("8,red,8\n18,blue,99"))
   small = plan.buttons.filter(button => button.disc.diameter == 800)

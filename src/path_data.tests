@@ -15,6 +15,7 @@ test traced {
   "M0 0 C0 40 40 40 40 0 s40-40 40 0" => "20,30 40,0 60,-30 80,0"
   "M0 0 Q20 40 40 0 t40 0"            => "20,20 40,0 60,-20 80,0"
   "M0 0 Q20 40 40 0 S80 0 80 0"       => "20,20 40,0 60,0 80,0"
+  "M0 0 A0 50 0 0 1 60 0"             => "30,0 60,0"
 }
 
 fn arc_middle(text: Str) -> Text { shown(parse(text)[0][7].to) }
