@@ -83,8 +83,6 @@ pub fn Border.occupy(self, edit board: Board, at: Size, stage: Stage, wanted: fn
 
   while board.smallest_left() is some(smallest)
       and seat(board, @stations[at], smallest) is not none {
-    invariant only_adds(old board.spots, board.spots, stage)
-
     (center, diameter) = @largest_seat(board, at, max(wanted(board), smallest))
       else panic("the smallest size fits here")
     board.place(center, diameter, stage)

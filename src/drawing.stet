@@ -90,7 +90,6 @@ fn numbers_by_kind(plan: Plan) -> List<List<Int>> {
 
   var numbers = List.filled(plan.stock.size, List<Int>())
   for at, button in plan.buttons {
-    invariant numbers.size == plan.stock.size
     invariant every kind, listed in numbers {
       listed == range_list(1, at + 1).filter(n => plan.buttons[n - 1].kind == kind)
     }

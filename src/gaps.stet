@@ -44,8 +44,6 @@ pub fn fill(edit board: Board, stage: Stage, region: Region = :everywhere) {
 
   var queue = whole_board(board)
   while next_gap(edit queue, board, region) is some(gap) {
-    invariant only_adds(old board.spots, board.spots, stage)
-
     diameter = board.largest_left(gap.room) else panic("a gap fits the smallest button")
     board.place(settle(board, gap, diameter, region), diameter, stage)
   }

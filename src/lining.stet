@@ -13,8 +13,6 @@ pub fn line(edit board: Board, border: Border, largest: Length) {
   // Corners go first, since a row that runs into one seldom ends just there.
   var is_past_corner = true
   for at, station in border.stations {
-    invariant only_adds(old board.spots, board.spots, :edge)
-
     if is_past_corner {
       count = board.spots.size
       border.occupy(edit board, at, :edge, now => now.draw_size(largest, edit rng))
@@ -25,8 +23,6 @@ pub fn line(edit board: Board, border: Border, largest: Length) {
   }
 
   for at in 0..border.stations.size {
-    invariant only_adds(old board.spots, board.spots, :edge)
-
     border.occupy(edit board, at, :edge, now => now.draw_size(largest, edit rng))
   }
 }

@@ -29,25 +29,16 @@ pub fn choose_kinds(discs: [Disc], stock: [Kind]) -> List<Size> {
   colors =
     List.filled_by(stock.size, at => Size(first_with_color.get_or_insert(stock[at].color, at)))
 
-  prove every at in 0..discs.size { order.has(at) }
   kinds = deal(discs, order, portions(by_size, stock), colors)
   var totals = List.filled(stock.size, 0)
   for kind in kinds { totals[colors[kind]] += 1 }
 
   var mix = Mix { kinds, neighbors: neighbors_of(discs), colors, totals }
   for _ in 0..trading_rounds {
-    invariant keeps_sizes(mix.kinds, discs, stock)
-
     for diameter, places in by_size {
-      invariant keeps_sizes(mix.kinds, discs, stock)
-
       prove every place in places { place < discs.size and discs[place].diameter == diameter }
       for i, place in places {
-        invariant keeps_sizes(mix.kinds, discs, stock)
-
         for partner in places[i + 1..].first_items(partner_count) {
-          invariant keeps_sizes(mix.kinds, discs, stock)
-
           mix.trade_if_better(place, partner)
         }
       }
@@ -73,13 +64,9 @@ fn portions(by_size: Map<Length, List<Size>>, stock: [Kind]) -> Map<Length, List
 
   var all = Map<Length, List<Portion>>()
   for diameter, places in by_size {
-    invariant are_by_size(all, stock)
-
     total = stock.sum(kind => if kind.diameter == diameter { Int(kind.count) } else { 0 })
     var counted = 0, given = 0
     for at, kind in stock {
-      invariant are_by_size(all, stock)
-
       if kind.diameter != diameter { continue }
       counted += kind.count
       due = counted.mul_div(places.size, total, :half_up) else panic("a placed size is in stock")
@@ -111,13 +98,8 @@ fn deal(
 
   var kinds = List.filled(discs.size, Size(0)), owed = List.filled(colors.size, 0.0)
   for at, place in order {
-    invariant kinds.size == discs.size
     invariant every done in order[..at] {
       done < discs.size and offers(old portions, discs[done].diameter, kinds[done])
-    }
-
-    invariant every diameter, choices in portions {
-      every portion in choices { offers(old portions, diameter, portion.kind) }
     }
 
     edit choices = portions.get(discs[place].diameter) else panic("every size has its portions")

@@ -48,8 +48,6 @@ pub fn reserve(edit board: Board, border: Border, narrow_width: F64, small: Leng
   narrows = find(board, border, narrow_width) else return
   var rng = random.new(1)
   for site in thinnest_first(narrows.sites, board) {
-    invariant only_adds(old board.spots, board.spots, :narrow)
-
     border.occupy(edit board, site.station, :narrow, now => size_for(site, now, small, edit rng))
   }
 

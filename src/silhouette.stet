@@ -10,8 +10,6 @@ pub type Silhouette { pub readonly edges: List<Edge> }
 pub fn Silhouette.of_loops(loops: [List<Point>]) -> Silhouette {
   var edges = List<Edge>()
   for corners in loops {
-    invariant every corner: Point { surplus(edges, corner) == 0 }
-
     for at, from in corners {
       // The loop so far is open from its first corner to this one.
       invariant every corner: Point {
@@ -57,7 +55,6 @@ pub spec fn lies_within(disc: Disc, shape: Silhouette) -> Bool {
 pub fn Silhouette.holds(self, disc: Disc) -> Bool {
   claim result == lies_within(disc, self)
 
-  prove covers(disc, disc.center)
   prove every point: Point {
     if covers(disc, point) and (every edge in @edges { stays_off(disc, edge) }) {
       is_inside(point, self) == is_inside(disc.center, self)
@@ -75,6 +72,8 @@ proof fn is_on_one_side(disc: Disc, point: Point, shape: Silhouette) {
   claim is_inside(point, shape) == is_inside(disc.center, shape)
 
   crossings_pair_up(disc, point, shape.edges)
+
+  // The loops are closed, so as many edges start in the strip as end there.
   prove shape.edges
       .map(edge => edge.from)
       .count(corner => is_between_rays(corner, disc.center, point))

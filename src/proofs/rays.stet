@@ -43,9 +43,9 @@ proof fn step_upright(disc: Disc, point: Point, turn: Point, edge: Edge) {
     // The edge passes above both points, or below both.
     at = Fraction { part: (point.x - edge.from.x).abs(), whole: (edge.to.x - edge.from.x).abs() }
     misses_box(disc, point, edge, at)
+
+    // That fraction is where the edge is straight above or below them.
     prove x_from(point, edge, at) == 0
-    prove y_from(point, edge, at) == drop_to(point, edge)
-    prove y_from(disc.center, edge, at) == drop_to(turn, edge)
   }
 }
 
@@ -68,8 +68,6 @@ proof fn ray_meets_by_ends(point: Point, edge: Edge) {
   }
 
   ray_meets_by_side(point, edge)
-  prove side_of(point, edge)
-    == (from.x - point.x) * (to.y - point.y) - (from.y - point.y) * (to.x - point.x)
 }
 
 spec fn is_between(n: Int, a: Int, b: Int) -> Bool { a <= n <= b or b <= n <= a }
@@ -82,13 +80,9 @@ proof fn misses_box(disc: Disc, point: Point, edge: Edge, at: Fraction) {
     or not is_between(0, x_from(disc.center, edge, at), x_from(point, edge, at))
     or not is_between(0, y_from(disc.center, edge, at), y_from(point, edge, at))
 
-  prove misses_point(disc, edge, at)
-
   (x, y) = (x_from(disc.center, edge, at), y_from(disc.center, edge, at))
   (run, rise) = (point.x - disc.center.x, point.y - disc.center.y)
   prove x_from(point, edge, at) == x - at.whole * run
-  prove y_from(point, edge, at) == y - at.whole * rise
-  prove 4 * (squared(x) + squared(y)) >= squared(disc.diameter) * at.whole * at.whole
   box_is_covered(x, y, run, rise, squared(disc.diameter), at.whole)
 }
 
@@ -101,6 +95,5 @@ proof fn box_is_covered(x: Int, y: Int, run: Int, rise: Int, limit: Int, whole: 
   if whole > 0 and is_between(x, 0, whole * run) and is_between(y, 0, whole * rise) {
     prove squared(x) <= squared(whole * run)
     prove squared(y) <= squared(whole * rise)
-    mul_monotonic(4 * (squared(run) + squared(rise)) + 1, limit, whole * whole)
   }
 }
