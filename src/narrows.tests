@@ -30,6 +30,16 @@ test "a tapering tip gets the smallest button, as far in as it goes" {
   expect first.diameter == 600 and first.center.x < 2000
 }
 
+// Whether a wedge on the end of a broad bar is narrow. It's 100 mm long, and twice `flare` wide.
+fn is_wedge_narrow(flare: Int) -> Bool {
+  (top, bottom) = (100 - flare, 100 + flare)
+  bar = polygon([(0, 100), (100, top), (200, top), (200, bottom), (100, bottom)])
+  not reserved(Silhouette.of_loops([bar]), "4,red,50").is_empty()
+}
+
+// These walls are 57 and 63 degrees apart, and the limit is 60.
+expect is_wedge_narrow(54) and not is_wedge_narrow(61)
+
 test "a square's corners and a large round shape aren't narrow" {
   expect reserved(Silhouette.of_loops([rectangle(0, 0, 60, 60)]), "4,red,50").is_empty()
   expect reserved(outline.parse("<svg><circle r='1'/></svg>", 6000), "4,red,50").is_empty()
