@@ -31,24 +31,42 @@ It exits with 1 for a mistake in the outline or the jar, 2 for a wrong option or
 read, and 3 if the output couldn't be written.
 
 ## How sure it is
+The proofs are about runs that finish. Nothing proves that the search ends, or that it never panics.
 
 **Checked on every run, by checks that are proved.** The search proposes each button, and the plan
 takes it only if these stay true. Otherwise the program stops, and saves nothing.
 
 - No two buttons overlap.
-- No button crosses the outline or a hole's edge, as those are cut into short straight pieces.
+- Every point under a button, to a hundredth of a millimeter, is inside the silhouette, and no part of
+  the outline or of a hole's edge is under it. That's the outline once it's cut into short straight
+  pieces. Inside is defined apart from the code: a ray from the point meets those an odd number of times.
 - For every size and color, the used and leftover buttons add up to the stock.
 
-Each button's center is also checked to be inside the silhouette, but telling inside from outside is
-only tested.
+The checks are also proved to accept every button that's in stock and has room.
 
-**Proved.** The stage for narrow parts finishes before the edge or the interior takes any button.
+**Proved.**
 
-**Only tested.**
+| What's proved | Where the proof stops |
+|-|-|
+| The narrow parts pick before the edge or the interior takes any button, and no later stage changes their picks. Their stage fills the region that it found, until a search of it finds no gap. | That the region is the narrow parts, and that the search misses no gap, are only tested. |
+| Once the edge is lined, the whole picture is filled until a search finds no gap. | It's the same search. |
+| The plan has each place that was found once, with a button of the size that it was found for. | Which color it gets is only tested. |
+| Numbers go through the narrow parts, then the edge, then the filling. In the first and the last, they follow a fixed tour of the page. | That the tour keeps to nearby buttons, and the order along the edge, are only tested. |
+| The key's list for a size and color has just the numbers of those buttons, in order. | Writing the lists on the page is only tested. |
+| The printed list has a row for each size and color, with what you had, how many the plan uses, and the rest. | Its totals, its layout and how a size is written are only tested. |
 
-- The search never proposes a button that those checks refuse.
-- Narrow parts are found, and are left with no room for any button that went elsewhere.
+**Only tested.** Most of these are tried on generated shapes or jars, against slow, plain measurements.
+
+- The search never proposes a button that the checks refuse.
+- Narrow parts are found, and are left with no room for any button that went elsewhere. That's tried
+  on straight, bent, tapering and slanted limbs, and on tangled shapes. Fixed cases try the default
+  narrow width.
 - No leftover button fits a remaining gap.
-- The colors are spread evenly.
+- The colors are spread evenly, in whole plans from jars of mixed sizes and colors. Among any button's
+  nearest 30, each color has to be within 8.5 buttons of its share.
 - The outline and the jar are read correctly, and the straight pieces follow the curves.
 - The SVG and the printed list show the plan as it is.
+
+`stet prove` checks the proofs, and `stet test --scripts` runs the tests. One of its scripts runs the
+command at the top of this page, and checks each rule in NOTES.md on the saved plan, against the
+hare's true curves. Another packs a wreath of over 10,000 buttons.
