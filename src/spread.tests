@@ -101,3 +101,14 @@ test "buttons of one color touch far less often than by chance" (seed: u32, widt
   commonest = all.group_by(seen => seen.color).map((_, same) => same.size).max() else 0
   if commonest * 3 <= all.size and touching >= 100.0 { expect alike < by_chance / 2.0 }
 }
+
+test "a jar that's half red and half navy in every size makes a picture that's half of each" {
+  rows = List.filled_by(170, i => {
+    size = geometry.in_mm(800 + 10 * i)
+    "{size},red,2\n{size},navy,2"
+  })
+
+  plan = layout.make(hare(150), jar_of(rows.join("\n")))
+  red = plan.buttons.count(button => plan.stock[button.kind].color == "red")
+  expect (2 * red - plan.buttons.size).abs() <= 1
+}
