@@ -1,4 +1,5 @@
 import colors
+import random
 import ./samples { jar_of, point }
 
 // Buttons of 10 mm that touch, in rows of `side`.
@@ -65,5 +66,31 @@ test "a color is kept apart from itself in other sizes" {
   for at, kind in kinds {
     expect stock[kind].diameter == row[at].diameter
     expect at == 0 or stock[kind].color != stock[kinds[at - 1]].color
+  }
+}
+
+// Few places go to each size, so nearly every share has to be rounded. The sizes' colors are in
+// similar amounts, as they are when buttons are bought in mixed bags.
+test "over all sizes, each color is used within two buttons of its share" (seed: u32) {
+  var rng = random.new(seed), stock = List<Kind>(), discs = List<Disc>()
+  bag = List.filled_by(2 + rng.below(7), _ => 1 + rng.below(9))
+  var shares = List.filled(bag.size, 0.0)
+  for row in 0..1 + rng.below(60) {
+    diameter = 500 + row
+    counts = bag.map(count => count + rng.below(2))
+    places = 1 + rng.below(bag.size)
+    for column in 0..places {
+      discs.push(Disc { center: point(column * 6, row * 6), diameter })
+    }
+
+    for color, count in counts {
+      stock.push(Kind { diameter, color: "{color}", paint: colors.rgb(0, 0, 0), count: u32(count) })
+      shares[color] += F64(count * places) / F64(counts.sum())
+    }
+  }
+
+  kinds = choose_kinds(discs, stock)
+  for color, share in shares {
+    expect (F64(kinds.count(kind => stock[kind].color == "{color}")) - share).abs() < 2.0
   }
 }
