@@ -29,7 +29,7 @@ pub fn choose_kinds(discs: [Disc], stock: [Kind]) -> List<Size> {
   colors =
     List.filled_by(stock.size, at => Size(first_with_color.get_or_insert(stock[at].color, at)))
 
-  kinds = deal(discs, order, portions(by_size, stock), colors)
+  kinds = deal(discs, order, portions(by_size, stock, colors), colors)
   var totals = List.filled(stock.size, 0)
   for kind in kinds { totals[colors[kind]] += 1 }
 
@@ -57,26 +57,46 @@ spec fn are_by_size(portions: Map<Length, List<Portion>>, stock: [Kind]) -> Bool
   }
 }
 
-// Divides the places of each size among its colors, in the jar's proportions. Rounding the running
-// total keeps each portion within one of its exact share, and never above its stock.
-fn portions(by_size: Map<Length, List<Size>>, stock: [Kind]) -> Map<Length, List<Portion>> {
+// Divides the places of each size among its colors, in the jar's proportions.
+fn portions(
+  by_size: Map<Length, List<Size>>,
+  stock: [Kind],
+  colors: [Size],
+) -> Map<Length, List<Portion>> {
   claim are_by_size(result, stock)
 
-  var all = Map<Length, List<Portion>>()
+  var all = Map<Length, List<Portion>>(), owed = List.filled(colors.size, 0.0)
   for diameter, places in by_size {
-    total = stock.sum(kind => if kind.diameter == diameter { Int(kind.count) } else { 0 })
-    var counted = 0, given = 0
+    counts = stock.map(kind => if kind.diameter == diameter { Int(kind.count) } else { 0 })
+    due = divide(places.size, counts, colors, edit owed)
     for at, kind in stock {
       if kind.diameter != diameter { continue }
-      counted += kind.count
-      due = counted.mul_div(places.size, total, :half_up) else panic("a placed size is in stock")
-      portion = Portion { kind: at, left: due - given, share: F64(due - given) / F64(places.size) }
+      portion = Portion { kind: at, left: due[at], share: F64(due[at]) / F64(places.size) }
       all.get_or_insert(diameter, []).push(portion)
-      given = due
     }
   }
 
   all
+}
+
+// Gives each kind its share of the places, rounded down or up, which is never above its count.
+// `owed` is what each color has lost to rounding so far, and those that have lost most round up.
+fn divide(places: Int, counts: [Int], colors: [Size], edit owed: List<F64>) -> List<Int> {
+  total = counts.sum()
+  var due = counts.map(count => count * places / total), short = List<Size>()
+  for kind, count in counts {
+    rest = count * places % total
+    owed[colors[kind]] += F64(rest) / F64(total)
+    if rest > 0 { short.push(kind) }
+  }
+
+  short.sort_by(kind => -owed[colors[kind]])
+  for kind in short[..places - due.sum()] {
+    due[kind] += 1
+    owed[colors[kind]] -= 1.0
+  }
+
+  due
 }
 
 spec fn offers(portions: Map<Length, List<Portion>>, diameter: Length, kind: Int) -> Bool {
