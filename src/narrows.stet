@@ -67,7 +67,12 @@ fn find(board: Board, border: Border, narrow_width: F64) -> Narrows? {
   least_radius = room_for(try board.smallest_left()) * (1.0 - 2.0 * roughness)
   spans = border.stations.map(station => span_at(station, board.walls, narrow_width / 2.0))
   is_across = spans.map(span => span.touch == :across and span.radius >= least_radius)
-  shut_in = shut_in_widths(spans, is_across, border.loop_ends)
+  var shut_in = shut_in_widths(spans, is_across, border.loop_ends)
+  for at, span in spans {
+    shut_in[at] =
+      shut_in[at] else width_beyond(border.stations[at], span, board.walls, narrow_width)
+  }
+
   across = discs_of(spans, board, at => is_across[at])
   narrow = discs_of(
     spans,
@@ -133,8 +138,7 @@ fn span_at(station: Station, walls: Obstacles, limit: F64) -> Span {
   var radius = limit
   while radius >= board.play
       and walls.nearest(station.at_depth(radius), radius * (1.0 - roughness)) is some(wall) {
-    chord = wall.core - station.point
-    radius = chord.length_squared() / (2.0 * chord.dot(station.inward))
+    radius = radius_through(station, wall.core)
   }
 
   center = station.at_depth(radius)
@@ -144,6 +148,24 @@ fn span_at(station: Station, walls: Obstacles, limit: F64) -> Span {
   wall = walls.nearest(station.at_depth(radius * (1.0 + roughness))) else panic("there are walls")
   is_across = (wall.core - center).dot(station.inward) > radius * facing
   Span { center, radius, touch: if is_across { :across } else { :beside } }
+}
+
+// In a part that's no longer than it's wide, only the disc at its very middle touches the far wall,
+// and there may be no station for that one. So if a side wall stops a disc just short of a wall
+// that faces it, within the narrow width, this returns how wide the part is.
+fn width_beyond(station: Station, span: Span, walls: Obstacles, narrow_width: F64) -> F64? {
+  if span.touch != :beside { return none }
+  far_side = station.at_depth(2.0 * span.radius * (1.0 - roughness))
+  wall = try walls.nearest(far_side, span.radius / 2.0)
+  is_facing = (wall.core - far_side).dot(station.inward) > wall.distance * facing
+  width = 2.0 * radius_through(station, wall.core)
+  if is_facing and width < narrow_width { width } else { none }
+}
+
+// The radius of the disc that touches the wall at the station, and has this point on its rim.
+fn radius_through(station: Station, point: Vector) -> F64 {
+  chord = point - station.point
+  chord.length_squared() / (2.0 * chord.dot(station.inward))
 }
 
 // Places that fewer sizes fit go first, since they have the least choice. Among equals, the
