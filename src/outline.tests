@@ -57,3 +57,16 @@ test refusal {
   "<svg><use href='#ear'/></svg>"       => "a <use> in the drawing has to be converted to a path first"
   "<svg><svg x='5'></svg></svg>"        => "a <svg> in the drawing has to be converted to a path first"
 }
+
+const framed = "<rect width='20' height='20'/><rect x='7' y='7' width='6' height='6'/>"
+
+test "a line is ignored, whichever element draws it, and so is a stray point" {
+  mark = each(
+    "<line x1='5' y1='5' x2='60' y2='5'/>",
+    "<path d='M5 5H60'/>",
+    "<polyline points='5,5 60,5'/>",
+    "<path d='M60 60h0'/>",
+    "<polygon points=''/>",
+  )
+  expect parse(drawing("{framed}{mark}"), 10_000) == frame()
+}
