@@ -70,3 +70,20 @@ test "a line is ignored, whichever element draws it, and so is a stray point" {
   )
   expect parse(drawing("{framed}{mark}"), 10_000) == frame()
 }
+
+test "nothing that's drawn along one straight line changes the silhouette" (
+  start: (i8, i8),
+  step: (i8, i8),
+  strokes: List<(Bool, i8, i8)>,
+  turn: u8,
+) {
+  var path = "M{start.0} {start.1}"
+  for (is_curve, first, second) in strokes {
+    path.add(if is_curve { "q" } else { "l" })
+    for count in [first, second] {
+      path.add(" {F64(count) * F64(step.0) / 10.0} {F64(count) * F64(step.1) / 10.0}")
+    }
+  }
+
+  expect parse(drawing("<path transform='rotate({turn})' d='{path}'/>{framed}"), 10_000) == frame()
+}
