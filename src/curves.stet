@@ -11,6 +11,19 @@ pub data Curve { from: Vector, first: Vector, second: Vector, to: Vector }
 // Curves that follow one another. A straight line closes the loop if they don't.
 pub type Contour = List<Curve>
 
+pub fn control_points(contour: Contour) -> List<Vector> {
+  contour.flat_map(curve => [curve.from, curve.first, curve.second, curve.to])
+}
+
+// Whether it keeps to one straight line, or one point, apart from rounding errors.
+pub fn is_straight(contour: Contour) -> Bool {
+  start = contour[0].from
+  offsets = control_points(contour).map(point => point - start)
+  longest = offsets.max_by(offset => offset.length()) else panic("a contour has a curve")
+  rounding = 1e-12 * (start.length() + longest.length())
+  offsets.all(offset => offset.cross(longest).abs() <= rounding * longest.length())
+}
+
 pub fn line(from: Vector, to: Vector) -> Curve {
   Curve { from, first: from.mix(to, 1.0 / 3.0), second: from.mix(to, 2.0 / 3.0), to }
 }

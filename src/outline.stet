@@ -15,7 +15,7 @@ pub data BadOutline { message: Text }
 
 // Scales the drawing's shapes so that together they're `width` wide, with the top left at 0, 0.
 pub fn parse(svg: Str, width: Length) -> Silhouette {
-  contours = read_contours(svg)
+  contours = without_lines(read_contours(svg))
 
   // How finely to cut the curves depends on the scale, so measure a rough cut first.
   (_, rough_scale) = fit(contours.map(contour => corners(contour, _ => 64)), width)
@@ -28,6 +28,18 @@ pub fn parse(svg: Str, width: Length) -> Silhouette {
   Silhouette.of_loops(
     loops.map(points => points.map(point => Point.nearest((point - origin) * scale)))
   )
+}
+
+fn without_lines(contours: [Contour]) -> List<Contour> {
+  if contours.is_empty() { fail BadOutline { message: "it has no shapes" } }
+  points = contours.flat_map(curves.control_points)
+  if points.any(point => not (point.max_abs_component() < 1e100 and point.is_finite())) {
+    fail BadOutline { message: "it has a number that's too large" }
+  }
+
+  shapes = contours.filter(contour => not curves.is_straight(contour))
+  if shapes.is_empty() { fail BadOutline { message: "its shapes have no area" } }
+  shapes
 }
 
 fn corners(contour: Contour, piece_count: fn(curves.Curve) -> Int) -> List<Vector> {
@@ -44,19 +56,13 @@ fn corners(contour: Contour, piece_count: fn(curves.Curve) -> Int) -> List<Vecto
 // Returns the top left corner of the loops, and the scale that makes them `width` wide.
 fn fit(loops: [List<Vector>], width: Length) -> (Vector, F64) {
   points = loops.flat_map(corners => corners)
-  var low = points.first() else fail BadOutline { message: "it has no shapes" }
-  var high = low
+  var low = points[0], high = points[0]
   for point in points {
     low = low.min(point)
     high = high.max(point)
   }
 
   size = high - low
-  if points.any(point => not (point.max_abs_component() < 1e100 and point.is_finite())) {
-    fail BadOutline { message: "it has a number that's too large" }
-  }
-
-  if min(size.x, size.y) < 1e-100 { fail BadOutline { message: "its shapes have no area" } }
   scale = F64(width) / size.x
   if (size.y * scale).round() > F64(max_length) {
     fail BadOutline { message: "at this width it would be over 100 m tall" }
@@ -109,7 +115,10 @@ fn is_hidden(tag: Tag) -> Bool {
 fn shape_of(tag: Tag) -> List<Contour> {
   match tag.name {
     "path" => path_data.parse(tag.get("d") else "")
-    "polygon" | "polyline" => path_data.parse("M{tag.get("points") else ""}")
+    "polygon" | "polyline" => {
+      points = tag.get("points") else ""
+      if points.is_blank() { [] } else { path_data.parse("M{points}") }
+    }
     "circle" => ellipse(tag, vec2(length(tag, "r"), length(tag, "r")))
     "ellipse" => ellipse(tag, radii(tag))
     "rect" => rectangle(tag)
