@@ -43,3 +43,9 @@ test refusal {
   "M0 0 X5"             => "unknown command X at 5"
   "M0 0 A5 5 0 2 0 1 1" => "expected 0 or 1 at 12"
 }
+
+test "an arc with an enormous radius runs straight between its ends" {
+  for curve in parse("M0 0 A1e18 1e18 0 0 1 60 0")[0] {
+    expect curve.to.y.abs() < 0.001 and -0.001 < curve.to.x < 60.001
+  }
+}
