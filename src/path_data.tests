@@ -49,3 +49,18 @@ test "an arc with an enormous radius runs straight between its ends" {
     expect curve.to.y.abs() < 0.001 and -0.001 < curve.to.x < 60.001
   }
 }
+
+type Exponent = Int where -20 <= it <= 90
+
+test "the short arc of any radius stays in the circle that its ends span" (
+  x: i8,
+  y: i8,
+  exponent: Exponent,
+  is_clockwise: Bool,
+) {
+  middle = vec2(F64(x), F64(y)) * 0.5
+  for contour in parse("M0 0 A1e{exponent} 1e{exponent} 0 0 {Int(is_clockwise)} {x} {y}") {
+    expect contour.all(curve => (curve.at(0.5) - middle).length() < middle.length() + 0.0001)
+    expect (contour[contour.size - 1].to - middle * 2.0).length() < 0.0001
+  }
+}
