@@ -80,6 +80,10 @@ pub fn Arc.between(self, from: Vector, to: Vector) -> List<Curve> {
   // Work where the ellipse is a unit circle and the chord's middle is the origin. Radii that are
   // too short to span the chord grow until they do.
   unscaled = ((from - to) * 0.5).rotate(vec2(@tilt.x, -@tilt.y)).over(@radii.abs())
+
+  // Such an arc is nearer to its chord than points that are measured from its center would be.
+  if not @is_large and unscaled.length() < 1e-8 { return [line(from, to)] }
+
   growth = max(unscaled.length(), 1.0)
   radii = @radii.abs() * growth
   half_chord = unscaled * (1.0 / growth)
