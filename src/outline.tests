@@ -87,3 +87,17 @@ test "nothing that's drawn along one straight line changes the silhouette" (
 
   expect parse(drawing("<path transform='rotate({turn})' d='{path}'/>{framed}"), 10_000) == frame()
 }
+
+test "a hidden part is ignored, however the editor hid it" {
+  sketch = "<circle cx='3' cy='3' r='2'/>"
+  part = each(
+    "<style>.st0\{display:none;}</style><g class='st0'>{sketch}</g>",
+    "<g id='a'>{sketch}</g><style><![CDATA[ /* old */ #b, g#a \{ display : none } ]]></style>",
+    "<g visibility='hidden'>{sketch}<text>Sketch</text></g>",
+    "<g style='visibility:collapse'>{sketch}</g>",
+    "<g style='display:\n\tNONE'>{sketch}</g>",
+    "<g opacity='0'>{sketch}</g>",
+    "<editor:guides>{sketch}</editor:guides>",
+  )
+  expect parse(drawing("{framed}{part}"), 10_000) == frame()
+}
