@@ -101,3 +101,57 @@ test "a hidden part is ignored, however the editor hid it" {
   )
   expect parse(drawing("{framed}{part}"), 10_000) == frame()
 }
+
+// The places that can style an element, from the weakest to the strongest.
+table Source | selector: Str? {
+  attribute  | none
+  everything | "*"
+  tag        | "a"
+  class      | ".layer"
+  both       | ".other, a.layer"
+  id         | "#hole"
+  inline     | none
+  important  | "a"
+}
+
+table Switch | off: Str | on: Str {
+  display    | "none"   | "inline"
+  visibility | "hidden" | "visible"
+  opacity    | "0.0"    | "0.5"
+}
+
+test "a part is in the silhouette just when the strongest style that it has shows it" (
+  switch: Switch,
+  styles: Map<Source, Bool>,
+) {
+  var sheet = "", attributes = ""
+  for source, is_on in styles {
+    value = if is_on { switch.on } else { switch.off }
+    weight = if source == :important { " !important" } else { "" }
+    if source.selector is some(selector) {
+      sheet.add("{selector} \{ fill: red; {switch.name}: {value}{weight} }\n")
+    } else if source == :inline {
+      attributes.add(" style='{switch.name}:{value}'")
+    } else {
+      attributes.add(" {switch.name}='{value}'")
+    }
+  }
+
+  shown = "style='{switch.name}:{switch.on}'"
+  svg = """
+    <svg {shown}><defs><style>{sheet} .unused \{ {switch.name}: {switch.off} }</style></defs>
+      <rect width='20' height='20' {shown}/>
+      <a id='hole' class='red layer' {attributes}>
+        <circle cx='10' cy='10' r='3' style='display:inline; opacity:1; visibility:inherit'/>
+      </a>
+    </svg>
+    """
+  has_hole = Source.all.filter_map(source => styles.get(source)).last() else true
+  expect parse(svg, 10_000).surrounds(point(50, 50)) != has_hole
+}
+
+test "a part may be visible in an invisible group, but not in one that isn't displayed" {
+  inner = "<g visibility='visible' display='inline'>{framed}</g>"
+  expect parse(drawing("<g visibility='hidden'>{inner}</g>"), 10_000) == frame()
+  expect refusal(drawing("<g display='none'>{inner}</g>")) == "it has no shapes"
+}
