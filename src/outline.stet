@@ -6,6 +6,7 @@ import ./curves { Contour, Ellipse, Vector }
 import ./geometry { Length, Point, max_length }
 import ./path_data
 import ./silhouette { Silhouette }
+import ./style { Property, Sheet }
 import ./transform { Transform }
 
 // How far the straight edges may stray from a curve, in hundredths of a millimeter.
@@ -71,16 +72,17 @@ fn fit(loops: [List<Vector>], width: Length) -> (Vector, F64) {
   (low, scale)
 }
 
-// What an element passes on to those inside it.
-data Context { transform: Transform = Transform {}, is_shown: Bool = true }
+// What an element passes on to those inside it. They can make themselves visible, but not shown.
+data Context { transform: Transform = Transform {}, is_shown: Bool = true, is_visible: Bool = true }
 
 fn read_contours(svg: Str) -> List<Contour> {
+  sheet = read_sheet(svg)
   var contours = List<Contour>(), open = List<Context>()
   for token in html.tokenizer(svg) {
     match token {
       :start(tag) if tag.name == "svg" or not open.is_empty() => {
         outer = open.last() else Context {}
-        context = enter(tag, outer, edit contours) catch scan.ParseError(e) {
+        context = enter(tag, sheet, outer, edit contours) catch scan.ParseError(e) {
           fail BadOutline { message: "in a <{tag.name}>: {e.message}" }
         }
 
@@ -95,21 +97,51 @@ fn read_contours(svg: Str) -> List<Contour> {
   fail BadOutline { message: "it isn't a complete SVG drawing" }
 }
 
-// Adds the element's own shape, if it has one.
-fn enter(tag: Tag, outer: Context, edit contours: List<Contour>) -> Context {
-  if not outer.is_shown or is_hidden(tag) { return Context { is_shown: false } }
-  placement = outer.transform.after(transform.parse(tag.get("transform") else ""))
-  for contour in shape_of(tag) {
-    contours.push(contour.map(curve => placement.move_curve(curve)))
+// A rule applies to the whole drawing, wherever its <style> is.
+fn read_sheet(svg: Str) -> Sheet {
+  var css = "", is_in_style = false
+  for token in html.tokenizer(svg) {
+    match token {
+      :start(tag) => is_in_style = tag.name == "style" and not tag.is_self_closing
+      :end(_) => is_in_style = false
+      :text(text) if is_in_style => css.add(text)
+      else => {}
+    }
   }
 
-  Context { transform: placement }
+  style.parse(css) catch e {
+    fail BadOutline {
+      message: "the style for {e.selector} has to be saved on the shapes themselves",
+    }
+  }
 }
 
-fn is_hidden(tag: Tag) -> Bool {
+// Adds the element's own shape, if it has one.
+fn enter(tag: Tag, sheet: Sheet, outer: Context, edit contours: List<Contour>) -> Context {
+  values = sheet.values_for(tag)
+  if not outer.is_shown or is_hidden(tag, values) { return Context { is_shown: false } }
+  is_visible = match values.get(:visibility) else "inherit" {
+    "hidden" | "collapse" => false
+    "visible" | "initial" => true
+    else => outer.is_visible
+  }
+
+  placement = outer.transform.after(transform.parse(tag.get("transform") else ""))
+  if is_visible {
+    for contour in shape_of(tag) {
+      contours.push(contour.map(curve => placement.move_curve(curve)))
+    }
+  }
+
+  Context { transform: placement, is_visible }
+}
+
+// A name with a prefix is an editor's own, and isn't drawn.
+fn is_hidden(tag: Tag, values: Map<Property, Text>) -> Bool {
   tag.name is "defs" | "clippath" | "mask" | "marker" | "pattern" | "symbol" | "metadata"
-    or tag.get("display") == "none"
-    or (tag.get("style") else "").replace(" ", "").contains("display:none")
+    or tag.name.has(':')
+    or values.get(:display) == "none"
+    or (values.get(:opacity) else "1").trim_suffix("%").to_float() == 0.0
 }
 
 fn shape_of(tag: Tag) -> List<Contour> {

@@ -155,3 +155,12 @@ test "a part may be visible in an invisible group, but not in one that isn't dis
   expect parse(drawing("<g visibility='hidden'>{inner}</g>"), 10_000) == frame()
   expect refusal(drawing("<g display='none'>{inner}</g>")) == "it has no shapes"
 }
+
+fn with_sheet(css: Str) -> Text { refusal(drawing("<style>{css}</style>{framed}")) }
+
+test with_sheet {
+  `@charset "UTF-8"; rect{display:none}`                           => "it has no shapes"
+  `@media print{g{fill:red}} g>rect:hover{content:"display:none"}` => "accepted"
+  `g > rect{display:none}`                                         => "the style for g > rect has to be saved on the shapes themselves"
+  `@media print{g{fill:red} rect{display:none}}`                   => "the style for @media print has to be saved on the shapes themselves"
+}

@@ -1,0 +1,94 @@
+// The little of CSS that says whether a part of a drawing is shown.
+import html { Tag }
+import html/css_syntax
+import html/specificity
+
+// All other properties are ignored.
+pub table Property | written: Str {
+  display          | "display"
+  visibility       | "visibility"
+  opacity          | "opacity"
+}
+
+// A rule sets one of those properties, and there's no telling which elements it's for.
+pub data UnknownSelector { selector: Text }
+
+const declaration_ends = ascii_set(";\{}")
+
+data Declaration { property: Property, value: Text, is_important: Bool }
+
+// `names` are all that an element has to answer to, as in ["g", ".layer", "#ears"].
+data Rule { names: List<Text>, specificity: Int, declarations: List<Declaration> }
+
+// The rules go from the weakest to the strongest.
+pub type Sheet { rules: List<Rule> }
+
+pub fn parse(css: Str) -> Sheet {
+  text = css_syntax.strip_comments(css)
+  var rules = List<Rule>(), rest = text[..]
+  while css_syntax.cut_outside(rest, "\{") is (head, some(body)) {
+    (block, after) = css_syntax.cut_outside(body, "}")
+    rest = after else ""
+    declarations = declarations_in(block)
+    if declarations.is_empty() { continue }
+
+    // A statement such as `@charset "UTF-8";` may come before the selectors.
+    for selector in css_syntax.split_outside(head.cut_last(';').1 else head, ",") {
+      names = names_in(selector) else fail UnknownSelector { selector }
+      rules.push(Rule { names, specificity: specificity.of(selector), declarations })
+    }
+  }
+
+  Sheet { rules: rules.sorted_by(rule => rule.specificity) }
+}
+
+// The element's own values, in lower case, from its attributes, the sheet and its `style`.
+pub fn Sheet.values_for(self, tag: Tag) -> Map<Property, Text> {
+  var names = (tag.get("class") else "").words().map(class => ".{class}")
+  names.push(tag.name)
+  if tag.get("id") is some(id) { names.push("#{id}") }
+
+  var declarations =
+    Property.all.filter_map(property => { declaration(property, try tag.get(property.written)) })
+
+  for rule in @rules {
+    if rule.names.all(name => names.has(name)) { declarations.extend(rule.declarations) }
+  }
+
+  declarations.append(declarations_in(css_syntax.strip_comments(tag.get("style") else "")))
+
+  var values = Map<Property, Text>()
+  for stronger in declarations.sorted_by(each => each.is_important) {
+    values[stronger.property] = stronger.value
+  }
+
+  values
+}
+
+// This includes those in any inner blocks, as of `@media`.
+fn declarations_in(block: Str) -> List<Declaration> {
+  css_syntax.split_outside(block, declaration_ends).filter_map(text => {
+    (name, value) = text.cut(':')
+    property = try Property.all.first_where(known => known.written == name.trim().lower_ascii())
+    declaration(property, try value)
+  })
+}
+
+fn declaration(property: Property, text: Str) -> Declaration {
+  (value, weight) = text.cut('!')
+  Declaration { property, value: value.trim().lower_ascii(), is_important: weight is not none }
+}
+
+// Returns none for a selector that depends on more than an element's own name, classes and id.
+fn names_in(selector: Str) -> List<Text>? {
+  var names = List<Text>(), rest = selector.trim_prefix("*")
+  while not rest.is_empty() {
+    mark = if rest[0] is '.' | '#' { 1 } else { 0 }
+    end = mark + css_syntax.name_size(rest[mark..])
+    if end == mark or rest.has('\\') { return none }
+    names.push(if mark == 0 { rest[..end].lower_ascii() } else { rest[..end] })
+    rest = rest[end..]
+  }
+
+  names
+}
