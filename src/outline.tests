@@ -164,3 +164,20 @@ test with_sheet {
   `g > rect{display:none}`                                         => "the style for g > rect has to be saved on the shapes themselves"
   `@media print{g{fill:red} rect{display:none}}`                   => "the style for @media print has to be saved on the shapes themselves"
 }
+
+fn hole_or_refusal(body: Str) -> Text {
+  shape = parse(drawing("<rect width='20' height='20'/>{body}"), 10_000) catch e {
+    return e.message
+  }
+
+  if shape.surrounds(point(50, 50)) { "solid" } else { "hole" }
+}
+
+test hole_or_refusal {
+  "<svg:circle cx='10' cy='10' r='3'/>"                                     => "hole"
+  "</g><circle cx='10' cy='10' r='3'/>"                                     => "its </g> doesn't match the <svg> that's open"
+  "<flowRoot><flowRegion><rect width='12' height='12'/></flowRegion></flowRoot>" => "a <flowroot> in the drawing has to be converted to a path first"
+  "<circle r='3' style='transform:translate(10px,10px)'/>"                  => "in a <circle>: only a plain transform attribute can move a shape"
+  "<circle r='3' transform='rotate(180)' transform-origin='5 5'/>"          => "in a <circle>: only a plain transform attribute can move a shape"
+  "<circle cx='10' cy='10' r='3' transform='none' transform-origin='5 5'/>" => "hole"
+}
