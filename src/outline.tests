@@ -181,3 +181,25 @@ test hole_or_refusal {
   "<circle r='3' transform='rotate(180)' transform-origin='5 5'/>"          => "in a <circle>: only a plain transform attribute can move a shape"
   "<circle cx='10' cy='10' r='3' transform='none' transform-origin='5 5'/>" => "hole"
 }
+
+type Wrapper = g | a
+
+test "a drawing reads the same however it's spelled, and is refused if a start tag is lost" (
+  wrappers: List<(Bool, Wrapper)>,
+  has_prefix: Bool,
+  lost: u8,
+) {
+  var body = framed.replace("<", if has_prefix { "<svg:" } else { "<" })
+  for at, (is_prefixed, wrapper) in wrappers {
+    name = if is_prefixed { "svg:{wrapper.name}" } else { "{wrapper.name}" }
+    body = if at == lost { "</{name}>{body}" } else { "<{name}>{body}</{name}>" }
+  }
+
+  root = each("svg", "svg:svg")
+  svg = "<{root} xmlns:svg='http://www.w3.org/2000/svg'>{body}</{root}>"
+  if lost < wrappers.size {
+    expect refusal(svg).contains("doesn't match")
+  } else {
+    expect parse(svg, 10_000) == frame()
+  }
+}
