@@ -75,21 +75,29 @@ fn fit(loops: [List<Vector>], width: Length) -> (Vector, F64) {
 // What an element passes on to those inside it. They can make themselves visible, but not shown.
 data Context { transform: Transform = Transform {}, is_shown: Bool = true, is_visible: Bool = true }
 
-fn read_contours(svg: Str) -> List<Contour> {
+fn read_contours(source: Str) -> List<Contour> {
+  svg = source.replace("<svg:", "<").replace("</svg:", "</")
   sheet = read_sheet(svg)
-  var contours = List<Contour>(), open = List<Context>()
+  var contours = List<Contour>(), open = List<(Text, Context)>()
   for token in html.tokenizer(svg) {
     match token {
       :start(tag) if tag.name == "svg" or not open.is_empty() => {
-        outer = open.last() else Context {}
+        outer = if open.last() is some((_, context)) { context } else { Context {} }
         context = enter(tag, sheet, outer, edit contours) catch scan.ParseError(e) {
           fail BadOutline { message: "in a <{tag.name}>: {e.message}" }
         }
 
         if tag.name == "svg" and context.is_shown and not open.is_empty() { fail unsupported(tag) }
-        if not tag.is_self_closing { open.push(context) }
+        if not tag.is_self_closing { open.push((tag.name, context)) }
       }
-      :end(_) => if open.pop() is not none and open.is_empty() { return contours }
+      :end(name) => {
+        (opened, _) = open.pop() else continue
+        if name != opened {
+          fail BadOutline { message: "its </{name}> doesn't match the <{opened}> that's open" }
+        }
+
+        if open.is_empty() { return contours }
+      }
       else => {}
     }
   }
@@ -126,7 +134,7 @@ fn enter(tag: Tag, sheet: Sheet, outer: Context, edit contours: List<Contour>) -
     else => outer.is_visible
   }
 
-  placement = outer.transform.after(transform.parse(tag.get("transform") else ""))
+  placement = outer.transform.after(own_transform(tag, values))
   if is_visible {
     for contour in shape_of(tag) {
       contours.push(contour.map(curve => placement.move_curve(curve)))
@@ -136,7 +144,22 @@ fn enter(tag: Tag, sheet: Sheet, outer: Context, edit contours: List<Contour>) -
   Context { transform: placement, is_visible }
 }
 
-// A name with a prefix is an editor's own, and isn't drawn.
+fn own_transform(tag: Tag, values: Map<Property, Text>) -> Transform {
+  in_force = values.get(:transform) else "none"
+  if in_force == "none" { return Transform {} }
+  attribute = (tag.get("transform") else "").trim()
+  if in_force != attribute.lower_ascii()
+      or values.has(:transform_origin)
+      or values.has(:transform_box) {
+    fail BadOutline {
+      message: "in a <{tag.name}>: only a plain transform attribute can move a shape",
+    }
+  }
+
+  transform.parse(attribute)
+}
+
+// A name that still has a prefix is an editor's own, and isn't drawn.
 fn is_hidden(tag: Tag, values: Map<Property, Text>) -> Bool {
   tag.name is "defs" | "clippath" | "mask" | "marker" | "pattern" | "symbol" | "metadata"
     or tag.name.has(':')
@@ -154,7 +177,7 @@ fn shape_of(tag: Tag) -> List<Contour> {
     "circle" => ellipse(tag, vec2(length(tag, "r"), length(tag, "r")))
     "ellipse" => ellipse(tag, radii(tag))
     "rect" => rectangle(tag)
-    "use" | "text" => fail unsupported(tag)
+    "use" | "text" | "flowroot" => fail unsupported(tag)
     else => []
   }
 }

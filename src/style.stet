@@ -1,4 +1,4 @@
-// The little of CSS that says whether a part of a drawing is shown.
+// The little of CSS that says whether a part of a drawing is shown, and where.
 import html { Tag }
 import html/css_syntax
 import html/specificity
@@ -8,6 +8,9 @@ pub table Property | written: Str {
   display          | "display"
   visibility       | "visibility"
   opacity          | "opacity"
+  transform        | "transform"
+  transform_origin | "transform-origin"
+  transform_box    | "transform-box"
 }
 
 // A rule sets one of those properties, and there's no telling which elements it's for.
