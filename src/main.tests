@@ -77,3 +77,13 @@ test "whatever fails, the saved plan is the old one or the new one" with scenari
     check_all_or_nothing(command)
   })
 }
+
+test "the width that it suggests for a thin wreath takes the jar's buttons" with scenarios {
+  with_tool(() => {
+    write_file("wreath.svg", "<svg><circle r='100'/><circle r='90'/></svg>")
+    write_file("few.csv", "diameter,color,count\n15,red,30\n")
+    advice = run_command("wreath.svg few.csv -w 400 -o plan.svg").stdout.cut_text("Try ").1 else ""
+    again = run_command("wreath.svg few.csv {advice.trim().trim_suffix(".")} -o plan.svg")
+    expect again.stdout.contains("total   30    30     0")
+  })
+}
