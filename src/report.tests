@@ -1,0 +1,23 @@
+import ./layout
+import ./outline
+import ./samples { jar_of }
+
+type Band = Int where 8 <= it <= 45
+type Diameter = Int where 5 <= it <= 15
+type Count = Int where 1 <= it <= 9
+type Rows = List<(Diameter, Count)> where 1 <= it.size <= 3
+
+test "a width that's suggested is smaller, and has room for every size in the jar" (
+  band: Band,
+  rows: Rows,
+) {
+  wreath = "<svg><circle r='50'/><circle r='{50 - band}'/></svg>"
+  stock = jar_of(rows.map(((diameter, count)) => "{diameter},red,{count}").join("\n"))
+  said = verdict(layout.make(outline.parse(wreath, 20_000), stock))
+  advice = said.cut_text("Try --width ").1 else panic("no advice in: {said}")
+  width = advice.trim_suffix(".\n").to_int() else panic("no width in: {said}")
+  expect width < 200
+  for kind in stock {
+    expect not layout.make(outline.parse(wreath, width * 100), [kind]).buttons.is_empty()
+  }
+}
