@@ -1,6 +1,8 @@
 // The list of what's used and what stays in the jar.
 import math
 import unicode
+import ./board { Board, room_for }
+import ./gaps
 import ./geometry { in_mm }
 import ./plan { Plan, Stage }
 
@@ -54,7 +56,17 @@ fn verdict(plan: Plan) -> Text {
   if cover >= bare_cover or plan.left.any(count => count > 0) { return summary }
 
   width = F64(plan.shape.edges.map(edge => edge.from.x).max() else 0) / 100.0
-  better_width = (width * (cover / full_cover).sqrt()).ceil()
-  summary
-    + "The jar ran out with {(cover * 100.0).round()}% of the picture covered. Try --width {better_width}.\n"
+  better_width = (width * max((cover / full_cover).sqrt(), least_scale(plan))).ceil()
+  advice = if better_width < width { " Try --width {better_width}." } else { "" }
+  "{summary}The jar ran out with {(cover * 100.0).round()}% of the picture covered.{advice}\n"
+}
+
+// How far the picture can shrink while its widest place still takes its largest button, with the 2%
+// to spare that the search needs.
+fn least_scale(plan: Plan) -> F64 {
+  largest = plan.buttons.map(button => button.disc.diameter).max() else panic("it has buttons")
+
+  // The search may miss a place that the buttons only just fit.
+  widest = gaps.widest(Board.new(plan.shape, plan.stock)) else return 1.0
+  1.02 * 2.0 * room_for(largest) / widest
 }

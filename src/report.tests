@@ -21,3 +21,8 @@ test "a width that's suggested is smaller, and has room for every size in the ja
     expect not layout.make(outline.parse(wreath, width * 100), [kind]).buttons.is_empty()
   }
 }
+
+test "no width is suggested if the buttons only just fit already" {
+  strip = outline.parse("<svg><rect width='200' height='{each("10.11", "10.25")}'/></svg>", 20_000)
+  expect verdict(layout.make(strip, jar_of("10,red,2"))).ends_with("8% of the picture covered.\n")
+}
