@@ -65,3 +65,8 @@ test "each size and color is listed once, with all that its rows add up to" (
   expect Map.of(kinds, kind => ((Int(kind.diameter), kind.color.lower_ascii()), Int(kind.count)))
     == had
 }
+
+test "a comma in a paint doesn't make a decimal point a mistake" {
+  expect summary("diameter;color;count;paint\n11.5;pearl;5;rgb(1,2,3)\n")
+    == ["5 pearl 1150 #010203"]
+}
