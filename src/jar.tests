@@ -70,3 +70,20 @@ test "a comma in a paint doesn't make a decimal point a mistake" {
   expect summary("diameter;color;count;paint\n11.5;pearl;5;rgb(1,2,3)\n")
     == ["5 pearl 1150 #010203"]
 }
+
+test "how a row is read doesn't depend on the punctuation of any other cell" (
+  rows: List<(Width, Bool, Bool)>,
+) {
+  separator = each(",", ";", "\t")
+  var text = "diameter|color|count|note\n1|gold|1|\n", had = Map<Int, Int>()
+  had[100] = 1
+  for (width, has_decimal_comma, has_note) in rows {
+    mark = if has_decimal_comma and separator == ";" { "," } else { "." }
+    note = if has_note { `"old, c. 1950; chipped"` } else { "" }
+    text.add("{width.written.replace(".", mark)}|red|1|{note}\n")
+    had.increment(width.diameter)
+  }
+
+  kinds = parse(text.replace("|", separator))
+  expect Map.of(kinds, kind => (Int(kind.diameter), Int(kind.count))) == had
+}
