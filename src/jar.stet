@@ -28,17 +28,17 @@ pub fn parse(text: Str) -> List<Kind> {
 
 fn read_rows(text: Str) -> List<Kind> {
   separator = csv.guess_separator(text)
-  options = csv.RecordOptions {
-    allow_missing: ["paint"],
-    trim_cells: true,
-    decimal_mark: if separator == ';' and text.has(',') { :comma } else { :point },
-  }
-
   var reader = csv.named_reader(text, separator), kinds = List<Kind>()
   reader.rename_columns(name => name.trim().lower_ascii().replace("colour", "color"))
   while reader.next() {
     if reader.row.all(cell => cell.is_blank()) { continue }
-    row = reader.decode<Row>(options)
+    has_comma = (reader.get("diameter") else "").has(',')
+    row = reader.decode<Row>(csv.RecordOptions {
+      allow_missing: ["paint"],
+      trim_cells: true,
+      decimal_mark: if separator == ';' and has_comma { :comma } else { :point },
+    })
+
     add_row(edit kinds, row) catch e {
       fail BadJar { message: "{e.message}, on line {reader.line}" }
     }
