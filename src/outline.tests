@@ -203,3 +203,7 @@ test "a drawing reads the same however it's spelled, and is refused if a start t
     expect parse(svg, 10_000) == frame()
   }
 }
+
+test "an icon's invisible box doesn't turn the picture inside out" {
+  expect parse(drawing("<path d='M-2-2h24v24H-2z' fill='none'/>{framed}"), 10_000) == frame()
+}
