@@ -207,3 +207,31 @@ test "a drawing reads the same however it's spelled, and is refused if a start t
 test "an icon's invisible box doesn't turn the picture inside out" {
   expect parse(drawing("<path d='M-2-2h24v24H-2z' fill='none'/>{framed}"), 10_000) == frame()
 }
+
+// The ways to write a fill or a stroke. A "|" stands for either word.
+table Paint | style: Str                | shows: Bool? {
+  unset     | ""                        | none
+  inherited | "|:inherit"               | none
+  empty     | "|:none"                  | false
+  clear     | "|:transparent"           | false
+  faded     | "|:red;|-opacity:0"       | false
+  red       | "|:red;|-opacity:0.5"     | true
+  gradient  | "|:url(#sky);|-opacity:1" | true
+}
+
+// Each group is inside the one before, and has a fill and a stroke.
+test "a part is in the silhouette just when it has a fill or a stroke that shows" (
+  groups: List<(Paint, Paint)>,
+) {
+  var opening = "", has_fill = true, has_stroke = false
+  for (fill, stroke) in groups {
+    opening.add(
+      "<g style='{fill.style.replace("|", "fill")};{stroke.style.replace("|", "stroke")}'>"
+    )
+    has_fill = fill.shows else has_fill
+    has_stroke = stroke.shows else has_stroke
+  }
+
+  expect hole_or_refusal("{opening}<circle cx='10' cy='10' r='3'/>{"</g>".repeat(groups.size)}")
+    == if has_fill or has_stroke { "hole" } else { "solid" }
+}
