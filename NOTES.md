@@ -37,6 +37,7 @@ The spec is a short brief. These are the readings that were chosen, and the owne
 - Lengths have at most two decimal places, and go up to 100 m, as does the silhouette's height.
 - Rows of the same size and color are added up. A color's name ignores case, and has one paint.
 - The jar's cells may be separated by commas, semicolons or tabs, and "colour" is accepted.
-- The drawing's fills, strokes and page size are ignored, as are its images, lines and hidden parts.
-  An open path is closed by a straight line. `<use>`, `<text>` and a nested `<svg>` are refused.
+- The drawing's colors and page size are ignored, as are its images, lines and hidden parts. A shape with
+  no fill and no stroke is hidden, and one with only a stroke counts as if it were filled.
+- An open path is closed by a straight line. `<use>`, `<text>` and a nested `<svg>` are refused.
 - The plan replaces an older file of its name, but never the outline or the jar.

@@ -6,7 +6,7 @@ import ./curves { Contour, Ellipse, Vector }
 import ./geometry { Length, Point, max_length }
 import ./path_data
 import ./silhouette { Silhouette }
-import ./style { Property, Sheet }
+import ./style { Sheet, Values }
 import ./transform { Transform }
 
 // How far the straight edges may stray from a curve, in hundredths of a millimeter.
@@ -16,7 +16,11 @@ pub data BadOutline { message: Text }
 
 // Scales the drawing's shapes so that together they're `width` wide, with the top left at 0, 0.
 pub fn parse(svg: Str, width: Length) -> Silhouette {
-  contours = without_lines(read_contours(svg))
+  contours = without_lines(read_contours(svg)) catch style.UnknownSelector(e) {
+    fail BadOutline {
+      message: "the style for {e.selector} has to be saved on the shapes themselves",
+    }
+  }
 
   // How finely to cut the curves depends on the scale, so measure a rough cut first.
   (_, rough_scale) = fit(contours.map(contour => corners(contour, _ => 64)), width)
@@ -73,7 +77,7 @@ fn fit(loops: [List<Vector>], width: Length) -> (Vector, F64) {
 }
 
 // What an element passes on to those inside it. They can make themselves visible, but not shown.
-data Context { transform: Transform = Transform {}, is_shown: Bool = true, is_visible: Bool = true }
+data Context { transform: Transform = Transform {}, is_shown: Bool = true, values: Values = Map() }
 
 fn read_contours(source: Str) -> List<Contour> {
   svg = source.replace("<svg:", "<").replace("</svg:", "</")
@@ -117,34 +121,27 @@ fn read_sheet(svg: Str) -> Sheet {
     }
   }
 
-  style.parse(css) catch e {
-    fail BadOutline {
-      message: "the style for {e.selector} has to be saved on the shapes themselves",
-    }
-  }
+  style.parse(css)
 }
 
 // Adds the element's own shape, if it has one.
 fn enter(tag: Tag, sheet: Sheet, outer: Context, edit contours: List<Contour>) -> Context {
-  values = sheet.values_for(tag)
+  values = sheet.values_for(tag, outer.values)
   if not outer.is_shown or is_hidden(tag, values) { return Context { is_shown: false } }
-  is_visible = match values.get(:visibility) else "inherit" {
-    "hidden" | "collapse" => false
-    "visible" | "initial" => true
-    else => outer.is_visible
-  }
 
   placement = outer.transform.after(own_transform(tag, values))
-  if is_visible {
+  if (values.get(:visibility) else "visible") is not "hidden" | "collapse" {
     for contour in shape_of(tag) {
-      contours.push(contour.map(curve => placement.move_curve(curve)))
+      if sheet.paints(values) {
+        contours.push(contour.map(curve => placement.move_curve(curve)))
+      }
     }
   }
 
-  Context { transform: placement, is_visible }
+  Context { transform: placement, values }
 }
 
-fn own_transform(tag: Tag, values: Map<Property, Text>) -> Transform {
+fn own_transform(tag: Tag, values: Values) -> Transform {
   in_force = values.get(:transform) else "none"
   if in_force == "none" { return Transform {} }
   attribute = (tag.get("transform") else "").trim()
@@ -160,11 +157,11 @@ fn own_transform(tag: Tag, values: Map<Property, Text>) -> Transform {
 }
 
 // A name that still has a prefix is an editor's own, and isn't drawn.
-fn is_hidden(tag: Tag, values: Map<Property, Text>) -> Bool {
+fn is_hidden(tag: Tag, values: Values) -> Bool {
   tag.name is "defs" | "clippath" | "mask" | "marker" | "pattern" | "symbol" | "metadata"
     or tag.name.has(':')
     or values.get(:display) == "none"
-    or (values.get(:opacity) else "1").trim_suffix("%").to_float() == 0.0
+    or style.is_clear(values.get(:opacity))
 }
 
 fn shape_of(tag: Tag) -> List<Contour> {

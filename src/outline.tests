@@ -159,10 +159,12 @@ test "a part may be visible in an invisible group, but not in one that isn't dis
 fn with_sheet(css: Str) -> Text { refusal(drawing("<style>{css}</style>{framed}")) }
 
 test with_sheet {
-  `@charset "UTF-8"; rect{display:none}`                           => "it has no shapes"
+  `rect{fill:none}`                              => "it has no shapes"
+  `rect{fill:none} g > rect{stroke:red}`         => "the style for g > rect has to be saved on the shapes themselves"
+  `@charset "UTF-8"; rect{display:none}`         => "it has no shapes"
   `@media print{g{fill:red}} g>rect:hover{content:"display:none"}` => "accepted"
-  `g > rect{display:none}`                                         => "the style for g > rect has to be saved on the shapes themselves"
-  `@media print{g{fill:red} rect{display:none}}`                   => "the style for @media print has to be saved on the shapes themselves"
+  `g > rect{display:none}`                       => "the style for g > rect has to be saved on the shapes themselves"
+  `@media print{g{fill:red} rect{display:none}}` => "the style for @media print has to be saved on the shapes themselves"
 }
 
 fn hole_or_refusal(body: Str) -> Text {

@@ -1,17 +1,25 @@
 // The little of CSS that says whether a part of a drawing is shown, and where.
+import colors
 import html { Tag }
 import html/css_syntax
 import html/specificity
 
 // All other properties are ignored.
-pub table Property | written: Str {
-  display          | "display"
-  visibility       | "visibility"
-  opacity          | "opacity"
-  transform        | "transform"
-  transform_origin | "transform-origin"
-  transform_box    | "transform-box"
+pub table Property | written: Str       | is_inherited: Bool | is_paint: Bool {
+  display          | "display"          | false              | false
+  visibility       | "visibility"       | true               | false
+  opacity          | "opacity"          | false              | false
+  fill             | "fill"             | true               | true
+  fill_opacity     | "fill-opacity"     | true               | true
+  stroke           | "stroke"           | true               | true
+  stroke_opacity   | "stroke-opacity"   | true               | true
+  transform        | "transform"        | false              | false
+  transform_origin | "transform-origin" | false              | false
+  transform_box    | "transform-box"    | false              | false
 }
+
+// In lower case.
+pub type Values = Map<Property, Text>
 
 // A rule sets one of those properties, and there's no telling which elements it's for.
 pub data UnknownSelector { selector: Text }
@@ -23,12 +31,13 @@ data Declaration { property: Property, value: Text, is_important: Bool }
 // `names` are all that an element has to answer to, as in ["g", ".layer", "#ears"].
 data Rule { names: List<Text>, specificity: Int, declarations: List<Declaration> }
 
-// The rules go from the weakest to the strongest.
-pub type Sheet { rules: List<Rule> }
+// The rules go from the weakest to the strongest. `unknown_paint` is the selector of one that was
+// left out, since it only paints.
+pub type Sheet { rules: List<Rule>, unknown_paint: Text? }
 
 pub fn parse(css: Str) -> Sheet {
   text = css_syntax.strip_comments(css)
-  var rules = List<Rule>(), rest = text[..]
+  var rules = List<Rule>(), rest = text[..], unknown_paint: Text? = none
   while css_syntax.cut_outside(rest, "\{") is (head, some(body)) {
     (block, after) = css_syntax.cut_outside(body, "}")
     rest = after else ""
@@ -37,16 +46,24 @@ pub fn parse(css: Str) -> Sheet {
 
     // A statement such as `@charset "UTF-8";` may come before the selectors.
     for selector in css_syntax.split_outside(head.cut_last(';').1 else head, ",") {
-      names = names_in(selector) else fail UnknownSelector { selector }
+      names = names_in(selector) else {
+        if declarations.any(each => not each.property.is_paint) {
+          fail UnknownSelector { selector }
+        }
+
+        unknown_paint = selector
+        continue
+      }
+
       rules.push(Rule { names, specificity: specificity.of(selector), declarations })
     }
   }
 
-  Sheet { rules: rules.sorted_by(rule => rule.specificity) }
+  Sheet { rules: rules.sorted_by(rule => rule.specificity), unknown_paint }
 }
 
-// The element's own values, in lower case, from its attributes, the sheet and its `style`.
-pub fn Sheet.values_for(self, tag: Tag) -> Map<Property, Text> {
+// The element's values, from the one that it's in, its attributes, the sheet and its `style`.
+pub fn Sheet.values_for(self, tag: Tag, outer: Values) -> Values {
   var names = (tag.get("class") else "").words().map(class => ".{class}")
   names.push(tag.name)
   if tag.get("id") is some(id) { names.push("#{id}") }
@@ -65,8 +82,30 @@ pub fn Sheet.values_for(self, tag: Tag) -> Map<Property, Text> {
     values[stronger.property] = stronger.value
   }
 
+  values.retain((property, value) => not (property.is_inherited and value is "inherit" | "unset"))
+  for property, value in outer {
+    if property.is_inherited and not values.has(property) { values[property] = value }
+  }
+
   values
 }
+
+// Whether a shape with these values has a fill or a stroke that can be seen.
+pub fn Sheet.paints(self, values: Values) -> Bool {
+  if shows(values.get(:fill) else "black", values.get(:fill_opacity))
+      or shows(values.get(:stroke) else "none", values.get(:stroke_opacity)) {
+    return true
+  }
+
+  if @unknown_paint is some(selector) { fail UnknownSelector { selector } }
+  false
+}
+
+fn shows(paint: Str, opacity: Str?) -> Bool {
+  paint != "none" and colors.parse(paint)?.alpha() != 0 and not is_clear(opacity)
+}
+
+pub fn is_clear(opacity: Str?) -> Bool { (opacity else "1").trim_suffix("%").to_float() == 0.0 }
 
 // This includes those in any inner blocks, as of `@media`.
 fn declarations_in(block: Str) -> List<Declaration> {
