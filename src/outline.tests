@@ -237,3 +237,13 @@ test "a part is in the silhouette just when it has a fill or a stroke that shows
   expect hole_or_refusal("{opening}<circle cx='10' cy='10' r='3'/>{"</g>".repeat(groups.size)}")
     == if has_fill or has_stroke { "hole" } else { "solid" }
 }
+
+const cut_refusal = "a clip or a mask may cut a <rect>, so it has to be converted to a path first"
+
+test "a hole that's cut by a mask or a clip isn't filled in" {
+  cut = each(
+    "<mask id='a'><rect width='20' height='20' fill='white'/><circle cx='10' cy='10' r='3'/></mask><g mask='url(#a)'>",
+    "<clipPath id='a'><path d='M0 0H20V20H0z M7 7V13H13V7z'/></clipPath><g style='clip-path:url(#a)'>",
+  )
+  expect refusal(drawing("{cut}<rect width='20' height='20'/></g>")) == cut_refusal
+}
