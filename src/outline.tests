@@ -247,3 +247,28 @@ test "a hole that's cut by a mask or a clip isn't filled in" {
   )
   expect refusal(drawing("{cut}<rect width='20' height='20'/></g>")) == cut_refusal
 }
+
+type Margin = Int where -2 <= it <= 9
+
+// Editors often clip a whole drawing to its page, which is harmless.
+test "a clipped drawing is read whole if the clip cuts nothing, and is refused otherwise" (
+  margins: [Margin; 4],
+  shift: i8,
+  turn: u8,
+  is_defined_first: Bool,
+) {
+  [left, top, right, bottom] = margins
+  box = each(
+    "<rect x='{shift - left}' y='{-top}' width='{20 + left + right}' height='{20 + top + bottom}'",
+    "<path d='M{shift - left} {-top}V{20 + bottom}h{20 + left + right}V{-top}'",
+  )
+  clip = "<defs><clipPath id='Page'>{box} transform='translate({-Int(shift)})'/></clipPath></defs>"
+  clipped = "<g transform='rotate({turn})' clip-path='url(#Page)'><g>{framed}</g></g>"
+  svg = drawing(if is_defined_first { clip + clipped } else { clipped + clip })
+  if margins.all(margin => margin >= 0) {
+    expect parse(svg, 10_000)
+      == parse(drawing("<g transform='rotate({turn})'>{framed}</g>"), 10_000)
+  } else {
+    expect refusal(svg) == cut_refusal
+  }
+}
