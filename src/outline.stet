@@ -2,6 +2,7 @@
 import html { Tag }
 import scan
 import vectors { vec2 }
+import ./clipping { Clips }
 import ./curves { Contour, Ellipse, Vector }
 import ./geometry { Length, Point, max_length }
 import ./path_data
@@ -77,17 +78,24 @@ fn fit(loops: [List<Vector>], width: Length) -> (Vector, F64) {
 }
 
 // What an element passes on to those inside it. They can make themselves visible, but not shown.
-data Context { transform: Transform = Transform {}, is_shown: Bool = true, values: Values = Map() }
+// They can only be seen through all of the `windows`, where none is one whose shape isn't known.
+data Context {
+  transform: Transform = Transform {},
+  is_shown: Bool = true,
+  values: Values = Map(),
+  windows: List<Contour?> = [],
+}
 
 fn read_contours(source: Str) -> List<Contour> {
   svg = source.replace("<svg:", "<").replace("</svg:", "</")
   sheet = read_sheet(svg)
+  clips = clipping.read(svg)
   var contours = List<Contour>(), open = List<(Text, Context)>()
   for token in html.tokenizer(svg) {
     match token {
       :start(tag) if tag.name == "svg" or not open.is_empty() => {
         outer = if open.last() is some((_, context)) { context } else { Context {} }
-        context = enter(tag, sheet, outer, edit contours) catch scan.ParseError(e) {
+        context = enter(tag, sheet, clips, outer, edit contours) catch scan.ParseError(e) {
           fail BadOutline { message: "in a <{tag.name}>: {e.message}" }
         }
 
@@ -125,20 +133,48 @@ fn read_sheet(svg: Str) -> Sheet {
 }
 
 // Adds the element's own shape, if it has one.
-fn enter(tag: Tag, sheet: Sheet, outer: Context, edit contours: List<Contour>) -> Context {
+fn enter(
+  tag: Tag,
+  sheet: Sheet,
+  clips: Clips,
+  outer: Context,
+  edit contours: List<Contour>,
+) -> Context {
   values = sheet.values_for(tag, outer.values)
   if not outer.is_shown or is_hidden(tag, values) { return Context { is_shown: false } }
 
   placement = outer.transform.after(own_transform(tag, values))
+  var windows = outer.windows
+  if (values.get(:mask) else "none") != "none" { windows.push(none) }
+  if values.get(:clip_path) is some(reference) and reference != "none" {
+    windows.push(window_of(reference, sheet, clips, placement))
+  }
+
   if (values.get(:visibility) else "visible") is not "hidden" | "collapse" {
-    for contour in shape_of(tag) {
-      if sheet.paints(values) {
-        contours.push(contour.map(curve => placement.move_curve(curve)))
+    for contour in placed_shape(tag, placement) {
+      if not sheet.paints(values) { continue }
+      if clipping.may_cut(windows, contour) {
+        fail BadOutline {
+          message: "a clip or a mask may cut a <{tag.name}>, so it has to be applied or removed first",
+        }
       }
+
+      contours.push(contour)
     }
   }
 
-  Context { transform: placement, values }
+  Context { transform: placement, values, windows }
+}
+
+fn window_of(reference: Str, sheet: Sheet, clips: Clips, placement: Transform) -> Contour? {
+  shape = try clips.only_shape(reference)
+  own = own_transform(shape, sheet.values_for(shape, Map()))
+  [window] = placed_shape(shape, placement.after(own)) else return none
+  window
+}
+
+fn placed_shape(tag: Tag, placement: Transform) -> List<Contour> {
+  shape_of(tag).map(contour => contour.map(curve => placement.move_curve(curve)))
 }
 
 fn own_transform(tag: Tag, values: Values) -> Transform {

@@ -238,7 +238,7 @@ test "a part is in the silhouette just when it has a fill or a stroke that shows
     == if has_fill or has_stroke { "hole" } else { "solid" }
 }
 
-const cut_refusal = "a clip or a mask may cut a <rect>, so it has to be converted to a path first"
+const cut_refusal = "a clip or a mask may cut a <rect>, so it has to be applied or removed first"
 
 test "a hole that's cut by a mask or a clip isn't filled in" {
   cut = each(
@@ -271,4 +271,9 @@ test "a clipped drawing is read whole if the clip cuts nothing, and is refused o
   } else {
     expect refusal(svg) == cut_refusal
   }
+}
+
+test "a mask or a clip on something that's ignored does no harm" {
+  ignored = "<g mask='url(#a)' clip-path='url(#b)'><image href='a.png'/><path d='M5 5H60'/></g>"
+  expect parse(drawing("{ignored}<g mask='none' clip-path='none'>{framed}</g>"), 10_000) == frame()
 }

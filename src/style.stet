@@ -13,6 +13,8 @@ pub table Property | written: Str       | is_inherited: Bool | is_paint: Bool {
   fill_opacity     | "fill-opacity"     | true               | true
   stroke           | "stroke"           | true               | true
   stroke_opacity   | "stroke-opacity"   | true               | true
+  clip_path        | "clip-path"        | false              | false
+  mask             | "mask"             | false              | false
   transform        | "transform"        | false              | false
   transform_origin | "transform-origin" | false              | false
   transform_box    | "transform-box"    | false              | false
