@@ -277,3 +277,8 @@ test "a mask or a clip on something that's ignored does no harm" {
   ignored = "<g mask='url(#a)' clip-path='url(#b)'><image href='a.png'/><path d='M5 5H60'/></g>"
   expect parse(drawing("{ignored}<g mask='none' clip-path='none'>{framed}</g>"), 10_000) == frame()
 }
+
+test "a hole that's drawn twice, as a fill and as a stroke, is still a hole" {
+  eye = "<circle cx='10' cy='10' r='3'"
+  expect hole_or_refusal("{eye} fill='white'/>{eye} fill='none' stroke='black'/>") == "hole"
+}
