@@ -282,3 +282,25 @@ test "a hole that's drawn twice, as a fill and as a stroke, is still a hole" {
   eye = "<circle cx='10' cy='10' r='3'"
   expect hole_or_refusal("{eye} fill='white'/>{eye} fill='none' stroke='black'/>") == "hole"
 }
+
+// Each copy is of the outline or the hole, and is drawn from any corner, in either direction.
+test "copies of a shape don't change the silhouette" (copies: List<(Bool, u8, Bool)>) {
+  var body: Text = framed
+  for (is_hole, start, is_reversed) in copies {
+    corners = if is_hole {
+      ["7,7", "13,7", "13,13", "7,13"]
+    } else {
+      ["0,0", "20,0", "20,20", "0,20"]
+    }
+
+    points = List.filled_by(4, i => corners[(start + if is_reversed { 4 - i } else { i }) % 4])
+    body.add("<polygon points='{points.join(" ")}'/>")
+  }
+
+  expect parse(drawing(body), 10_000) == frame()
+}
+
+test "two shapes with the same corners in another order aren't copies" {
+  svg = drawing("<polygon points='0,0 9,0 9,9 0,9'/><polygon points='0,0 9,9 9,0 0,9'/>")
+  expect parse(svg, 10_000).edges.size == 8
+}
