@@ -39,7 +39,8 @@ The spec is a short brief. These are the readings that were chosen, and the owne
 - The jar's cells may be separated by commas, semicolons or tabs, and "colour" is accepted.
 - The drawing's colors and page size are ignored, as are its images, lines and hidden parts. A shape with
   no fill and no stroke is hidden, and one with only a stroke counts as if it were filled.
-- An open path is closed by a straight line. `<use>`, `<text>` and a nested `<svg>` are refused.
+- An open path is closed by a straight line, and an exact copy of a shape counts once.
+- `<use>`, `<text>` and a nested `<svg>` are refused.
 - A shape under a mask or a clip is refused, unless the clip is one box, such as the page, that holds all
   of it.
 - The plan replaces an older file of its name, but never the outline or the jar.

@@ -32,8 +32,33 @@ pub fn parse(svg: Str, width: Length) -> Silhouette {
 
   (origin, scale) = fit(loops, width)
   Silhouette.of_loops(
-    loops.map(points => points.map(point => Point.nearest((point - origin) * scale)))
+    without_copies(
+      loops.map(points => points.map(point => Point.nearest((point - origin) * scale)))
+    )
   )
+}
+
+// A copy that lies on its original would be a hole in it that leaves nothing.
+fn without_copies(loops: [List<Point>]) -> List<List<Point>> {
+  var seen = Set<List<Side>>()
+  loops.filter(points => seen.add(sides_of(points)))
+}
+
+// The x and y of both ends.
+type Side = ((Int, Int), (Int, Int))
+
+// The same for a loop wherever it starts, and whichever way it runs.
+fn sides_of(points: [Point]) -> List<Side> {
+  ends = points.map(point => (Int(point.x), Int(point.y)))
+  var sides = List<Side>()
+  for at, from in ends {
+    to = ends[(at + 1) % ends.size]
+    if from != to {
+      sides.push(if from < to { (from, to) } else { (to, from) })
+    }
+  }
+
+  sides.sorted()
 }
 
 fn without_lines(contours: [Contour]) -> List<Contour> {
