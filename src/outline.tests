@@ -304,3 +304,12 @@ test "two shapes with the same corners in another order aren't copies" {
   svg = drawing("<polygon points='0,0 9,0 9,9 0,9'/><polygon points='0,0 9,9 9,0 0,9'/>")
   expect parse(svg, 10_000).edges.size == 8
 }
+
+test "a hole is found, and a hidden layer isn't one, when XML's short names are used" {
+  eye = "cx='10' cy='10' r='3'/>"
+  expect hole_or_refusal("<s:circle xmlns:s='http://www.w3.org/2000/svg' {eye}") == "hole"
+
+  // Illustrator can save its styles this way.
+  entities = `<!DOCTYPE svg [<!ENTITY st0 "display:none;">]>`
+  expect parse(entities + drawing("{framed}<circle style='&st0;' {eye}"), 10_000) == frame()
+}
