@@ -313,3 +313,29 @@ test "a hole is found, and a hidden layer isn't one, when XML's short names are 
   entities = `<!DOCTYPE svg [<!ENTITY st0 "display:none;">]>`
   expect parse(entities + drawing("{framed}<circle style='&st0;' {eye}"), 10_000) == frame()
 }
+
+type Prefix = svg | s | ns0
+
+test "a drawing reads the same under any prefix, and with any of its parts in entities" (
+  prefix: Prefix,
+  are_entities: [Bool; 4],
+) {
+  hole = "<rect x='3.5' y='3.5' width='3' height='3'/>"
+  var entities = "", body = """
+    <{prefix.name}:rect width='20' height='20'/>
+    <{prefix.name}:g transform='scale(2)'>{hole}<circle r='1' style='display:none'/></{prefix.name}:g>
+    <editor:circle r='1'/><title>R &amp; D</title>
+    """
+  for at, part in ["scale(2)", "display:none", "20", hole] {
+    if not are_entities[at] { continue }
+    entities.add("\n\t<!ENTITY  st{at} \"{part}\">")
+    body = body.replace(part, "&st{at};")
+  }
+
+  svg = """
+    <!DOCTYPE svg [{entities} <!ENTITY ns_svg 'http://www.w3.org/2000/svg'>]>
+    <{prefix.name}:svg xmlns="&ns_svg;" xmlns:{prefix.name}="&ns_svg;" xmlns:editor="urn:editor">
+    {body}</{prefix.name}:svg>
+    """
+  expect parse(svg, 10_000) == frame()
+}
