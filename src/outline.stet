@@ -9,6 +9,7 @@ import ./path_data
 import ./silhouette { Silhouette }
 import ./style { Sheet, Values }
 import ./transform { Transform }
+import ./xml_names
 
 // How far the straight edges may stray from a curve, in hundredths of a millimeter.
 const curve_tolerance = 2.0
@@ -112,7 +113,7 @@ data Context {
 }
 
 fn read_contours(source: Str) -> List<Contour> {
-  svg = source.replace("<svg:", "<").replace("</svg:", "</")
+  svg = xml_names.resolve(source)
   sheet = read_sheet(svg)
   clips = clipping.read(svg)
   var contours = List<Contour>(), open = List<(Text, Context)>()
