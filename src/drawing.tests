@@ -145,3 +145,40 @@ test "the key's entries are on the page, clear of the picture and of each other"
 }
 
 expect ink_on(colors.rgb(0, 0, 128)) == "white" and ink_on(colors.rgb(255, 255, 240)) == "black"
+
+// About how wide a character is in Arial Bold, as a fraction of the font's size.
+table in_arial(character: Char) -> F64 {
+  ' ' or ',' or '.' or ':' or 'i' or 'l' => 0.28
+  'm' or 'M'                             => 0.89
+  'W'                                    => 0.95
+  'A'..='Z'                              => 0.75
+  '貝'                                   => 1.0
+  else                                   => 0.58
+}
+
+// The one button's entry has to say all that it should, and keep to its column of 90 mm.
+fn check_entry_for(color: Str) {
+  var plan = Plan.new(frame(), jar.parse("diameter,color,count,paint\n12.5,{color},100,tan"))
+  plan.glue(0, point(10, 10), :edge)
+  page = svg(plan)
+  legend = page.cut_text(`<g id="key"`).1 else ""
+  var size = 0.0, y = -9.0, lines = List<Text>()
+  for token in html.tokens(legend) {
+    if token is :start(tag) and tag.name == "text" {
+      size = numbers_in(tag.get("font-size") else "2.8")[0]
+      expect numbers_in(tag.get("y"))[0] >= y + size
+      y = numbers_in(tag.get("y"))[0]
+    } else if token is :text(text) and not text.is_blank() {
+      expect 9.0 + size * text.char_list().sum(in_arial) <= 90.0
+      lines.push(text)
+    }
+  }
+
+  expect lines.join(" ") == "12.5 mm {color}: use 1, 99 left 1"
+  box = numbers_in(page.cut_text(`viewBox="`).1?.cut('"').0)
+  expect groups_in(legend)[0].y + y <= box[1] + box[3]
+}
+
+test "a color with a long name doesn't push its counts out of the key" {
+  check_entry_for("Grandma's hand-painted wooden flowers")
+}
