@@ -182,3 +182,17 @@ fn check_entry_for(color: Str) {
 test "a color with a long name doesn't push its counts out of the key" {
   check_entry_for("Grandma's hand-painted wooden flowers")
 }
+
+table Syllable | written: Str {
+  plain        | "pearl"
+  spaced       | " of"
+  shouted      | " BRASS"
+  wide         | "WmM"
+  japanese     | "貝貝"
+}
+
+test "an entry of the key keeps to its column, whatever its color is called" (
+  name: List<Syllable>,
+) {
+  check_entry_for("red{name.map(syllable => syllable.written).join("")}")
+}
