@@ -11,6 +11,8 @@ const margin = 10
 const column_width = 90
 const line_height = 4
 const characters_per_line = 48.0
+const heading_size = 3.5
+const heading_width = 79.0
 
 pub fn svg(plan: Plan) -> Text {
   width = max(whole_mm(plan.shape.edges.map(edge => edge.from.x)), 2 * column_width)
@@ -112,24 +114,44 @@ fn key(plan: Plan, columns: Int, top: Int) -> (List<Html>, Int) {
     if numbers[at].is_empty() { continue }
     if column == columns { (column, row_top) = (0, bottom) }
     heading = "{name_of(kind)}: use {plan.used(at)}, {plan.left[at]} left"
+    headings = wrapping.at_spaces(heading, heading_width / heading_size, bold_width)
     listed = numbers[at].map(number => "{number}").join(", ")
     lines = wrapping.at_spaces(listed, characters_per_line, line => F64(line.size))
-    entries.push(key_entry(kind.paint, heading, lines, column * column_width, row_top))
-    bottom = max(bottom, row_top + (lines.size + 2) * line_height)
+    entries.push(key_entry(kind.paint, headings, lines, column * column_width, row_top))
+    bottom = max(bottom, row_top + (headings.size + lines.size + 1) * line_height)
     column += 1
   }
 
   (entries, bottom)
 }
 
-fn key_entry(paint: Color, heading: Str, lines: [Text], x: Int, y: Int) -> Html {
+// As a multiple of the font's size. The viewer chooses the font, so this allows for a wide one.
+fn bold_width(text: Str) -> F64 {
+  text.char_list().sum(character => match character {
+    ' ' | ',' | '.' | ':' | 'i' | 'l' => 0.4
+    'm' | 'w' | 'M' | 'W' | '@' | '%' => 1.1
+    'A'..='Z' => 0.85
+    '!'..='~' => 0.7
+    else => 1.1
+  })
+}
+
+fn key_entry(paint: Color, headings: [Text], lines: [Text], x: Int, y: Int) -> Html {
   var rows = List<Html>()
+  for at, heading in headings {
+    // A word that's too long for a line of its own is written smaller.
+    size = short(min(heading_size, heading_width / bold_width(heading)))
+    rows.push(
+      "<text x='9' y='{at * line_height}' font-size='{size}' font-weight='bold'>{heading}</text>"
+    )
+  }
+
   for at, line in lines {
-    rows.push("<text x='9' y='{(at + 1) * line_height}'>{line}</text>")
+    rows.push("<text x='9' y='{(headings.size + at) * line_height}'>{line}</text>")
   }
 
   """
-    <g transform="translate({x} {y})"><circle cx="3.5" cy="1" r="3.5" fill="{paint.text()}" stroke="#555" stroke-width="0.2"/><text x="9" font-size="3.5" font-weight="bold">{heading}</text>{rows}</g>
+    <g transform="translate({x} {y})"><circle cx="3.5" cy="1" r="3.5" fill="{paint.text()}" stroke="#555" stroke-width="0.2"/>{rows}</g>
 
     """
 }

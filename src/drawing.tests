@@ -161,7 +161,7 @@ fn check_entry_for(color: Str) {
   var plan = Plan.new(frame(), jar.parse("diameter,color,count,paint\n12.5,{color},100,tan"))
   plan.glue(0, point(10, 10), :edge)
   page = svg(plan)
-  legend = page.cut_text(`<g id="key"`).1 else ""
+  legend = page.cut_text(`<g id="key"`).1?.cut('>').1 else ""
   var size = 0.0, y = -9.0, lines = List<Text>()
   for token in html.tokens(legend) {
     if token is :start(tag) and tag.name == "text" {
