@@ -112,3 +112,24 @@ test "a jar that's half red and half navy in every size makes a picture that's h
   red = plan.buttons.count(button => plan.stock[button.kind].color == "red")
   expect (2 * red - plan.buttons.size).abs() <= 1
 }
+
+// For each button, how many of its nearest 30 have the commonest color there. The fewest come
+// first.
+fn patch_sizes(plan: Plan) -> List<Int> {
+  sizes = plan.buttons.map(middle => {
+    near = plan.buttons.sorted_by(other => {
+      (plain.place(other.disc.center) - plain.place(middle.disc.center)).length()
+    })
+
+    by_color = near.first_items(30).group_by(button => plan.stock[button.kind].color)
+    by_color.map((_, same) => same.size).max() else 0
+  })
+
+  sizes.sorted()
+}
+
+test "red buttons of 10 mm are mixed with navy ones of 10.2 mm" {
+  expect patch_sizes(layout.make(hare(300), jar_of("10,red,500\n10.2,navy,500"))).max()
+      is some(most)
+    and most <= 22
+}
