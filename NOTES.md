@@ -10,8 +10,10 @@ The spec is a short brief. These are the readings that were chosen, and the owne
 - **Do narrow parts get only small buttons?** No. Their walls get small ones while those last, and the
   gaps between get the largest that fit, since small buttons alone left a wide ear sparse.
 - **What is an even mix?** Each size is used in the jar's own proportions of color, and each color is
-  spread over the picture. It doesn't mean equal numbers of every color. A color that comes in only one
-  size goes where that size goes, so small ones may gather in the ears.
+  spread over the picture. It doesn't mean equal numbers of every color.
+- **Does size or color win?** A gap may take a button up to a fifth smaller than the largest that fits,
+  for a color that its neighbors lack. Beyond that, a color goes where its sizes go: 10 mm red and 15 mm
+  navy give a red edge and a mostly navy middle. Mixing those too would cover less of the picture.
 - **What if the jar is far too small?** The stages keep their order, so the interior stays bare. The
   command succeeds, and suggests a smaller width if the jar is empty and under 60% is covered.
 

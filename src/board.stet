@@ -1,11 +1,12 @@
-// The picture while places are being found. It knows sizes but not colors, and works in floats, in
-// hundredths of a millimeter.
+// The picture while places are being found. It chooses sizes but not colors, and works in floats,
+// in hundredths of a millimeter.
 import random
 import vectors { vec2 }
 import ./curves { Vector }
 import ./geometry { Disc, Length, Point }
 import ./jar { Kind }
 import ./obstacles { Obstacle, Obstacles, Square }
+import ./palettes { Palettes }
 import ./plan { Stage }
 import ./silhouette { Silhouette }
 
@@ -24,6 +25,7 @@ pub type Board {
   pub readonly walls: Obstacles,
   pub readonly buttons: Obstacles,
   pub readonly supplies: List<Supply>,
+  pub readonly palettes: Palettes,
   pub readonly spots: List<Spot> = [],
 }
 
@@ -48,6 +50,7 @@ pub fn Board.new(shape: Silhouette, stock: [Kind]) -> Board {
     walls,
     buttons: Obstacles.new(square),
     supplies: supplies.sorted_by(supply => supply.diameter),
+    palettes: Palettes.new(stock),
   }
 }
 

@@ -16,6 +16,10 @@ const precision = 0.01
 // A button is moved to the side of its gap if the gap is less than this many times its size.
 const snug_ratio = 3.0
 
+// A button that's at least this fraction of the largest that fits may take its place, for its
+// color.
+const alike_ratio = 0.8
+
 data Cell { square: Square, bound: F64 }
 
 fn is_roomier(a: Cell, b: Cell) -> Bool { a.bound > b.bound }
@@ -44,9 +48,29 @@ pub fn fill(edit board: Board, stage: Stage, region: Region = :everywhere) {
 
   var queue = whole_board(board)
   while next_gap(edit queue, board, region) is some(gap) {
-    diameter = board.largest_left(gap.room) else panic("a gap fits the smallest button")
+    diameter = size_for(board, gap)
     board.place(settle(board, gap, diameter, region), diameter, stage)
   }
+}
+
+// The largest size that fits, unless one that's nearly as large has colors that the neighbors lack.
+// Otherwise a color that comes in a size of its own would fill the middle of the picture.
+fn size_for(board: Board, gap: Gap) -> Length {
+  largest = board.largest_left(gap.room) else panic("a gap fits the smallest button")
+  choices = board.supplies.filter(supply => {
+    alike_ratio * F64(largest) <= F64(supply.diameter) and supply.diameter <= largest
+  })
+
+  if choices.size == 1 { return largest }
+  neighbors = board.buttons.all_within(gap.middle, gap.room + F64(largest) / 2.0)
+  around = board.palettes.blend(neighbors.map(neighbor => (neighbor.diameter(), 1)))
+  in_jar = board.palettes.blend(choices.map(supply => (Int(supply.diameter), supply.left)))
+
+  // To be a tenth smaller, its color has to be a tenth further behind its share.
+  choices.map(supply => supply.diameter).max_by(diameter => {
+    lack = board.palettes.share_in(in_jar, diameter) - board.palettes.share_in(around, diameter)
+    lack + F64(diameter) / F64(largest)
+  }) else panic("the largest is a choice")
 }
 
 // The width of the largest gap, or none if no button fits.

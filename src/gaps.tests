@@ -45,3 +45,8 @@ test "the widest place is measured" {
   board = Board.new(Silhouette.of_loops([rectangle(0, 0, 90, 40)]), jar_of("8,red,1"))
   expect widest(board) is some(width) and 3960.0 <= width <= 4000.0
 }
+
+test "a size that's nearly as large isn't chosen if it has the same colors" {
+  spots = filled(samples.frame(), "10,red,99\n10,tan,99\n11,red,5\n11,tan,5").spots
+  expect spots[..10].all(spot => spot.disc.diameter == 1100)
+}

@@ -11,6 +11,10 @@ pub data Obstacle { from: Vector, to: Vector, radius: F64 = 0.0 }
 // negative inside a disc.
 pub data Nearest { distance: F64, core: Vector, radius: F64 }
 
+pub fn Nearest.diameter(self) -> Int {
+  (@radius * 2.0).round().to_int() else panic("a disc has a size")
+}
+
 pub fn disc(center: Vector, radius: F64) -> Obstacle {
   Obstacle { from: center, to: center, radius }
 }

@@ -1,0 +1,39 @@
+// Which colors a place is likely to get, before any have been dealt.
+import ./jar { Kind }
+
+// Each color's share.
+pub type Palette = Map<Text, F64>
+
+pub type Palettes { by_size: Map<Int, Palette> }
+
+pub fn Palettes.new(stock: [Kind]) -> Palettes {
+  var by_size = Map<Int, Palette>()
+  for diameter, kinds in stock.filter(kind => kind.count > 0).group_by(kind => kind.diameter) {
+    total = kinds.sum(kind => F64(kind.count))
+    by_size[diameter] = Map.of(kinds, kind => (kind.color, F64(kind.count) / total))
+  }
+
+  Palettes { by_size }
+}
+
+// The palette of a group of buttons, given as diameters and counts.
+pub fn Palettes.blend(self, group: [(Int, Int)]) -> Palette {
+  total = group.sum(((_, count)) => F64(count))
+  var blend: Palette = Map()
+  for (diameter, count) in group {
+    for color, share in @of_size(diameter) {
+      blend.get_or_insert(color, 0.0) += share * F64(count) / total
+    }
+  }
+
+  blend
+}
+
+// How much of the palette has the color of a button of this size, on average.
+pub fn Palettes.share_in(self, palette: Palette, diameter: Int) -> F64 {
+  @of_size(diameter).map((color, share) => share * (palette.get(color) else 0.0)).sum()
+}
+
+fn Palettes.of_size(self, diameter: Int) -> read Palette {
+  @by_size.get(diameter) else panic("every button's size is in the jar")
+}
