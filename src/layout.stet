@@ -70,6 +70,13 @@ fn find_spots(shape: Silhouette, stock: [Kind], narrow_width: Length?) -> List<S
   // Once it has begun, it ends with a search of the whole picture for gaps.
   claim after lining.line returned _ { gaps.fill(_, :fill, :everywhere) returned _ }
 
+  // The narrow parts keep their picks, and the answer is the picture that the last search left.
+  claim every narrows.reserve(reserved, _, _, _) returned _ {
+    reserved.spots.size <= result.size and every at, spot in reserved.spots { result[at] == spot }
+  }
+
+  claim every gaps.fill(filled, stage, _) returned _ { stage != :fill or result == filled.spots }
+
   var board = Board.new(shape, stock)
   small = board.size_at(0.5) else return []
   edge_size = board.size_at(0.75) else return []
