@@ -15,7 +15,14 @@ The spec is a short brief. These are the readings that were chosen, and the owne
   for a color that its neighbors lack. Beyond that, a color goes where its sizes go: 10 mm red and 15 mm
   navy give a red edge and a mostly navy middle. Mixing those too would cover less of the picture.
 - **What if the jar is far too small?** The stages keep their order, so the interior stays bare. The
-  command succeeds, and suggests a smaller width if the jar is empty and under 60% is covered.
+  command succeeds, and suggests a smaller width if the jar is empty and under 60% is covered. That
+  width still has room for the largest button, so there may be none to suggest.
+- **What if an ear is thinner than every button?** It stays bare, and only the plan shows that. The
+  command could warn, and suggest a width.
+- **Is the overlap of two shapes a hole?** Yes, whatever their colors or fill rule. So a head that's laid
+  over a body leaves a bare patch, a hole that pokes through the outline gets buttons on its outer part,
+  and a white background turns the picture inside out. Such drawings could be refused, or read by color.
+- **Does the page matter?** No. A scrap that's left beside it counts as a shape, and toward the width.
 
 ## Rules that must always hold
 1. No two buttons overlap.
@@ -38,11 +45,14 @@ The spec is a short brief. These are the readings that were chosen, and the owne
 - The same inputs always give the same plan.
 - Lengths have at most two decimal places, and go up to 100 m, as does the silhouette's height.
 - Rows of the same size and color are added up. A color's name ignores case, and has one paint.
-- The jar's cells may be separated by commas, semicolons or tabs, and "colour" is accepted.
+- The jar's cells may be separated by commas, semicolons or tabs, and "colour" is accepted. Between
+  semicolons, a diameter may have a decimal comma. Both files have to be UTF-8.
 - The drawing's colors and page size are ignored, as are its images, lines and hidden parts. A shape with
   no fill and no stroke is hidden, and one with only a stroke counts as if it were filled.
 - An open path is closed by a straight line, and an exact copy of a shape counts once.
-- `<use>`, `<text>` and a nested `<svg>` are refused.
-- A shape under a mask or a clip is refused, unless the clip is one box, such as the page, that holds all
-  of it.
+- `<use>`, `<text>` and a nested `<svg>` are refused. So is a CSS `transform`, and a rule that may hide a
+  part by a selector that looks beyond the element. CSS such as `r` or `translate` is ignored, and every
+  choice in a `<switch>` is read.
+- A shape under a mask or a clip is refused, unless the clip is one straight-sided, convex shape that
+  holds all of it, such as the page.
 - The plan replaces an older file of its name, but never the outline or the jar.

@@ -18,7 +18,7 @@ numbers for each size and color.
 
 **The outline** is an SVG drawing of paths, polygons, circles, ellipses and rectangles. A shape inside
 another is a hole, and so is the overlap of two, so merge overlapping shapes and delete any background
-rectangle first.
+rectangle first. Apply any mask or clip to the shapes that it cuts.
 
 **The jar** is a CSV file, with diameters in millimeters. A color is a CSS color, or a name of your own
 with a CSS color in the optional `paint` column.
@@ -63,7 +63,8 @@ The checks are also proved to accept every button that's in stock and has room.
   narrow width.
 - No leftover button fits a remaining gap.
 - The colors are spread evenly, in whole plans from jars of mixed sizes and colors. Among any button's
-  nearest 30, each color has to be within 8.5 buttons of its share.
+  nearest 30, each color has to be within 8.5 buttons of its share of their sizes. Colors that come in
+  sizes of their own, within a fifth of each other, are tried against a looser bound.
 - The outline and the jar are read correctly, and the straight pieces follow the curves.
 - The SVG and the printed list show the plan as it is.
 
