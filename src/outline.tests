@@ -339,3 +339,10 @@ test "a drawing reads the same under any prefix, and with any of its parts in en
     """
   expect parse(svg, 10_000) == frame()
 }
+
+// Such a box ends a rounding error away from where it starts.
+test "a page's clip is accepted wherever its corners fall" (left: u8, top: u8) {
+  box = "<rect x='-0.{left}' y='-0.{top}' width='210.3' height='297.7'/>"
+  svg = drawing("<clipPath id='a'>{box}</clipPath><g clip-path='url(#a)'>{framed}</g>")
+  expect parse(svg, 10_000) == frame()
+}
