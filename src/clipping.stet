@@ -48,8 +48,12 @@ fn is_within(contour: Contour, window: Contour) -> Bool {
 
   points = contour.flat_map(curve => List.filled_by(17, i => curve.at(F64(i) / 16.0)))
   sides = window + [curves.line(window[window.size - 1].to, window[0].from)]
+  perimeter = sides.sum(side => (side.to - side.from).length())
   [1.0, -1.0].any(inward => sides.all(side => {
     span = side.to - side.from
+
+    // A side that only closes a rounding error could face any way.
+    if span.length() < perimeter * 1e-6 { return true }
     points.all(point => span.cross(point - side.from) * inward >= -rounding * span.length_squared())
   }))
 }
