@@ -87,3 +87,38 @@ test "the width that it suggests for a thin wreath takes the jar's buttons" with
     expect again.stdout.contains("total   30    30     0")
   })
 }
+
+// Runs a drawing at 100 mm, with 200 red buttons of 10 mm.
+fn run_drawing(svg: Str) -> CommandResult {
+  write_file("outline.svg", svg)
+  write_file("red.csv", "diameter,color,count\n10,red,200\n")
+  run_command("outline.svg red.csv -w 100 -o plan.svg")
+}
+
+fn listed(edge: Int, filling: Int) -> CommandResult {
+  used = edge + filling
+  CommandResult {
+    stdout: """
+      mm  color  had  used  left
+      10  red    200    {used}   {200 - used}
+          total  200    {used}   {200 - used}
+
+      Buttons by stage: narrow parts 0, edge {edge}, filling {filling}.
+
+      """,
+  }
+}
+
+test "a white background doesn't turn the picture inside out" with scenarios {
+  with_tool(() => {
+    expect run_drawing(
+      `<svg><rect x="-50" y="-50" width="100" height="100" fill="white"/><circle r="40"/></svg>`
+    ) == listed(edge: 27, filling: 40)
+
+    expect run_drawing("""
+      <svg viewBox="0 0 100 100"><rect width="100%" height="100%" fill="#FFF"/>
+      <circle cx="50" cy="50" r="40"/><circle cx="50" cy="50" r="12" fill="white"/></svg>
+      """)
+      == listed(edge: 39, filling: 21)
+  })
+}
