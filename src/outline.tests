@@ -1,4 +1,4 @@
-import ./samples { frame, point }
+import ./samples { frame, framed, point, refusal }
 
 fn drawing(body: Str) -> Text { "<svg xmlns='http://www.w3.org/2000/svg'>{body}</svg>" }
 
@@ -40,11 +40,6 @@ test "a second loop in a path is a hole" {
   expect shape.surrounds(point(10, 45)) and not shape.surrounds(point(45, 45))
 }
 
-fn refusal(svg: Str) -> Text {
-  _ = parse(svg, 10_000) catch e { return e.message }
-  "accepted"
-}
-
 test refusal {
   "hare"                                => "it isn't a complete SVG drawing"
   "<svg><circle r='1'/>"                => "it isn't a complete SVG drawing"
@@ -57,8 +52,6 @@ test refusal {
   "<svg><use href='#ear'/></svg>"       => "a <use> in the drawing has to be converted to a path first"
   "<svg><svg x='5'></svg></svg>"        => "a <svg> in the drawing has to be converted to a path first"
 }
-
-const framed = "<rect width='20' height='20'/><rect x='7' y='7' width='6' height='6'/>"
 
 test "a line is ignored, whichever element draws it, and so is a stray point" {
   mark = each(

@@ -22,6 +22,15 @@ pub fn frame() -> Silhouette {
   Silhouette.of_loops([rectangle(0, 0, 100, 100), rectangle(35, 35, 65, 65)])
 }
 
+// A drawing of that frame.
+pub const framed = "<rect width='20' height='20'/><rect x='7' y='7' width='6' height='6'/>"
+
+// Why a drawing is refused at a width of 100 mm.
+pub fn refusal(svg: Str) -> Text {
+  _ = outline.parse(svg, 10_000) catch e { return e.message }
+  "accepted"
+}
+
 // Each row is a diameter, a color and a count.
 pub fn jar_of(rows: Str) -> List<Kind> {
   jar.parse("diameter,color,count\n{rows}") catch e { panic("{e.message}") }
