@@ -20,8 +20,8 @@ The spec is a short brief. These are the readings that were chosen, and the owne
 - **What if an ear is thinner than every button?** It stays bare, and only the plan shows that. The
   command could warn, and suggest a width.
 - **Is the overlap of two shapes a hole?** Yes, whatever their colors or fill rule. So a head that's laid
-  over a body leaves a bare patch, a hole that pokes through the outline gets buttons on its outer part,
-  and a white background turns the picture inside out. Such drawings could be refused, or read by color.
+  over a body leaves a bare patch, and a hole that pokes through the outline gets buttons on its outer
+  part. Such drawings could be refused, or read by color.
 - **Does the page matter?** No. A scrap that's left beside it counts as a shape, and toward the width.
 
 ## Rules that must always hold
@@ -33,6 +33,7 @@ The spec is a short brief. These are the readings that were chosen, and the owne
 5. No button stays in the jar while the picture has a gap that it fits.
 6. The colors are spread evenly, without patches of one color.
 7. The plan shows each button once, with its own number, at its true size and place.
+8. The paper never gets a button, and never changes the picture's size or the list.
 
 ## Other rules
 - Each button keeps 0.05 mm from its neighbors and the walls. A gap that it fits with under 2% to spare
@@ -47,12 +48,16 @@ The spec is a short brief. These are the readings that were chosen, and the owne
 - Rows of the same size and color are added up. A color's name ignores case, and has one paint.
 - The jar's cells may be separated by commas, semicolons or tabs, and "colour" is accepted. Between
   semicolons, a diameter may have a decimal comma. Both files have to be UTF-8.
-- The drawing's colors and page size are ignored, as are its images, lines and hidden parts. A shape with
-  no fill and no stroke is hidden, and one with only a stroke counts as if it were filled.
+- The drawing's images, lines and hidden parts are ignored. A shape with no fill and no stroke is hidden,
+  and one with only a stroke counts as if it were filled.
+- A white copy of the paper is left out with it. A stroke of no width is no stroke, and a shape may cross
+  the paper's edge by under 0.1 mm, measured as if the paper were the picture.
+- Only the paper, or a background of 100% by 100%, may be measured in percent. If the page's size isn't
+  given in the drawing's units, such a background holds everything if it's white, and is refused if not.
 - An open path is closed by a straight line, and an exact copy of a shape counts once.
 - `<use>`, `<text>` and a nested `<svg>` are refused. So is a CSS `transform`, and a rule that may hide a
   part by a selector that looks beyond the element. CSS such as `r` or `translate` is ignored, and every
   choice in a `<switch>` is read.
 - A shape under a mask or a clip is refused, unless the clip is one straight-sided, convex shape that
-  holds all of it, such as the page.
+  holds all of it, such as the page. Upright rectangles may cut the paper.
 - The plan replaces an older file of its name, but never the outline or the jar.

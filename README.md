@@ -17,8 +17,13 @@ numbers for each size and color.
 | `--narrow MM` | Parts thinner than this pick first. By default it's five small buttons, or half of the widest place if that's less. |
 
 **The outline** is an SVG drawing of paths, polygons, circles, ellipses and rectangles. A shape inside
-another is a hole, and so is the overlap of two, so merge overlapping shapes and delete any background
-rectangle first. Apply any mask or clip to the shapes that it cuts.
+another is a hole, and so is the overlap of two, so merge overlapping shapes first. Apply any mask or
+clip to the shapes that it cuts. Each closed loop is a shape, so one path may have several.
+
+- **The paper** is left out, also from the width. That's the first shown shape, if it's an upright
+  rectangle that's filled pure white, has no stroke, and holds all the others, of which there's at least
+  one. Any other background counts as a shape, and turns the picture inside out. So delete one that's
+  off-white, rounded or outlined, or that lies on the paper.
 
 **The jar** is a CSV file, with diameters in millimeters. A color is a CSS color, or a name of your own
 with a CSS color in the optional `paint` column.

@@ -40,6 +40,16 @@ pub fn may_cut(windows: [Contour?], contour: Contour) -> Bool {
     and not curves.is_straight(contour)
 }
 
+// An upright rectangle is still one if others cut it.
+pub fn may_reshape(windows: [Contour?], contour: Contour) -> Bool {
+  may_cut(
+    windows.filter(window => {
+      not (window is some(known) and curves.upright_rectangle(known) is not none)
+    }),
+    contour,
+  )
+}
+
 // Whether the window has straight sides, and the whole contour is on the inner side of each.
 fn is_within(contour: Contour, window: Contour) -> Bool {
   if curves.is_straight(window) or window.any(side => not curves.is_straight([side])) {

@@ -24,6 +24,57 @@ pub fn is_straight(contour: Contour) -> Bool {
   offsets.all(offset => offset.cross(longest).abs() <= rounding * longest.length())
 }
 
+// An upright box, from its top left corner to its bottom right.
+pub data Bounds { low: Vector, high: Vector }
+
+pub fn Bounds.of(points: [Vector]) -> Bounds {
+  var low = points[0], high = points[0]
+  for point in points {
+    low = low.min(point)
+    high = high.max(point)
+  }
+
+  Bounds { low, high }
+}
+
+pub fn Bounds.size(self) -> Vector { @high - @low }
+
+pub fn Bounds.grown(self, margin: F64) -> Bounds {
+  Bounds { low: @low - vec2(margin, margin), high: @high + vec2(margin, margin) }
+}
+
+pub fn Bounds.holds(self, other: Bounds) -> Bool {
+  @low.min(other.low) == @low and @high.max(other.high) == @high
+}
+
+// The contour's box, if it goes once around that box's sides, apart from an editor's rounding.
+pub fn upright_rectangle(contour: Contour) -> Bounds? {
+  rounding = 1e-4
+  box = Bounds.of(control_points(contour))
+  var area = 0.0
+  for side in contour + [line(contour[contour.size - 1].to, contour[0].from)] {
+    // Here the box is a square from 0 to 1.
+    points = control_points([side]).map(point => (point - box.low).over(box.size()))
+    Bounds { low, high } = Bounds.of(points)
+    if min(min(high.x, high.y), 1.0 - max(low.x, low.y)) > rounding { return none }
+    area += points[0].cross(points[3]) / 2.0
+  }
+
+  if (area.abs() - 1.0).abs() <= 4.0 * rounding { box } else { none }
+}
+
+// The ends of the straight pieces that the contour is cut into.
+pub fn corners(contour: Contour, piece_count: fn(Curve) -> Int) -> List<Vector> {
+  var points: List<Vector> = [contour[0].from]
+  for curve in contour {
+    count = piece_count(curve)
+    for i in 1..count { points.push(curve.at(F64(i) / F64(count))) }
+    points.push(curve.to)
+  }
+
+  points
+}
+
 pub fn line(from: Vector, to: Vector) -> Curve {
   Curve { from, first: from.mix(to, 1.0 / 3.0), second: from.mix(to, 2.0 / 3.0), to }
 }

@@ -3,9 +3,12 @@ import html { Tag }
 import scan
 import vectors { vec2 }
 import ./clipping { Clips }
-import ./curves { Contour, Ellipse, Vector }
+import ./curves { Bounds, Contour, Ellipse, Vector, corners }
 import ./geometry { Length, Point, max_length }
+import ./page { Page }
+import ./paper { without_paper }
 import ./path_data
+import ./shapes { Shape }
 import ./silhouette { Silhouette }
 import ./style { Sheet, Values }
 import ./transform { Transform }
@@ -18,15 +21,20 @@ pub data BadOutline { message: Text }
 
 // Scales the drawing's shapes so that together they're `width` wide, with the top left at 0, 0.
 pub fn parse(svg: Str, width: Length) -> Silhouette {
-  contours = without_lines(read_contours(svg)) catch style.UnknownSelector(e) {
+  shown = without_lines(read_shapes(svg)) catch style.UnknownSelector(e) {
     fail BadOutline {
       message: "the style for {e.selector} has to be saved on the shapes themselves",
     }
   }
 
+  picture = without_paper(shown, width)
+  for shape in picture {
+    if shape.objection is some(message) { fail BadOutline { message } }
+  }
+
   // How finely to cut the curves depends on the scale, so measure a rough cut first.
-  (_, rough_scale) = fit(contours.map(contour => corners(contour, _ => 64)), width)
-  loops = contours.map(contour => corners(contour, curve => {
+  (_, rough_scale) = fit(picture.map(shape => corners(shape.contour, _ => 64)), width)
+  loops = picture.map(shape => corners(shape.contour, curve => {
     curve.pieces_within(curve_tolerance / rough_scale).to_int()
       else panic("a curve that fits the page has few pieces")
   }))
@@ -62,45 +70,28 @@ fn sides_of(points: [Point]) -> List<Side> {
   sides.sorted()
 }
 
-fn without_lines(contours: [Contour]) -> List<Contour> {
-  if contours.is_empty() { fail BadOutline { message: "it has no shapes" } }
-  points = contours.flat_map(curves.control_points)
+fn without_lines(drawn: [Shape]) -> List<Shape> {
+  if drawn.is_empty() { fail BadOutline { message: "it has no shapes" } }
+  points = drawn.flat_map(shape => curves.control_points(shape.contour))
   if points.any(point => not (point.max_abs_component() < 1e100 and point.is_finite())) {
     fail BadOutline { message: "it has a number that's too large" }
   }
 
-  shapes = contours.filter(contour => not curves.is_straight(contour))
+  shapes = drawn.filter(shape => not curves.is_straight(shape.contour))
   if shapes.is_empty() { fail BadOutline { message: "its shapes have no area" } }
   shapes
 }
 
-fn corners(contour: Contour, piece_count: fn(curves.Curve) -> Int) -> List<Vector> {
-  var points: List<Vector> = [contour[0].from]
-  for curve in contour {
-    count = piece_count(curve)
-    for i in 1..count { points.push(curve.at(F64(i) / F64(count))) }
-    points.push(curve.to)
-  }
-
-  points
-}
-
 // Returns the top left corner of the loops, and the scale that makes them `width` wide.
 fn fit(loops: [List<Vector>], width: Length) -> (Vector, F64) {
-  points = loops.flat_map(corners => corners)
-  var low = points[0], high = points[0]
-  for point in points {
-    low = low.min(point)
-    high = high.max(point)
-  }
-
-  size = high - low
+  box = Bounds.of(loops.flatten())
+  size = box.size()
   scale = F64(width) / size.x
   if (size.y * scale).round() > F64(max_length) {
     fail BadOutline { message: "at this width it would be over 100 m tall" }
   }
 
-  (low, scale)
+  (box.low, scale)
 }
 
 // What an element passes on to those inside it. They can make themselves visible, but not shown.
@@ -112,16 +103,17 @@ data Context {
   windows: List<Contour?> = [],
 }
 
-fn read_contours(source: Str) -> List<Contour> {
+fn read_shapes(source: Str) -> List<Shape> {
   svg = xml_names.resolve(source)
   sheet = read_sheet(svg)
   clips = clipping.read(svg)
-  var contours = List<Contour>(), open = List<(Text, Context)>()
+  var shapes = List<Shape>(), open = List<(Text, Context)>(), page = Page {}
   for token in html.tokenizer(svg) {
     match token {
       :start(tag) if tag.name == "svg" or not open.is_empty() => {
+        if open.is_empty() { page = Page.of(tag) }
         outer = if open.last() is some((_, context)) { context } else { Context {} }
-        context = enter(tag, sheet, clips, outer, edit contours) catch scan.ParseError(e) {
+        context = enter(tag, sheet, clips, page, outer, edit shapes) catch scan.ParseError(e) {
           fail BadOutline { message: "in a <{tag.name}>: {e.message}" }
         }
 
@@ -134,7 +126,7 @@ fn read_contours(source: Str) -> List<Contour> {
           fail BadOutline { message: "its </{name}> doesn't match the <{opened}> that's open" }
         }
 
-        if open.is_empty() { return contours }
+        if open.is_empty() { return shapes }
       }
       else => {}
     }
@@ -163,8 +155,9 @@ fn enter(
   tag: Tag,
   sheet: Sheet,
   clips: Clips,
+  page: Page,
   outer: Context,
-  edit contours: List<Contour>,
+  edit shapes: List<Shape>,
 ) -> Context {
   values = sheet.values_for(tag, outer.values)
   if not outer.is_shown or is_hidden(tag, values) { return Context { is_shown: false } }
@@ -177,19 +170,28 @@ fn enter(
   }
 
   if (values.get(:visibility) else "visible") is not "hidden" | "collapse" {
-    for contour in placed_shape(tag, placement) {
+    measured = page.measure(tag)
+    for contour in placed_shape(measured else tag, placement) {
       if not sheet.paints(values) { continue }
-      if clipping.may_cut(windows, contour) {
-        fail BadOutline {
-          message: "a clip or a mask may cut a <{tag.name}>, so it has to be applied or removed first",
-        }
+      objection: Text? = if measured is not none and not page.is_filled_by(tag) {
+        unit_mistake(tag)
+      } else if clipping.may_cut(windows, contour) {
+        "a clip or a mask may cut a <{tag.name}>, so it has to be applied or removed first"
+      } else {
+        none
       }
 
-      contours.push(contour)
+      is_blank = style.is_plain_white(values) and not clipping.may_reshape(windows, contour)
+      shapes.push(Shape { contour, is_blank, objection })
     }
   }
 
   Context { transform: placement, values, windows }
+}
+
+fn unit_mistake(rect: Tag) -> Text? {
+  _ = rectangle(rect) catch BadOutline(e) { return e.message }
+  none
 }
 
 fn window_of(reference: Str, sheet: Sheet, clips: Clips, placement: Transform) -> Contour? {

@@ -4,20 +4,26 @@ import html { Tag }
 import html/css_syntax
 import html/specificity
 
+// What a property decides: whether a part is drawn and where, whether it has paint that shows, or
+// a detail of that paint.
+type Role = layout | paint | detail
+
 // All other properties are ignored.
-pub table Property | written: Str       | is_inherited: Bool | is_paint: Bool {
-  display          | "display"          | false              | false
-  visibility       | "visibility"       | true               | false
-  opacity          | "opacity"          | false              | false
-  fill             | "fill"             | true               | true
-  fill_opacity     | "fill-opacity"     | true               | true
-  stroke           | "stroke"           | true               | true
-  stroke_opacity   | "stroke-opacity"   | true               | true
-  clip_path        | "clip-path"        | false              | false
-  mask             | "mask"             | false              | false
-  transform        | "transform"        | false              | false
-  transform_origin | "transform-origin" | false              | false
-  transform_box    | "transform-box"    | false              | false
+pub table Property | written: Str       | is_inherited: Bool | role: Role {
+  display          | "display"          | false              | :layout
+  visibility       | "visibility"       | true               | :layout
+  opacity          | "opacity"          | false              | :layout
+  fill             | "fill"             | true               | :paint
+  fill_opacity     | "fill-opacity"     | true               | :paint
+  stroke           | "stroke"           | true               | :paint
+  stroke_opacity   | "stroke-opacity"   | true               | :paint
+  stroke_width     | "stroke-width"     | true               | :detail
+  color            | "color"            | true               | :detail
+  clip_path        | "clip-path"        | false              | :layout
+  mask             | "mask"             | false              | :layout
+  transform        | "transform"        | false              | :layout
+  transform_origin | "transform-origin" | false              | :layout
+  transform_box    | "transform-box"    | false              | :layout
 }
 
 // In lower case.
@@ -27,6 +33,7 @@ pub type Values = Map<Property, Text>
 pub data UnknownSelector { selector: Text }
 
 const declaration_ends = ascii_set(";\{}")
+const units = ascii_set_where(c => c is 'a'..='z' | '%')
 
 data Declaration { property: Property, value: Text, is_important: Bool }
 
@@ -49,11 +56,11 @@ pub fn parse(css: Str) -> Sheet {
     // A statement such as `@charset "UTF-8";` may come before the selectors.
     for selector in css_syntax.split_outside(head.cut_last(';').1 else head, ",") {
       names = names_in(selector) else {
-        if declarations.any(each => not each.property.is_paint) {
+        if declarations.any(each => each.property.role == :layout) {
           fail UnknownSelector { selector }
         }
 
-        unknown_paint = selector
+        if declarations.any(each => each.property.role == :paint) { unknown_paint = selector }
         continue
       }
 
@@ -102,6 +109,16 @@ pub fn Sheet.paints(self, values: Values) -> Bool {
   if @unknown_paint is some(selector) { fail UnknownSelector { selector } }
   false
 }
+
+// Whether a shape with these values is filled pure white, however faintly, and has no stroke.
+pub fn is_plain_white(values: Values) -> Bool {
+  fill = values.get(if values.get(:fill) == "currentcolor" { :color } else { :fill }) else "black"
+  has_stroke = shows(values.get(:stroke) else "none", values.get(:stroke_opacity))
+    and not is_zero(values.get(:stroke_width) else "1")
+  colors.parse(fill)?.with_alpha(255) == colors.rgb(255, 255, 255) and not has_stroke
+}
+
+fn is_zero(amount: Str) -> Bool { amount.trim_chars(units).to_float() == 0.0 }
 
 fn shows(paint: Str, opacity: Str?) -> Bool {
   paint != "none" and colors.parse(paint)?.alpha() != 0 and not is_clear(opacity)
