@@ -122,3 +122,14 @@ test "a white background doesn't turn the picture inside out" with scenarios {
       == listed(edge: 39, filling: 21)
   })
 }
+
+test "a head that's laid over a body is refused, and so is a hole that pokes out" with scenarios {
+  with_tool(() => {
+    advice = "overlap, so merge or subtract them first"
+    expect run_drawing(`<svg><circle id="body" r="40"/><circle id="head" cx="40" r="40"/></svg>`)
+      == refused(1, `outline.svg: a <circle id="body"> and a <circle id="head"> ` + advice)
+    expect run_drawing(`<svg><circle r="40"/><circle cx="40" r="20" fill="white"/></svg>`)
+      == refused(1, "outline.svg: a <circle> and a <circle> {advice}")
+    expect read_file("plan.svg") is none
+  })
+}
