@@ -19,9 +19,6 @@ The spec is a short brief. These are the readings that were chosen, and the owne
   width still has room for the largest button, so there may be none to suggest.
 - **What if an ear is thinner than every button?** It stays bare, and only the plan shows that. The
   command could warn, and suggest a width.
-- **Is the overlap of two shapes a hole?** Yes, whatever their colors or fill rule. So a head that's laid
-  over a body leaves a bare patch, and a hole that pokes through the outline gets buttons on its outer
-  part. Such drawings could be refused, or read by color.
 - **Does the page matter?** No. A scrap that's left beside it counts as a shape, and toward the width.
 
 ## Rules that must always hold
@@ -52,6 +49,8 @@ The spec is a short brief. These are the readings that were chosen, and the owne
   and one with only a stroke counts as if it were filled.
 - A white copy of the paper is left out with it. A stroke of no width is no stroke, and a shape may cross
   the paper's edge by under 0.1 mm, measured as if the paper were the picture.
+- How far two shapes cross is how deep one reaches into the other, or out of it, whichever is least. It's
+  measured to about 0.005 mm. The refusal names the first pair that overlaps.
 - Only the paper, or a background of 100% by 100%, may be measured in percent. If the page's size isn't
   given in the drawing's units, such a background holds everything if it's white, and is refused if not.
 - An open path is closed by a straight line, and an exact copy of a shape counts once.

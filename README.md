@@ -17,13 +17,16 @@ numbers for each size and color.
 | `--narrow MM` | Parts thinner than this pick first. By default it's five small buttons, or half of the widest place if that's less. |
 
 **The outline** is an SVG drawing of paths, polygons, circles, ellipses and rectangles. A shape inside
-another is a hole, and so is the overlap of two, so merge overlapping shapes first. Apply any mask or
-clip to the shapes that it cuts. Each closed loop is a shape, so one path may have several.
+another is a hole, whatever its color. Each closed loop is a shape, so one path may have several. Apply
+any mask or clip to the shapes that it cuts.
 
 - **The paper** is left out, also from the width. That's the first shown shape, if it's an upright
   rectangle that's filled pure white, has no stroke, and holds all the others, of which there's at least
   one. Any other background counts as a shape, and turns the picture inside out. So delete one that's
   off-white, rounded or outlined, or that lies on the paper.
+- **Overlaps** are refused: two shapes that share some area, where neither holds the other. Merge or
+  subtract them first. Shapes may touch, or cross by under 0.1 mm at finished size. A loop may cross
+  itself, and so may the loops of one path whose fill rule is `evenodd`. What those cover twice is a hole.
 
 **The jar** is a CSV file, with diameters in millimeters. A color is a CSS color, or a name of your own
 with a CSS color in the optional `paint` column.

@@ -47,6 +47,13 @@ pub fn Bounds.holds(self, other: Bounds) -> Bool {
   @low.min(other.low) == @low and @high.max(other.high) == @high
 }
 
+pub fn Bounds.meets(self, other: Bounds) -> Bool {
+  @low.x <= other.high.x
+    and other.low.x <= @high.x
+    and @low.y <= other.high.y
+    and other.low.y <= @high.y
+}
+
 // The contour's box, if it goes once around that box's sides, apart from an editor's rounding.
 pub fn upright_rectangle(contour: Contour) -> Bounds? {
   rounding = 1e-4
@@ -73,6 +80,12 @@ pub fn corners(contour: Contour, piece_count: fn(Curve) -> Int) -> List<Vector> 
   }
 
   points
+}
+
+pub fn corners_within(contour: Contour, tolerance: F64) -> List<Vector> {
+  corners(contour, curve => {
+    curve.pieces_within(tolerance).to_int() else panic("a curve that fits the page has few pieces")
+  })
 }
 
 pub fn line(from: Vector, to: Vector) -> Curve {

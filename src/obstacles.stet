@@ -1,6 +1,6 @@
 // A quadtree of edges and discs, which finds those that are near a point.
 import vectors { vec2 }
-import ./curves { Vector }
+import ./curves { Bounds, Vector }
 
 const leaf_capacity = 8
 
@@ -19,6 +19,30 @@ pub fn disc(center: Vector, radius: F64) -> Obstacle {
   Obstacle { from: center, to: center, radius }
 }
 
+pub fn sides_of(corners: [Vector]) -> List<Obstacle> {
+  List.filled_by(corners.size, at => Obstacle {
+    from: corners[at],
+    to: corners[(at + 1) % corners.size],
+  })
+}
+
+pub fn Obstacle.bounds(self) -> Bounds { Bounds.of([@from, @to]).grown(@radius) }
+
+// The least distance between two edges.
+pub fn Obstacle.gap_to(self, other: Obstacle) -> F64 {
+  if @parts_ends_of(other) and other.parts_ends_of(self) { return 0.0 }
+  min(
+    min(@seen_from(other.from).distance, @seen_from(other.to).distance),
+    min(other.seen_from(@from).distance, other.seen_from(@to).distance),
+  )
+}
+
+// Whether the other's ends are on opposite sides of the line through this one.
+fn Obstacle.parts_ends_of(self, other: Obstacle) -> Bool {
+  span = @to - @from
+  span.cross(other.from - @from) * span.cross(other.to - @from) < 0.0
+}
+
 pub fn Obstacle.seen_from(self, point: Vector) -> Nearest {
   span = @to - @from
   along = (point - @from).dot(span)
@@ -27,6 +51,10 @@ pub fn Obstacle.seen_from(self, point: Vector) -> Nearest {
 }
 
 pub data Square { center: Vector, half: F64 }
+
+pub fn Square.around(box: Bounds) -> Square {
+  Square { center: box.low.mix(box.high, 0.5), half: box.size().max_abs_component() / 2.0 }
+}
 
 pub fn Square.quarters(self) -> [Square; 4] {
   half = @half / 2.0
@@ -80,6 +108,14 @@ pub fn Obstacles.distance(self, point: Vector, limit: F64 = F64.infinity()) -> F
 pub fn Obstacles.all_within(self, point: Vector, reach: F64) -> List<Nearest> {
   var found = List<Nearest>()
   @collect(point, reach, edit found)
+  found
+}
+
+// The obstacles whose own boxes meet this one.
+pub fn Obstacles.meeting(self, box: Bounds) -> List<Obstacle> {
+  if not box.meets(Bounds { low: @low, high: @high }) { return [] }
+  var found = @items.filter(item => box.meets(item.bounds()))
+  for child in @children { found.append(child.meeting(box)) }
   found
 }
 

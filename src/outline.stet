@@ -5,10 +5,11 @@ import vectors { vec2 }
 import ./clipping { Clips }
 import ./curves { Bounds, Contour, Ellipse, Vector, corners }
 import ./geometry { Length, Point, max_length }
+import ./overlaps
 import ./page { Page }
 import ./paper { without_paper }
 import ./path_data
-import ./shapes { Shape }
+import ./shapes { Element, Shape }
 import ./silhouette { Silhouette }
 import ./style { Sheet, Values }
 import ./transform { Transform }
@@ -34,23 +35,32 @@ pub fn parse(svg: Str, width: Length) -> Silhouette {
 
   // How finely to cut the curves depends on the scale, so measure a rough cut first.
   (_, rough_scale) = fit(picture.map(shape => corners(shape.contour, _ => 64)), width)
-  loops = picture.map(shape => corners(shape.contour, curve => {
-    curve.pieces_within(curve_tolerance / rough_scale).to_int()
-      else panic("a curve that fits the page has few pieces")
-  }))
+  cuts = picture.map(shape => curves.corners_within(shape.contour, curve_tolerance / rough_scale))
+  (origin, scale) = fit(cuts, width)
+  loops = cuts.map(points => points.map(point => Point.nearest((point - origin) * scale)))
+  kept = originals(loops)
+  if overlaps.find(kept.map(at => picture[at]), scale) is some((first, second)) {
+    fail overlap_of(first.element, second.element)
+  }
 
-  (origin, scale) = fit(loops, width)
-  Silhouette.of_loops(
-    without_copies(
-      loops.map(points => points.map(point => Point.nearest((point - origin) * scale)))
-    )
-  )
+  Silhouette.of_loops(kept.map(at => loops[at]))
 }
 
-// A copy that lies on its original would be a hole in it that leaves nothing.
-fn without_copies(loops: [List<Point>]) -> List<List<Point>> {
+fn overlap_of(first: Element, second: Element) -> BadOutline {
+  both = if first == second {
+    "two loops of a {first.name}"
+  } else {
+    "a {first.name} and a {second.name}"
+  }
+
+  BadOutline { message: "{both} overlap, so merge or subtract them first" }
+}
+
+// Which loops aren't copies. A copy that lies on its original would be a hole in it that leaves
+// nothing.
+fn originals(loops: [List<Point>]) -> List<Int> {
   var seen = Set<List<Side>>()
-  loops.filter(points => seen.add(sides_of(points)))
+  List.filled_by(loops.size, at => at).filter(at => seen.add(sides_of(loops[at])))
 }
 
 // The x and y of both ends.
@@ -170,6 +180,8 @@ fn enter(
   }
 
   if (values.get(:visibility) else "visible") is not "hidden" | "collapse" {
+    is_evenodd = values.get(:fill_rule) == "evenodd"
+    element = Element { number: shapes.size, name: name_of(tag), is_evenodd }
     measured = page.measure(tag)
     for contour in placed_shape(measured else tag, placement) {
       if not sheet.paints(values) { continue }
@@ -182,11 +194,15 @@ fn enter(
       }
 
       is_blank = style.is_plain_white(values) and not clipping.may_reshape(windows, contour)
-      shapes.push(Shape { contour, is_blank, objection })
+      shapes.push(Shape { contour, element, is_blank, objection })
     }
   }
 
   Context { transform: placement, values, windows }
+}
+
+fn name_of(tag: Tag) -> Text {
+  if tag.get("id") is some(id) { "<{tag.name} id=\"{id}\">" } else { "<{tag.name}>" }
 }
 
 fn unit_mistake(rect: Tag) -> Text? {

@@ -4,6 +4,15 @@ import ./curves { Contour }
 // At finished size, in hundredths of a millimeter. Shapes that cross by less than this only touch.
 pub const least_crossing = 10.0
 
+// The element that drew a shape. `number` tells it from the drawing's others, and `name` is for
+// messages.
+pub data Element { number: Int, name: Text, is_evenodd: Bool }
+
 // `is_blank` says that it's painted as paper is. `objection` is a reason to refuse the drawing,
 // unless this shape is left out of the picture.
-pub data Shape { contour: Contour, is_blank: Bool, objection: Text? }
+pub data Shape { contour: Contour, element: Element, is_blank: Bool, objection: Text? }
+
+// In a path whose fill rule is evenodd, an overlap is drawn as the hole that it's read as.
+pub fn Shape.may_overlap(self, other: Shape) -> Bool {
+  @element.is_evenodd and @element.number == other.element.number
+}

@@ -18,6 +18,7 @@ pub table Property | written: Str       | is_inherited: Bool | role: Role {
   stroke           | "stroke"           | true               | :paint
   stroke_opacity   | "stroke-opacity"   | true               | :paint
   stroke_width     | "stroke-width"     | true               | :detail
+  fill_rule        | "fill-rule"        | true               | :detail
   color            | "color"            | true               | :detail
   clip_path        | "clip-path"        | false              | :layout
   mask             | "mask"             | false              | :layout
