@@ -133,3 +133,13 @@ test "a head that's laid over a body is refused, and so is a hole that pokes out
     expect read_file("plan.svg") is none
   })
 }
+
+test "a scrap beside the page doesn't shrink the picture" with scenarios {
+  with_tool(() => {
+    expect run_drawing("""
+      <svg viewBox="0 0 100 100"><rect width="100" height="100"/>
+      <rect x="300" width="5" height="5"/></svg>
+      """)
+      == listed(edge: 32, filling: 57)
+  })
+}
