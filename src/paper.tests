@@ -1,5 +1,5 @@
 import ./outline
-import ./samples { frame, framed, refusal }
+import ./samples { frame, framed, reading, refusal }
 
 // Each of these is from -10 to 30 both ways, on a page of the same size.
 table Background | markup: Str                                         | is_upright_rectangle: Bool {
@@ -51,11 +51,6 @@ test "white paper is left out just when it holds the whole picture" (margins: [M
   (white, gray) = ("<rect {box} fill='white'/>", "<rect {box} fill='gray'/>")
   same = if margins.all(margin => margin >= 0) { picture } else { gray + picture }
   expect reading("<svg>{white}{picture}</svg>") == reading("<svg>{same}</svg>")
-}
-
-fn reading(svg: Str) -> Text {
-  shape = outline.parse(svg, 10_000) catch e { return e.message }
-  "{shape.edges}"
 }
 
 const sheet = "<rect x='-5' y='-5' width='30' height='30' fill='white'/>"

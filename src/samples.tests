@@ -31,6 +31,12 @@ pub fn refusal(svg: Str) -> Text {
   "accepted"
 }
 
+// Its edges at that width, or why it's refused.
+pub fn reading(svg: Str) -> Text {
+  shape = outline.parse(svg, 10_000) catch e { return e.message }
+  "{shape.edges}"
+}
+
 // Each row is a diameter, a color and a count.
 pub fn jar_of(rows: Str) -> List<Kind> {
   jar.parse("diameter,color,count\n{rows}") catch e { panic("{e.message}") }
