@@ -19,7 +19,6 @@ The spec is a short brief. These are the readings that were chosen, and the owne
   width still has room for the largest button, so there may be none to suggest.
 - **What if an ear is thinner than every button?** It stays bare, and only the plan shows that. The
   command could warn, and suggest a width.
-- **Does the page matter?** No. A scrap that's left beside it counts as a shape, and toward the width.
 
 ## Rules that must always hold
 1. No two buttons overlap.
@@ -30,7 +29,7 @@ The spec is a short brief. These are the readings that were chosen, and the owne
 5. No button stays in the jar while the picture has a gap that it fits.
 6. The colors are spread evenly, without patches of one color.
 7. The plan shows each button once, with its own number, at its true size and place.
-8. The paper never gets a button, and never changes the picture's size or the list.
+8. The paper and the scraps never get a button, and never change the picture's size or the list.
 
 ## Other rules
 - Each button keeps 0.05 mm from its neighbors and the walls. A gap that it fits with under 2% to spare
@@ -47,6 +46,7 @@ The spec is a short brief. These are the readings that were chosen, and the owne
   semicolons, a diameter may have a decimal comma. Both files have to be UTF-8.
 - The drawing's images, lines and hidden parts are ignored. A shape with no fill and no stroke is hidden,
   and one with only a stroke counts as if it were filled.
+- A shape that only touches the page is off it. A viewBox that's malformed or has no area is ignored.
 - A white copy of the paper is left out with it. A stroke of no width is no stroke, and a shape may cross
   the paper's edge by under 0.1 mm, measured as if the paper were the picture.
 - How far two shapes cross is how deep one reaches into the other, or out of it, whichever is least. It's
@@ -57,6 +57,6 @@ The spec is a short brief. These are the readings that were chosen, and the owne
 - `<use>`, `<text>` and a nested `<svg>` are refused. So is a CSS `transform`, and a rule that may hide a
   part by a selector that looks beyond the element. CSS such as `r` or `translate` is ignored, and every
   choice in a `<switch>` is read.
-- A shape under a mask or a clip is refused, unless the clip is one straight-sided, convex shape that
-  holds all of it, such as the page. Upright rectangles may cut the paper.
+- A shape under a mask or a clip is refused, unless it's a scrap, or the clip is one straight-sided,
+  convex shape that holds all of it, such as the page. Upright rectangles may cut the paper.
 - The plan replaces an older file of its name, but never the outline or the jar.

@@ -18,9 +18,12 @@ numbers for each size and color.
 
 **The outline** is an SVG drawing of paths, polygons, circles, ellipses and rectangles. A shape inside
 another is a hole, whatever its color. Each closed loop is a shape, so one path may have several. Apply
-any mask or clip to the shapes that it cuts.
+any mask or clip to the shapes that it cuts. These three rules apply in order:
 
-- **The paper** is left out, also from the width. That's the first shown shape, if it's an upright
+- **Scraps** are left out, also from the width. A scrap lies wholly off the `viewBox`, and shares no area
+  with a shape that reaches the page. A shape that's partly on the page counts whole. With no `viewBox`,
+  or no shape on the page, nothing is a scrap.
+- **The paper** is left out in the same way. That's the first shown shape, if it's an upright
   rectangle that's filled pure white, has no stroke, and holds all the others, of which there's at least
   one. Any other background counts as a shape, and turns the picture inside out. So delete one that's
   off-white, rounded or outlined, or that lies on the paper.

@@ -20,6 +20,11 @@ pub fn Area.of(corners: [Vector]) -> Area {
   Area { box, sides }
 }
 
+// Whether the point is inside, and at least this far from the loop.
+pub fn Area.has(self, point: Vector, depth: F64) -> Bool {
+  @sides.surround(point) and @sides.nearest(point, depth) is none
+}
+
 pub fn Area.shares_with(self, other: Area, depth: F64) -> Bool {
   Search { inside: self, other, is_in_other: true, depth }.succeeds_in(other.box)
 }

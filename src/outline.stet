@@ -9,6 +9,7 @@ import ./overlaps
 import ./page { Page }
 import ./paper { without_paper }
 import ./path_data
+import ./scraps { without_scraps }
 import ./shapes { Element, Shape }
 import ./silhouette { Silhouette }
 import ./style { Sheet, Values }
@@ -22,13 +23,13 @@ pub data BadOutline { message: Text }
 
 // Scales the drawing's shapes so that together they're `width` wide, with the top left at 0, 0.
 pub fn parse(svg: Str, width: Length) -> Silhouette {
-  shown = without_lines(read_shapes(svg)) catch style.UnknownSelector(e) {
+  (drawn, page) = read_shapes(svg) catch style.UnknownSelector(e) {
     fail BadOutline {
       message: "the style for {e.selector} has to be saved on the shapes themselves",
     }
   }
 
-  picture = without_paper(shown, width)
+  picture = without_paper(without_scraps(without_lines(drawn), page.view_box), width)
   for shape in picture {
     if shape.objection is some(message) { fail BadOutline { message } }
   }
@@ -113,7 +114,7 @@ data Context {
   windows: List<Contour?> = [],
 }
 
-fn read_shapes(source: Str) -> List<Shape> {
+fn read_shapes(source: Str) -> (List<Shape>, Page) {
   svg = xml_names.resolve(source)
   sheet = read_sheet(svg)
   clips = clipping.read(svg)
@@ -121,13 +122,13 @@ fn read_shapes(source: Str) -> List<Shape> {
   for token in html.tokenizer(svg) {
     match token {
       :start(tag) if tag.name == "svg" or not open.is_empty() => {
-        if open.is_empty() { page = Page.of(tag) }
         outer = if open.last() is some((_, context)) { context } else { Context {} }
         context = enter(tag, sheet, clips, page, outer, edit shapes) catch scan.ParseError(e) {
           fail BadOutline { message: "in a <{tag.name}>: {e.message}" }
         }
 
         if tag.name == "svg" and context.is_shown and not open.is_empty() { fail unsupported(tag) }
+        if open.is_empty() { page = Page.of(tag, context.transform) }
         if not tag.is_self_closing { open.push((tag.name, context)) }
       }
       :end(name) => {
@@ -136,7 +137,7 @@ fn read_shapes(source: Str) -> List<Shape> {
           fail BadOutline { message: "its </{name}> doesn't match the <{opened}> that's open" }
         }
 
-        if open.is_empty() { return shapes }
+        if open.is_empty() { return (shapes, page) }
       }
       else => {}
     }

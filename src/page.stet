@@ -1,22 +1,32 @@
 // The page that a drawing's outer <svg> describes.
 import html { Tag }
 import vectors { vec2 }
-import ./curves { Bounds, Vector }
+import ./curves { Contour, Vector }
 import ./path_data
+import ./transform { Transform }
 
 // Beyond any drawing, but within the numbers that one may have.
 const far = 1e50
 
 // `size` is what percentages are of, if the drawing gives it in its own units.
-pub data Page { size: Vector? = none }
+pub data Page { size: Vector? = none, view_box: Contour? = none }
 
-pub fn Page.of(root: Tag) -> Page { Page { size: view_box(root)?.size() else plain_size(root) } }
+// `placement` is the element's own transform. A viewBox that's malformed or has no area is ignored.
+pub fn Page.of(root: Tag, placement: Transform) -> Page {
+  if numbers(root, "viewbox") is [x, y, width, height] and width > 0.0 and height > 0.0 {
+    corners = [
+      vec2(x, y),
+      vec2(x + width, y),
+      vec2(x + width, y + height),
+      vec2(x, y + height),
+    ].map(corner => placement.move(corner))
+    sides = List.filled_by(4, at => curves.line(corners[at], corners[(at + 1) % 4]))
+    if corners.all(corner => corner.length() < far) and not curves.is_straight(sides) {
+      return Page { size: vec2(width, height), view_box: sides }
+    }
+  }
 
-// As in SVG, one that's malformed or has no area is ignored.
-fn view_box(root: Tag) -> Bounds? {
-  [x, y, width, height] = numbers(root, "viewbox") else return none
-  if width <= 0.0 or height <= 0.0 { return none }
-  Bounds { low: vec2(x, y), high: vec2(x + width, y + height) }
+  Page { size: plain_size(root) }
 }
 
 fn plain_size(root: Tag) -> Vector? {
