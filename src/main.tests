@@ -143,3 +143,18 @@ test "a scrap beside the page doesn't shrink the picture" with scenarios {
       == listed(edge: 32, filling: 57)
   })
 }
+
+test "a hole that CSS sizes or moves is refused" with scenarios {
+  with_tool(() => {
+    (hole, property) = each(
+      (`cx="50" cy="50" fill="white" style="r:30px"`, "r"),
+      (`cx="20" cy="20" r="15" style="translate:30px 30px"`, "translate"),
+    )
+    expect run_drawing(`<svg><rect width="100" height="100"/><circle ` + hole + "/></svg>")
+      == refused(
+        1,
+        "outline.svg: a style sets {property} for a <circle>, but only attributes can size or move a shape",
+      )
+    expect read_file("plan.svg") is none
+  })
+}
