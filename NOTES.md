@@ -55,8 +55,11 @@ The spec is a short brief. These are the readings that were chosen, and the owne
   given in the drawing's units, such a background holds everything if it's white, and is refused if not.
 - An open path is closed by a straight line, and an exact copy of a shape counts once.
 - `<use>`, `<text>` and a nested `<svg>` are refused. So is a CSS `transform`, and a rule that may hide a
-  part by a selector that looks beyond the element. CSS such as `r` or `translate` is ignored, and every
-  choice in a `<switch>` is read.
+  part by a selector that looks beyond the element. Every choice in a `<switch>` is read.
+- CSS that sets a shown shape's size, place or path is refused, even on a scrap, and so is CSS that
+  translates, rotates or scales it or its group. A value that moves nothing, such as `scale: 1`, is
+  harmless, as is a width or a height on the outer `<svg>`. A rule counts if it may apply: media queries,
+  states such as `:hover` and siblings aren't checked, and an animation may be for any shape.
 - A shape under a mask or a clip is refused, unless it's a scrap, or the clip is one straight-sided,
   convex shape that holds all of it, such as the page. Upright rectangles may cut the paper.
 - The plan replaces an older file of its name, but never the outline or the jar.

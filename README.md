@@ -18,7 +18,8 @@ numbers for each size and color.
 
 **The outline** is an SVG drawing of paths, polygons, circles, ellipses and rectangles. A shape inside
 another is a hole, whatever its color. Each closed loop is a shape, so one path may have several. Apply
-any mask or clip to the shapes that it cuts. These three rules apply in order:
+any mask or clip to the shapes that it cuts, and size and place them by attributes, not by CSS. These
+three rules apply in order:
 
 - **Scraps** are left out, also from the width. A scrap lies wholly off the `viewBox`, and shares no area
   with a shape that reaches the page. A shape that's partly on the page counts whole. With no `viewBox`,

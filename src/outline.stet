@@ -12,7 +12,7 @@ import ./path_data
 import ./scraps { without_scraps }
 import ./shapes { Element, Shape }
 import ./silhouette { Silhouette }
-import ./style { Sheet, Values }
+import ./style { Property, Sheet, Style, Values }
 import ./transform { Transform }
 import ./xml_names
 
@@ -24,8 +24,9 @@ pub data BadOutline { message: Text }
 // Scales the drawing's shapes so that together they're `width` wide, with the top left at 0, 0.
 pub fn parse(svg: Str, width: Length) -> Silhouette {
   (drawn, page) = read_shapes(svg) catch style.UnknownSelector(e) {
+    reason = if e.transform is some(property) { ", since it sets {property.written}" } else { "" }
     fail BadOutline {
-      message: "the style for {e.selector} has to be saved on the shapes themselves",
+      message: "the style for {e.selector} has to be saved on the shapes themselves{reason}",
     }
   }
 
@@ -107,10 +108,12 @@ fn fit(loops: [List<Vector>], width: Length) -> (Vector, F64) {
 
 // What an element passes on to those inside it. They can make themselves visible, but not shown.
 // They can only be seen through all of the `windows`, where none is one whose shape isn't known.
+// `motion` is a property by which CSS moves them.
 data Context {
   transform: Transform = Transform {},
   is_shown: Bool = true,
-  values: Values = Map(),
+  style: Style = Style {},
+  motion: Property? = none,
   windows: List<Contour?> = [],
 }
 
@@ -170,10 +173,12 @@ fn enter(
   outer: Context,
   edit shapes: List<Shape>,
 ) -> Context {
-  values = sheet.values_for(tag, outer.values)
+  own = sheet.style_for(tag, outer.style)
+  values = own.values
   if not outer.is_shown or is_hidden(tag, values) { return Context { is_shown: false } }
 
   placement = outer.transform.after(own_transform(tag, values))
+  motion = own.motion() else outer.motion
   var windows = outer.windows
   if (values.get(:mask) else "none") != "none" { windows.push(none) }
   if values.get(:clip_path) is some(reference) and reference != "none" {
@@ -181,11 +186,19 @@ fn enter(
   }
 
   if (values.get(:visibility) else "visible") is not "hidden" | "collapse" {
+    if own.geometry(tag.name) is some(property) and sheet.paints(values) {
+      fail set_by_style(tag, property)
+    }
+
     is_evenodd = values.get(:fill_rule) == "evenodd"
     element = Element { number: shapes.size, name: name_of(tag), is_evenodd }
     measured = page.measure(tag)
     for contour in placed_shape(measured else tag, placement) {
       if not sheet.paints(values) { continue }
+      if motion is some(property) and not curves.is_straight(contour) {
+        fail set_by_style(tag, property)
+      }
+
       objection: Text? = if measured is not none and not page.is_filled_by(tag) {
         unit_mistake(tag)
       } else if clipping.may_cut(windows, contour) {
@@ -199,7 +212,13 @@ fn enter(
     }
   }
 
-  Context { transform: placement, values, windows }
+  Context { transform: placement, style: own, motion, windows }
+}
+
+fn set_by_style(tag: Tag, property: Property) -> BadOutline {
+  BadOutline {
+    message: "a style sets {property.written} for a {name_of(tag)}, but only attributes can size or move a shape",
+  }
 }
 
 fn name_of(tag: Tag) -> Text {
@@ -213,8 +232,9 @@ fn unit_mistake(rect: Tag) -> Text? {
 
 fn window_of(reference: Str, sheet: Sheet, clips: Clips, placement: Transform) -> Contour? {
   shape = try clips.only_shape(reference)
-  own = own_transform(shape, sheet.values_for(shape, Map()))
-  [window] = placed_shape(shape, placement.after(own)) else return none
+  own = sheet.style_for(shape, Style {})
+  if (own.geometry(shape.name) else own.motion()) is not none { return none }
+  [window] = placed_shape(shape, placement.after(own_transform(shape, own.values))) else return none
   window
 }
 
@@ -226,11 +246,15 @@ fn own_transform(tag: Tag, values: Values) -> Transform {
   in_force = values.get(:transform) else "none"
   if in_force == "none" { return Transform {} }
   attribute = (tag.get("transform") else "").trim()
-  if in_force != attribute.lower_ascii()
-      or values.has(:transform_origin)
-      or values.has(:transform_box) {
+  styled: Property? = if in_force != attribute.lower_ascii() {
+    :transform
+  } else {
+    [Property.transform_origin, :transform_box].first_where(property => values.has(property))
+  }
+
+  if styled is some(property) {
     fail BadOutline {
-      message: "in a <{tag.name}>: only a plain transform attribute can move a shape",
+      message: "in a <{tag.name}>: only a plain transform attribute can move a shape, and not a style with {property.written}",
     }
   }
 

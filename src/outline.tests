@@ -172,8 +172,8 @@ test hole_or_refusal {
   "<svg:circle cx='10' cy='10' r='3'/>"                                     => "hole"
   "</g><circle cx='10' cy='10' r='3'/>"                                     => "its </g> doesn't match the <svg> that's open"
   "<flowRoot><flowRegion><rect width='12' height='12'/></flowRegion></flowRoot>" => "a <flowroot> in the drawing has to be converted to a path first"
-  "<circle r='3' style='transform:translate(10px,10px)'/>"                  => "in a <circle>: only a plain transform attribute can move a shape"
-  "<circle r='3' transform='rotate(180)' transform-origin='5 5'/>"          => "in a <circle>: only a plain transform attribute can move a shape"
+  "<circle r='3' style='transform:translate(10px,10px)'/>"                  => "in a <circle>: only a plain transform attribute can move a shape, and not a style with transform"
+  "<circle r='3' transform='rotate(180)' transform-origin='5 5'/>"          => "in a <circle>: only a plain transform attribute can move a shape, and not a style with transform-origin"
   "<circle cx='10' cy='10' r='3' transform='none' transform-origin='5 5'/>" => "hole"
 }
 

@@ -5,45 +5,83 @@ import html/css_syntax
 import html/specificity
 
 // What a property decides: whether a part is drawn and where, whether it has paint that shows, or
-// a detail of that paint.
-type Role = layout | paint | detail
+// a detail of that paint. The last two are only looked for in CSS, which isn't followed in them:
+// they give one shape its geometry, or move all that's in an element.
+type Role = layout | paint | detail | geometry | motion
 
 // All other properties are ignored.
-pub table Property | written: Str       | is_inherited: Bool | role: Role {
-  display          | "display"          | false              | :layout
-  visibility       | "visibility"       | true               | :layout
-  opacity          | "opacity"          | false              | :layout
-  fill             | "fill"             | true               | :paint
-  fill_opacity     | "fill-opacity"     | true               | :paint
-  stroke           | "stroke"           | true               | :paint
-  stroke_opacity   | "stroke-opacity"   | true               | :paint
-  stroke_width     | "stroke-width"     | true               | :detail
-  fill_rule        | "fill-rule"        | true               | :detail
-  color            | "color"            | true               | :detail
-  clip_path        | "clip-path"        | false              | :layout
-  mask             | "mask"             | false              | :layout
-  transform        | "transform"        | false              | :layout
-  transform_origin | "transform-origin" | false              | :layout
-  transform_box    | "transform-box"    | false              | :layout
+pub table Property | written: Str        | is_inherited: Bool | role: Role {
+  display          | "display"           | false              | :layout
+  visibility       | "visibility"        | true               | :layout
+  opacity          | "opacity"           | false              | :layout
+  fill             | "fill"              | true               | :paint
+  fill_opacity     | "fill-opacity"      | true               | :paint
+  stroke           | "stroke"            | true               | :paint
+  stroke_opacity   | "stroke-opacity"    | true               | :paint
+  stroke_width     | "stroke-width"      | true               | :detail
+  fill_rule        | "fill-rule"         | true               | :detail
+  color            | "color"             | true               | :detail
+  clip_path        | "clip-path"         | false              | :layout
+  mask             | "mask"              | false              | :layout
+  transform        | "transform"         | false              | :layout
+  transform_origin | "transform-origin"  | false              | :layout
+  transform_box    | "transform-box"     | false              | :layout
+  x                | "x"                 | false              | :geometry
+  y                | "y"                 | false              | :geometry
+  width            | "width"             | false              | :geometry
+  height           | "height"            | false              | :geometry
+  cx               | "cx"                | false              | :geometry
+  cy               | "cy"                | false              | :geometry
+  r                | "r"                 | false              | :geometry
+  rx               | "rx"                | false              | :geometry
+  ry               | "ry"                | false              | :geometry
+  d                | "d"                 | false              | :geometry
+  translate        | "translate"         | false              | :motion
+  rotate           | "rotate"            | false              | :motion
+  scale            | "scale"             | false              | :motion
+  zoom             | "zoom"              | false              | :motion
+  offset           | "offset"            | false              | :motion
+  offset_path      | "offset-path"       | false              | :motion
+  webkit_transform | "-webkit-transform" | false              | :motion
+}
+
+// The geometry that CSS can give each element. Any other has no effect on it.
+table geometry_of(element: Str) -> List<Property> {
+  "rect"    => [:x, :y, :width, :height, :rx, :ry]
+  "circle"  => [:cx, :cy, :r]
+  "ellipse" => [:cx, :cy, :rx, :ry]
+  "path"    => [:d]
+  else      => []
 }
 
 // In lower case.
 pub type Values = Map<Property, Text>
 
+// An element's `values` come from the rules that plainly apply to it, and its `possible` ones from
+// all that may. `names` are those that it and the elements around it answer to.
+pub data Style { values: Values = Map(), possible: Values = Map(), names: Set<Text> = Set() }
+
 // A rule sets one of those properties, and there's no telling which elements it's for.
-pub data UnknownSelector { selector: Text }
+pub data UnknownSelector { selector: Text, transform: Property? = none }
 
 const declaration_ends = ascii_set(";\{}")
+const combinators = ascii_set(" \t\r\n>+~")
 const units = ascii_set_where(c => c is 'a'..='z' | '%')
 
 data Declaration { property: Property, value: Text, is_important: Bool }
 
-// `names` are all that an element has to answer to, as in ["g", ".layer", "#ears"].
-data Rule { names: List<Text>, specificity: Int, declarations: List<Declaration> }
+// `names` are all that an element has to answer to, as in ["g", ".layer", "#ears"]. The
+// elements around it have to answer to `outer_names`.
+data Rule {
+  names: List<Text>,
+  outer_names: List<Text> = [],
+  specificity: Int,
+  declarations: List<Declaration>,
+}
 
 // The rules go from the weakest to the strongest. `unknown_paint` is the selector of one that was
 // left out, since it only paints.
-pub type Sheet { rules: List<Rule>, unknown_paint: Text? }
+pub type Sheet { rules: List<Rule>, possible_rules: List<Rule>, unknown_paint: Text? }
 
 pub fn parse(css: Str) -> Sheet {
   text = css_syntax.strip_comments(css)
@@ -58,7 +96,11 @@ pub fn parse(css: Str) -> Sheet {
     for selector in css_syntax.split_outside(head.cut_last(';').1 else head, ",") {
       names = names_in(selector) else {
         if declarations.any(each => each.property.role == :layout) {
-          fail UnknownSelector { selector }
+          transform = declarations.map(each => each.property).first_where(property => {
+            property is :transform | :transform_origin | :transform_box
+          })
+
+          fail UnknownSelector { selector, transform }
         }
 
         if declarations.any(each => each.property.role == :paint) { unknown_paint = selector }
@@ -69,22 +111,93 @@ pub fn parse(css: Str) -> Sheet {
     }
   }
 
-  Sheet { rules: rules.sorted_by(rule => rule.specificity), unknown_paint }
+  Sheet {
+    rules: rules.sorted_by(rule => rule.specificity),
+    possible_rules: possible_rules(text),
+    unknown_paint,
+  }
 }
 
-// The element's values, from the one that it's in, its attributes, the sheet and its `style`.
-pub fn Sheet.values_for(self, tag: Tag, outer: Values) -> Values {
+// Reads every block, however it's nested, and whatever its conditions are.
+fn possible_rules(css: Str) -> List<Rule> {
+  var rules = List<Rule>(), open = List<Str>(), rest = css
+  while not rest.is_empty() {
+    end = css_syntax.find_outside(rest, declaration_ends)
+    (text, mark) = (rest[..end].trim(), rest.get(end))
+    rest = rest[min(end + 1, rest.size)..]
+    selectors = open.last() else ""
+    if mark == '{' {
+      open.push(if text.starts_with("@") { selectors } else { text })
+      continue
+    }
+
+    for found in declarations_in(text) {
+      for selector in css_syntax.split_outside(selectors, ",") {
+        // A rule that may not apply can't be trusted to undo a move.
+        is_plain = open.size == 1 and names_in(selector) is not none
+        if not selector.is_empty() and (is_plain or not is_still(found.property, found.value)) {
+          rules.push(possible_rule(selector, found))
+        }
+      }
+    }
+
+    if mark == '}' { _ = open.pop() }
+  }
+
+  rules.sorted_by(rule => rule.specificity)
+}
+
+// It asks only for names that the selector can't match without. A step of an animation may be
+// for anything.
+fn possible_rule(selector: Str, found: Declaration) -> Rule {
+  is_step = selector is "from" | "to" or selector.ends_with("%")
+  parts = css_syntax.split_outside(if is_step { "*" } else { selector }, combinators)
+  has_siblings = selector.has('+') or selector.has('~')
+  Rule {
+    names: needed_names(parts[parts.size - 1]),
+    outer_names: if has_siblings { [] } else { parts[..parts.size - 1].flat_map(needed_names) },
+    specificity: specificity.of(selector),
+    declarations: [found],
+  }
+}
+
+fn needed_names(part: Str) -> List<Text> {
+  if part.starts_with(":root") { return ["svg"] }
+  names_in(part.cut(':').0.cut('[').0) else []
+}
+
+pub fn Sheet.style_for(self, tag: Tag, outer: Style) -> Style {
   var names = (tag.get("class") else "").words().map(class => ".{class}")
   names.push(tag.name)
   if tag.get("id") is some(id) { names.push("#{id}") }
 
-  var declarations =
-    Property.all.filter_map(property => { declaration(property, try tag.get(property.written)) })
+  Style {
+    values: cascade(tag, matching(@rules, names, outer.names), outer.values),
+    possible: cascade(tag, matching(@possible_rules, names, outer.names), outer.possible),
+    names: outer.names.union(Set.of(names)),
+  }
+}
 
-  for rule in @rules {
-    if rule.names.all(name => names.has(name)) { declarations.extend(rule.declarations) }
+fn matching(rules: [Rule], names: [Text], outer_names: Set<Text>) -> List<Declaration> {
+  var declarations = List<Declaration>()
+  for rule in rules {
+    if rule.names.all(name => names.has(name))
+        and rule.outer_names.all(name => outer_names.has(name)) {
+      declarations.extend(rule.declarations)
+    }
   }
 
+  declarations
+}
+
+// The element's values, from the one that it's in, its attributes, the sheet and its `style`.
+fn cascade(tag: Tag, from_sheet: [Declaration], outer: Values) -> Values {
+  var declarations = Property.all.filter_map(property => {
+    if property.role is :geometry | :motion { return none }
+    declaration(property, try tag.get(property.written))
+  })
+
+  declarations.extend(from_sheet)
   declarations.append(declarations_in(css_syntax.strip_comments(tag.get("style") else "")))
 
   var values = Map<Property, Text>()
@@ -98,6 +211,32 @@ pub fn Sheet.values_for(self, tag: Tag, outer: Values) -> Values {
   }
 
   values
+}
+
+// A property by which CSS may give this element's shape its size, place or path.
+pub fn Style.geometry(self, element: Str) -> Property? {
+  geometry_of(element).first_where(property => @possible.has(property))
+}
+
+// A property by which CSS may move the element, and all that's in it.
+pub fn Style.motion(self) -> Property? {
+  for property, value in @possible {
+    if property.role == :motion and not is_still(property, value) { return property }
+  }
+
+  none
+}
+
+// Whether it's a property of motion, with a value that moves nothing.
+fn is_still(property: Property, value: Str) -> Bool {
+  property.role == :motion and value.words().all(word => {
+    word is "none" | "normal" | "initial" | "inherit" | "unset" | "revert"
+      or if property is :scale | :zoom {
+        word == "100%" or word.to_float() == 1.0
+      } else {
+        is_zero(word)
+      }
+  })
 }
 
 // Whether a shape with these values has a fill or a stroke that can be seen.
