@@ -59,7 +59,8 @@ The spec is a short brief. These are the readings that were chosen, and the owne
 - CSS that sets a shown shape's size, place or path is refused, even on a scrap, and so is CSS that
   translates, rotates or scales it or its group. A value that moves nothing, such as `scale: 1`, is
   harmless, as is a width or a height on the outer `<svg>`. A rule counts if it may apply: media queries,
-  states such as `:hover` and siblings aren't checked, and an animation may be for any shape.
+  states such as `:hover` and siblings aren't checked, and an animation may be for any shape. A drawing is
+  refused if such a rule decides whether its background is paper.
 - A shape under a mask or a clip is refused, unless it's a scrap, or the clip is one straight-sided,
   convex shape that holds all of it, such as the page. Upright rectangles may cut the paper.
 - The plan replaces an older file of its name, but never the outline or the jar.

@@ -30,7 +30,13 @@ pub fn parse(svg: Str, width: Length) -> Silhouette {
     }
   }
 
-  picture = without_paper(without_scraps(without_lines(drawn), page.view_box), width)
+  on_page = without_scraps(without_lines(drawn), page.view_box)
+  picture = without_paper(on_page, width) catch e {
+    fail BadOutline {
+      message: "a style may decide whether a {e.element} is white paper, so its fill and stroke have to be saved on the shape itself",
+    }
+  }
+
   for shape in picture {
     if shape.objection is some(message) { fail BadOutline { message } }
   }
@@ -190,7 +196,7 @@ fn enter(
       fail set_by_style(tag, property)
     }
 
-    is_evenodd = values.get(:fill_rule) == "evenodd"
+    is_evenodd = own.possible.get(:fill_rule) == "evenodd"
     element = Element { number: shapes.size, name: name_of(tag), is_evenodd }
     measured = page.measure(tag)
     for contour in placed_shape(measured else tag, placement) {
@@ -207,7 +213,12 @@ fn enter(
         none
       }
 
-      is_blank = style.is_plain_white(values) and not clipping.may_reshape(windows, contour)
+      is_blank: Bool? = if clipping.may_reshape(windows, contour) {
+        false
+      } else {
+        own.is_plain_white()
+      }
+
       shapes.push(Shape { contour, element, is_blank, objection })
     }
   }

@@ -83,6 +83,7 @@ test "loops may overlap within one path whose fill rule is evenodd, however that
     "<path fill-rule='evenodd' {crossed}/>",
     "<g style='fill-rule: EvenOdd'><path {crossed}/></g>",
     "<style>.a \{ fill-rule: evenodd }</style><path class='a' {crossed}/>",
+    "<style>svg > path \{ fill-rule: evenodd }</style><path {crossed}/>",
     "<g fill-rule='evenodd'><path {crossed}/><path fill='none' stroke='red' {crossed}/></g>",
   )
   expect not is_overlap(body)

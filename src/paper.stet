@@ -3,6 +3,9 @@ import ./curves { Bounds }
 import ./geometry { Length }
 import ./shapes { Shape, least_crossing }
 
+// There's no telling whether the shape that this element drew is the paper.
+pub data UnknownPaint { element: Text }
+
 // A copy of the paper goes with it.
 pub fn without_paper(shapes: [Shape], width: Length) -> List<Shape> {
   sheet = blank_rectangle(shapes[0]) else return shapes
@@ -17,9 +20,11 @@ pub fn without_paper(shapes: [Shape], width: Length) -> List<Shape> {
     sheet.grown(slack).holds(Bounds.of(curves.corners(shape.contour, _ => 64)))
   })
 
-  if holds_all and not others.is_empty() { others } else { shapes }
+  if not holds_all or others.is_empty() { return shapes }
+  if shapes[0].is_blank is none { fail UnknownPaint { element: shapes[0].element.name } }
+  others
 }
 
 fn blank_rectangle(shape: Shape) -> Bounds? {
-  if shape.is_blank { curves.upright_rectangle(shape.contour) } else { none }
+  if shape.is_blank != false { curves.upright_rectangle(shape.contour) } else { none }
 }

@@ -91,3 +91,19 @@ test "a percentage that's no background's, or of an unknown size, is refused" {
 test "a white rectangle that a mask cuts to shape isn't taken for paper" {
   expect refusal("<svg><g mask='url(#hare)'>{sheet}</g>{framed}</svg>").contains("mask")
 }
+
+test "paper is refused if a rule that may not apply decides whether it's white" {
+  (css, fill) = each(
+    (`svg > .back { fill: white }`, "black"),
+    (`@media print { .back { stroke: black } }`, "white"),
+  )
+  back = "<rect class='back' x='-5' y='-5' width='30' height='30' fill='{fill}'/>"
+  expect refusal("<svg><style>{css}</style>{back}{framed}</svg>")
+    == "a style may decide whether a <rect> is white paper, so its fill and stroke have to be saved on the shape itself"
+}
+
+test "a rule that only makes the holes white doesn't make paper of the outline" {
+  hole = "<g class='holes'><rect x='7' y='7' width='6' height='6'/></g>"
+  svg = "<svg><style>.holes rect \{ fill: white }</style><rect width='20' height='20'/>{hole}</svg>"
+  expect outline.parse(svg, 10_000) == frame()
+}

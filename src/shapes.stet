@@ -8,9 +8,9 @@ pub const least_crossing = 10.0
 // messages.
 pub data Element { number: Int, name: Text, is_evenodd: Bool }
 
-// `is_blank` says that it's painted as paper is. `objection` is a reason to refuse the drawing,
-// unless this shape is left out of the picture.
-pub data Shape { contour: Contour, element: Element, is_blank: Bool, objection: Text? }
+// `is_blank` says that it's painted as paper is, and is none if its style leaves that open.
+// `objection` is a reason to refuse the drawing, unless this shape is left out of the picture.
+pub data Shape { contour: Contour, element: Element, is_blank: Bool?, objection: Text? }
 
 // In a path whose fill rule is evenodd, an overlap is drawn as the hole that it's read as.
 pub fn Shape.may_overlap(self, other: Shape) -> Bool {

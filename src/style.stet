@@ -250,8 +250,14 @@ pub fn Sheet.paints(self, values: Values) -> Bool {
   false
 }
 
-// Whether a shape with these values is filled pure white, however faintly, and has no stroke.
-pub fn is_plain_white(values: Values) -> Bool {
+// Whether the shape is filled pure white, however faintly, and has no stroke. It's none if that
+// depends on a rule that may not apply.
+pub fn Style.is_plain_white(self) -> Bool? {
+  is_white = is_plain_white(@values)
+  if is_white == is_plain_white(@possible) { is_white } else { none }
+}
+
+fn is_plain_white(values: Values) -> Bool {
   fill = values.get(if values.get(:fill) == "currentcolor" { :color } else { :fill }) else "black"
   has_stroke = shows(values.get(:stroke) else "none", values.get(:stroke_opacity))
     and not is_zero(values.get(:stroke_width) else "1")
