@@ -158,3 +158,24 @@ test "a hole that CSS sizes or moves is refused" with scenarios {
     expect read_file("plan.svg") is none
   })
 }
+
+test "a switch's second choice doesn't become a hole" with scenarios {
+  with_tool(() => {
+    expect run_drawing(
+      `<svg><switch><rect width="100" height="100"/><circle cx="50" cy="50" r="30"/></switch></svg>`
+    )
+      == refused(
+        1,
+        "outline.svg: a <switch> has shapes in more than one choice, so delete all but one",
+      )
+    expect read_file("plan.svg") is none
+
+    // Drawing programs export one with a single choice of shapes.
+    expect run_drawing("""
+      <svg viewBox="0 0 100 100" style="width:100px;height:100px"><switch>
+      <foreignObject requiredExtensions="urn:example:editor" width="1" height="1"/>
+      <g><rect width="50" height="100"/><rect x="50" width="50" height="100"/></g></switch></svg>
+      """)
+      == listed(edge: 44, filling: 46)
+  })
+}
