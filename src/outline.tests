@@ -1,4 +1,4 @@
-import ./samples { frame, framed, point, refusal }
+import ./samples { frame, framed, point, reading, refusal }
 
 fn drawing(body: Str) -> Text { "<svg xmlns='http://www.w3.org/2000/svg'>{body}</svg>" }
 
@@ -338,4 +338,32 @@ test "a page's clip is accepted wherever its corners fall" (left: u8, top: u8) {
   box = "<rect x='-0.{left}' y='-0.{top}' width='210.3' height='297.7'/>"
   svg = drawing("<clipPath id='a'>{box}</clipPath><g clip-path='url(#a)'>{framed}</g>")
   expect parse(svg, 10_000) == frame()
+}
+
+// A "|" stands for a small circle that's apart from the others.
+table Choice | markup: Str                             | has_shapes: Bool {
+  shape      | "<circle |/>"                           | true
+  closed     | "<circle |><title>Eye</title></circle>" | true
+  group      | "<g><a><circle |/></a><circle | transform='translate(0 3)'/></g>" | true
+  inner      | "<switch><g/><circle |/></switch>"      | true
+  editors    | "<foreignObject width='1' height='1'></foreignObject>" | false
+  hidden     | "<g display='none'><switch><circle |/><circle |/></switch></g>" | false
+  unpainted  | "<circle | fill='none'/>"               | false
+  line       | "<path d='M0 0H9'/>"                    | false
+}
+
+test "a switch reads as a group, unless more than one choice has shown shapes" (
+  choices: List<Choice>,
+) {
+  var body = ""
+  for at, choice in choices {
+    body.add(choice.markup.replace("|", "cx='{30 + at * 3}' r='1'"))
+  }
+
+  said = reading(drawing("<switch><g>{framed}</g></switch><switch id='top'>{body}</switch>"))
+  if choices.count(choice => choice.has_shapes) > 1 {
+    expect said.contains(`<switch id="top">`)
+  } else {
+    expect said == reading(drawing(framed + body.replace("switch", "g")))
+  }
 }
