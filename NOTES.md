@@ -55,7 +55,8 @@ The spec is a short brief. These are the readings that were chosen, and the owne
   given in the drawing's units, such a background holds everything if it's white, and is refused if not.
 - An open path is closed by a straight line, and an exact copy of a shape counts once.
 - `<use>`, `<text>` and a nested `<svg>` are refused. So is a CSS `transform`, and a rule that may hide a
-  part by a selector that looks beyond the element. Every choice in a `<switch>` is read.
+  part by a selector that looks beyond the element. So is a `<switch>` in which more than
+  one choice has shown shapes, even scraps.
 - CSS that sets a shown shape's size, place or path is refused, even on a scrap, and so is CSS that
   translates, rotates or scales it or its group. A value that moves nothing, such as `scale: 1`, is
   harmless, as is a width or a height on the outer `<svg>`. A rule counts if it may apply: media queries,

@@ -123,29 +123,40 @@ data Context {
   windows: List<Contour?> = [],
 }
 
+// An element whose end hasn't come yet. The shapes in it start at `first_shape`.
+data Open { tag: Tag, context: Context, first_shape: Int }
+
 fn read_shapes(source: Str) -> (List<Shape>, Page) {
   svg = xml_names.resolve(source)
   sheet = read_sheet(svg)
   clips = clipping.read(svg)
-  var shapes = List<Shape>(), open = List<(Text, Context)>(), page = Page {}
+  var shapes = List<Shape>(), open = List<Open>(), page = Page {}
   for token in html.tokenizer(svg) {
     match token {
       :start(tag) if tag.name == "svg" or not open.is_empty() => {
-        outer = if open.last() is some((_, context)) { context } else { Context {} }
+        outer = open.last()?.context else Context {}
+        first_shape = shapes.size
         context = enter(tag, sheet, clips, page, outer, edit shapes) catch scan.ParseError(e) {
           fail BadOutline { message: "in a <{tag.name}>: {e.message}" }
         }
 
         if tag.name == "svg" and context.is_shown and not open.is_empty() { fail unsupported(tag) }
         if open.is_empty() { page = Page.of(tag, context.transform) }
-        if not tag.is_self_closing { open.push((tag.name, context)) }
+        if tag.is_self_closing {
+          check_choice(open, shapes, first_shape)
+        } else {
+          open.push(Open { tag, context, first_shape })
+        }
       }
       :end(name) => {
-        (opened, _) = open.pop() else continue
-        if name != opened {
-          fail BadOutline { message: "its </{name}> doesn't match the <{opened}> that's open" }
+        closed = open.pop() else continue
+        if name != closed.tag.name {
+          fail BadOutline {
+            message: "its </{name}> doesn't match the <{closed.tag.name}> that's open",
+          }
         }
 
+        check_choice(open, shapes, closed.first_shape)
         if open.is_empty() { return (shapes, page) }
       }
       else => {}
@@ -154,6 +165,21 @@ fn read_shapes(source: Str) -> (List<Shape>, Page) {
 
   fail BadOutline { message: "it isn't a complete SVG drawing" }
 }
+
+// A viewer shows only one of a <switch>'s choices, and which one depends on the viewer. The element
+// that has just ended drew the shapes from `start` on.
+fn check_choice(open: [Open], shapes: [Shape], start: Int) {
+  parent = open.last() else return
+  if parent.tag.name == "switch"
+      and has_area(shapes[start..])
+      and has_area(shapes[parent.first_shape..start]) {
+    fail BadOutline {
+      message: "a {name_of(parent.tag)} has shapes in more than one choice, so delete all but one",
+    }
+  }
+}
+
+fn has_area(shapes: [Shape]) -> Bool { shapes.any(shape => not curves.is_straight(shape.contour)) }
 
 // A rule applies to the whole drawing, wherever its <style> is.
 fn read_sheet(svg: Str) -> Sheet {
