@@ -30,7 +30,8 @@ three rules apply in order:
   off-white, rounded or outlined, or that lies on the paper.
 - **Overlaps** are refused: two shapes that share some area, where neither holds the other. Merge or
   subtract them first. Shapes may touch, or cross by under 0.1 mm at finished size. A loop may cross
-  itself, and so may the loops of one path whose fill rule is `evenodd`. What those cover twice is a hole.
+  itself, and the loops of one path may overlap if its fill rule is `evenodd`. What those cover twice is
+  a hole.
 
 **The jar** is a CSV file, with diameters in millimeters. A color is a CSS color, or a name of your own
 with a CSS color in the optional `paint` column.
@@ -78,8 +79,12 @@ The checks are also proved to accept every button that's in stock and has room.
   nearest 30, each color has to be within 8.5 buttons of its share of their sizes. Colors that come in
   sizes of their own, within a fifth of each other, are tried against a looser bound.
 - The outline and the jar are read correctly, and the straight pieces follow the curves.
+- The paper and the scraps are left out, and overlaps are refused. So are CSS that sizes or moves a
+  shape, and a `<switch>` with shapes in several choices. Overlaps are tried against a count of grid
+  squares.
 - The SVG and the printed list show the plan as it is.
 
 `stet prove` checks the proofs, and `stet test --scripts` runs the tests. One of its scripts runs the
-command at the top of this page, and checks each rule in NOTES.md on the saved plan, against the
-hare's true curves. Another packs a wreath of over 10,000 buttons.
+command at the top of this page, and checks rules 1 to 7 of NOTES.md on the saved plan, against the
+hare's true curves. Another checks that paper and a scrap don't change that plan, and a third packs a
+wreath of over 10,000 buttons.
