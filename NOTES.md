@@ -1,24 +1,10 @@
 # Notes
 
 ## Open questions
-The spec is a short brief. These are the readings that were chosen, and the owner may want others.
-
-- **What is narrow?** A place where two walls face each other, within 60 degrees, and are closer than
-  the narrow width that README.md gives. A square corner isn't narrow, unless it's shut in by narrow
-  places, as at the tip of a square ear.
-- **What is small?** Lay the whole jar in a row, by size. Buttons up to the size at its middle are small.
-- **Do narrow parts get only small buttons?** No. Their walls get small ones while those last, and the
-  gaps between get the largest that fit, since small buttons alone left a wide ear sparse.
-- **What is an even mix?** Each size is used in the jar's own proportions of color, and each color is
-  spread over the picture. It doesn't mean equal numbers of every color.
-- **Does size or color win?** A gap may take a button up to a fifth smaller than the largest that fits,
-  for a color that its neighbors lack. Beyond that, a color goes where its sizes go: 10 mm red and 15 mm
-  navy give a red edge and a mostly navy middle. Mixing those too would cover less of the picture.
-- **What if the jar is far too small?** The stages keep their order, so the interior stays bare. The
-  command succeeds, and suggests a smaller width if the jar is empty and under 60% is covered. That
-  width still has room for the largest button, so there may be none to suggest.
-- **What if an ear is thinner than every button?** It stays bare, and only the plan shows that. The
-  command could warn, and suggest a width.
+- **Should the paper count when scraps are looked for?** It does, since scraps go first. So a speck that's
+  off the page, but on paper that runs off it too, is part of the picture, though it would be a scrap
+  with no paper. And if only the paper is on the page, the rest are scraps, and the paper is the picture.
+- **Is a see-through white "pure white"?** It's taken to be, since icon sets use it for their box.
 
 ## Rules that must always hold
 1. No two buttons overlap.
@@ -27,15 +13,31 @@ The spec is a short brief. These are the readings that were chosen, and the owne
 4. Narrow parts pick first. No button goes to the broad parts, or stays in the jar, while a narrow
    part has room for it.
 5. No button stays in the jar while the picture has a gap that it fits.
-6. The colors are spread evenly, without patches of one color.
+6. The colors are spread evenly, without patches of one color, except that size wins over color where
+   sizes are more than a fifth apart.
 7. The plan shows each button once, with its own number, at its true size and place.
 8. The paper and the scraps never get a button, and never change the picture's size or the list.
 
 ## Other rules
+- A place is narrow if two walls face each other there, within 60 degrees, and are closer than the narrow
+  width that README.md gives. A square corner isn't narrow, unless it's shut in by narrow places, as at
+  the tip of a square ear.
+- Lay the whole jar in a row, by size. Buttons up to the size at its middle are small.
+- A narrow part's walls get small buttons while those last. In a wide ear, the gaps between get the
+  largest that fit.
+- An ear that's thinner than every button stays bare, and only the plan shows that.
+- In an even mix, each size is used in the jar's own proportions of color, and each color is spread over
+  the picture. It doesn't mean equal numbers of every color, and no number is promised for how even it is.
+- A gap may take a button up to a fifth smaller than the largest that fits, for a color that its neighbors
+  lack. Beyond that, a color goes where its sizes go: 10 mm red and 15 mm navy give a red edge and a
+  mostly navy middle.
+- If the jar is far too small, the stages keep their order, so the interior stays bare. The command
+  succeeds, and suggests a smaller width if the jar is empty and under 60% is covered. That width still
+  has room for the largest button, so there may be none to suggest.
 - Each button keeps 0.05 mm from its neighbors and the walls. A gap that it fits with under 2% to spare
   may be missed.
 - Thinner places pick before wider ones, and places that the same sizes fit take turns.
-- The edge is lined corners first, from the smaller three quarters of that row while they last. Holes
+- The edge is lined corners first, from the smaller three quarters of the jar's row while they last. Holes
   are lined too.
 - Numbers go through the narrow parts, then the edge, then the filling. The edge's go corners first, and
   then along each wall. In the other two, the next number is usually on one of the nearest buttons.
@@ -55,8 +57,8 @@ The spec is a short brief. These are the readings that were chosen, and the owne
   given in the drawing's units, such a background holds everything if it's white, and is refused if not.
 - An open path is closed by a straight line, and an exact copy of a shape counts once.
 - `<use>`, `<text>` and a nested `<svg>` are refused. So is a CSS `transform`, and a rule that may hide a
-  part by a selector that looks beyond the element. So is a `<switch>` in which more than
-  one choice has shown shapes, even scraps.
+  part by a selector that looks beyond the element.
+- A `<switch>` is refused if more than one of its choices has shown shapes, even scraps.
 - CSS that sets a shown shape's size, place or path is refused, even on a scrap, and so is CSS that
   translates, rotates or scales it or its group. A value that moves nothing, such as `scale: 1`, is
   harmless, as is a width or a height on the outer `<svg>`. A rule counts if it may apply: media queries,
