@@ -1,10 +1,9 @@
 # Notes
 
 ## Open questions
-- **Should the paper count when scraps are looked for?** It does, since scraps go first. So a speck that's
-  off the page, but on paper that runs off it too, is part of the picture, though it would be a scrap
-  with no paper. And if only the paper is on the page, the rest are scraps, and the paper is the picture.
-- **Is a see-through white "pure white"?** It's taken to be, since icon sets use it for their box.
+- **What if the paper is the only shape on the page, and runs off it under other shapes?** The paper
+  doesn't count, so no shape is on the page, and what lies on the paper is the picture, as it would be with
+  no paper. The other reading makes those shapes scraps, and the bare rectangle the picture.
 
 ## Rules that must always hold
 1. No two buttons overlap.
@@ -17,6 +16,11 @@
    sizes are more than a fifth apart.
 7. The plan shows each button once, with its own number, at its true size and place.
 8. The paper and the scraps never get a button, and never change the picture's size or the list.
+9. Laid together by their marks, the sheets show every button at the plan's own size and place, with the
+   same number and color.
+10. Each button is whole on its own sheet, and is in that sheet's list and no other. For every size and
+    color, the lists add up to what's used.
+11. Asking for sheets never changes the plan, or what stays in the jar.
 
 ## Other rules
 - A place is narrow if two walls face each other there, within 60 degrees, and are closer than the narrow
@@ -49,6 +53,10 @@
 - The drawing's images, lines and hidden parts are ignored. A shape with no fill and no stroke is hidden,
   and one with only a stroke counts as if it were filled.
 - A shape that only touches the page is off it. A viewBox that's malformed or has no area is ignored.
+- A see-through white is pure white.
+- The paper doesn't count when scraps are looked for, so a speck off the page is a scrap even where it lies
+  on the paper. A white rectangle with nothing on it is still the picture, and what's beside the page is
+  then a scrap.
 - A white copy of the paper is left out with it. A stroke of no width is no stroke, and a shape may cross
   the paper's edge by under 0.1 mm, measured as if the paper were the picture.
 - How far two shapes cross is how deep one reaches into the other, or out of it, whichever is least. It's
@@ -67,3 +75,14 @@
 - A shape under a mask or a clip is refused, unless it's a scrap, or the clip is one straight-sided,
   convex shape that holds all of it, such as the page. Upright rectangles may cut the paper.
 - The plan replaces an older file of its name, but never the outline or the jar.
+- The sheets replace an older file of their name, but never the outline, the jar or the plan, under any
+  name. If they're refused, neither file is saved. If they can't be written, the plan is saved already.
+- The first window starts at the silhouette's top and left. The fewest columns and rows that cover the
+  silhouette are used, and blank sheets are kept. If no button fits, the sheets still show the outline.
+- A button belongs to the first sheet that shows it whole, even if it touches the window's edge.
+- A sheet's neighbors are those to its left and right, above it and below it.
+- Each corner of a window that another sheet shares has two marks. They're up to 6 mm across, and shrink to
+  keep off the figures, so they're small among small buttons.
+- The map and the lists go the same way as the sheets. The lists are never cut off or shrunk, and a sheet
+  with no buttons has one that says so. The map keeps to one page, so a very long row of sheets gets tiny
+  numbers there.
