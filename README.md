@@ -23,7 +23,8 @@ three rules apply in order:
 
 - **Scraps** are left out, also from the width. A scrap lies wholly off the `viewBox`, and shares no area
   with a shape that reaches the page. A shape that's partly on the page counts whole. With no `viewBox`,
-  or no shape on the page, nothing is a scrap.
+  or no shape on the page, nothing is a scrap. The paper doesn't count here, so a speck off the page is a
+  scrap even where it lies on the paper.
 - **The paper** is left out in the same way. That's the first shown shape, if it's an upright
   rectangle that's filled pure white, has no stroke, and holds all the others, of which there's at least
   one. Any other background counts as a shape, and turns the picture inside out. So delete one that's

@@ -144,6 +144,16 @@ test "a scrap beside the page doesn't shrink the picture" with scenarios {
   })
 }
 
+test "nor does a scrap that lies on the paper" with scenarios {
+  with_tool(() => {
+    expect run_drawing("""
+      <svg viewBox="0 0 100 100"><rect x="-100" y="-100" width="500" height="300" fill="white"/>
+      <rect width="100" height="100"/><rect x="300" width="5" height="5"/></svg>
+      """)
+      == listed(edge: 32, filling: 57)
+  })
+}
+
 test "a hole that CSS sizes or moves is refused" with scenarios {
   with_tool(() => {
     (hole, property) = each(

@@ -7,9 +7,8 @@ import ./curves { Bounds, Contour, Ellipse, Vector, corners }
 import ./geometry { Length, Point, max_length }
 import ./overlaps
 import ./page { Page }
-import ./paper { without_paper }
+import ./paper
 import ./path_data
-import ./scraps { without_scraps }
 import ./shapes { Element, Shape }
 import ./silhouette { Silhouette }
 import ./style { Property, Sheet, Style, Values }
@@ -30,8 +29,8 @@ pub fn parse(svg: Str, width: Length) -> Silhouette {
     }
   }
 
-  on_page = without_scraps(without_lines(drawn), page.view_box)
-  picture = without_paper(on_page, width) catch e {
+  with_area = without_lines(drawn)
+  picture = paper.picture_among(with_area, page.view_box, width) catch e {
     fail BadOutline {
       message: "a style may decide whether a {e.element} is white paper, so its fill and stroke have to be saved on the shape itself",
     }

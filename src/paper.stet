@@ -1,26 +1,46 @@
 // A white background is the paper that the picture is drawn on, and isn't part of it.
-import ./curves { Bounds }
+import ./curves { Bounds, Contour }
 import ./geometry { Length }
+import ./scraps { without_scraps }
 import ./shapes { Shape, least_crossing }
 
 // There's no telling whether the shape that this element drew is the paper.
 pub data UnknownPaint { element: Text }
 
+// Leaves out the scraps and the paper. The paper doesn't count when scraps are looked for, but it's
+// only known to be the paper once they're gone. So it's supposed to be, and counts after all if
+// not.
+pub fn picture_among(shapes: [Shape], view_box: Contour?, width: Length) -> List<Shape> {
+  if Paper.of(scraps.first_on_page(shapes, view_box) else shapes[0], width) is some(paper) {
+    kept = without_scraps(shapes, view_box, shape => not paper.is_drawn_by(shape))
+    if on_paper(kept, width) is some(picture) { return picture }
+  }
+
+  kept = without_scraps(shapes, view_box, _ => true)
+  on_paper(kept, width) else kept
+}
+
+// A blank rectangle that may be the paper. `slack` is how far a shape may cross its edge.
+data Paper { box: Bounds, slack: F64 }
+
+fn Paper.of(shape: Shape, width: Length) -> Paper? {
+  box = try blank_rectangle(shape)
+  Paper { box, slack: box.size().x * least_crossing / F64(width) }
+}
+
 // A copy of the paper goes with it.
-pub fn without_paper(shapes: [Shape], width: Length) -> List<Shape> {
-  sheet = blank_rectangle(shapes[0]) else return shapes
-  slack = sheet.size().x * least_crossing / F64(width)
-  others = shapes.filter(shape => {
-    not (blank_rectangle(shape) is some(other)
-      and other.grown(slack).holds(sheet)
-      and sheet.grown(slack).holds(other))
-  })
+fn Paper.is_drawn_by(self, shape: Shape) -> Bool {
+  blank_rectangle(shape) is some(other) and other.grown(@slack).holds(@box) and @holds(other)
+}
 
-  holds_all = others.all(shape => {
-    sheet.grown(slack).holds(Bounds.of(curves.corners(shape.contour, _ => 64)))
-  })
+fn Paper.holds(self, other: Bounds) -> Bool { @box.grown(@slack).holds(other) }
 
-  if not holds_all or others.is_empty() { return shapes }
+// The other shapes, if the first is their paper.
+fn on_paper(shapes: [Shape], width: Length) -> List<Shape>? {
+  paper = try Paper.of(shapes[0], width)
+  others = shapes.filter(shape => not paper.is_drawn_by(shape))
+  holds_all = others.all(shape => paper.holds(Bounds.of(curves.corners(shape.contour, _ => 64))))
+  if not holds_all or others.is_empty() { return none }
   if shapes[0].is_blank is none { fail UnknownPaint { element: shapes[0].element.name } }
   others
 }

@@ -8,9 +8,19 @@ import ./shapes { Shape }
 const curve_tolerance = 1e-5
 const rounding = 1e-7
 
-pub fn without_scraps(shapes: [Shape], view_box: Contour?) -> List<Shape> {
+pub fn first_on_page(shapes: [Shape], view_box: Contour?) -> Shape? {
+  page = Ground.of(try view_box)
+  shapes.first_where(shape => page.shares_with(shape.contour))
+}
+
+// A shape that doesn't count is kept, and has no say in which of the others are.
+pub fn without_scraps(
+  shapes: [Shape],
+  view_box: Contour?,
+  counts: fn(Shape) -> Bool,
+) -> List<Shape> {
   page = Ground.of(view_box else return shapes)
-  reach_page = shapes.map(shape => page.shares_with(shape.contour))
+  reach_page = shapes.map(shape => counts(shape) and page.shares_with(shape.contour))
   if not reach_page.has(true) or not reach_page.has(false) { return shapes }
 
   // Only a shape that runs off the page can share area with one that's wholly off it.
@@ -21,7 +31,9 @@ pub fn without_scraps(shapes: [Shape], view_box: Contour?) -> List<Shape> {
   }
 
   for at, shape in shapes {
-    if reach_page[at] or overhangs.any(ground => ground.shares_with(shape.contour)) {
+    if reach_page[at]
+        or not counts(shape)
+        or overhangs.any(ground => ground.shares_with(shape.contour)) {
       kept.push(shape)
     }
   }

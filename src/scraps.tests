@@ -67,3 +67,31 @@ test "the page moves with the outer element" {
 }
 
 expect refusal("<svg viewBox='0 0 1e300 1e300'>{framed}</svg>") == "accepted"
+
+const wide_paper = "<rect x='-40' y='-40' width='100' height='100' fill='white'/>"
+
+test "paper under a drawing changes nothing, wherever the page is" (page: Box, boxes: Boxes) {
+  view = "viewBox='{page.x} {page.y} {page.width} {page.height}'"
+  expect reading("<svg {view}>{wide_paper}{rects(boxes)}</svg>")
+    == reading("<svg {view}>{rects(boxes)}</svg>")
+}
+
+test "a speck off the page is a scrap on the paper, across its edge, or under it" {
+  speck = "<circle cx='{each(40, 60)}' r='5'/>"
+  paper = wide_paper.repeat(each(1, 2))
+  body = each(speck + paper + framed, paper + speck + framed, paper + framed + speck)
+  expect outline.parse("<svg viewBox='0 0 20 20'>{body}</svg>", 10_000) == frame()
+}
+
+test "a white rectangle with nothing on it is the picture, and a speck beside it is a scrap" {
+  speck = "<circle cx='90' r='5'/>"
+  body = each(speck + wide_paper, wide_paper + speck)
+  expect reading("<svg viewBox='0 0 20 20'>{body}</svg>") == reading("<svg>{wide_paper}</svg>")
+}
+
+test "a white rectangle that isn't the paper keeps its hole off the page" {
+  white = "<rect width='60' height='9' fill='white'/><circle cx='50' cy='4' r='3'/>"
+  other = "<rect y='10' width='9' height='9'/>"
+  body = each(white + other, other + white)
+  expect reading("<svg viewBox='0 0 20 20'>{body}</svg>") == reading("<svg>{body}</svg>")
+}
