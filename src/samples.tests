@@ -78,3 +78,19 @@ pub fn mixed_plan(seed: u32, width: HareWidth) -> Plan {
   var rng = random.new(seed)
   layout.make(hare(width), mixed_jar(edit rng))
 }
+
+// A rectangle with red buttons at these centers, and of these diameters. It's all in hundredths.
+pub fn plan_of(width: Int, height: Int, buttons: [(Point, Int)]) -> Plan {
+  corners = [(0, 0), (width, 0), (width, height), (0, height)].map(((x, y)) => Point { x, y })
+  rows = buttons.map(((_, diameter)) => "{geometry.in_mm(diameter)},red,1\n").join("")
+
+  // There's always one to spare, which is too large for sheets.
+  stock = jar_of("{rows}120,navy,1")
+  var plan = Plan.new(Silhouette.of_loops([corners]), stock)
+  for (center, diameter) in buttons {
+    kind = stock.find_where(kind => kind.diameter == diameter) else panic("it's in the jar")
+    plan.glue(kind, center, :fill) catch refusal { panic("{refusal}") }
+  }
+
+  plan
+}

@@ -94,6 +94,18 @@ proof fn crossings_pair_up(disc: Disc, point: Point, edges: [Edge]) {
   }
 }
 
+// The bottom right corner of its box. The top left one is at 0, 0.
+pub fn Silhouette.far_corner(self) -> Point {
+  claim every edge in @edges { edge.from.x <= result.x and edge.from.y <= result.y }
+  claim @edges.is_empty() or any edge in @edges { edge.from.x == result.x }
+  claim @edges.is_empty() or any edge in @edges { edge.from.y == result.y }
+
+  Point {
+    x: @edges.map(edge => edge.from.x).max() else 0,
+    y: @edges.map(edge => edge.from.y).max() else 0,
+  }
+}
+
 // The area in square hundredths of a millimeter, measured along a thousand level lines.
 pub fn Silhouette.rough_area(self) -> F64 {
   step = F64(@edges.map(edge => edge.from.y).max() else 0) / 1000.0
