@@ -31,6 +31,8 @@ pub data Run { window: WindowSide, overlap: Overlap, count: Count }
 
 pub fn Run.start(self, at: Int) -> Int { at * (@window - @overlap) }
 
+pub fn Run.end(self, at: Int) -> Int { @start(at) + @window }
+
 // This many windows, each laid over the one before, are at least so long.
 spec fn reaches(count: Int, window: Int, overlap: Int, length: Int) -> Bool {
   count * window - (count - 1) * overlap >= length
