@@ -2,10 +2,9 @@
 import colors { Color }
 import markup
 import unicode/wrapping
-import ./geometry { in_mm }
+import ./geometry { Edge, in_mm }
 import ./jar { Kind }
 import ./plan { Button, Plan }
-import ./silhouette { Silhouette }
 
 const margin = 10
 const column_width = 90
@@ -29,7 +28,7 @@ pub fn svg(plan: Plan) -> Text {
     <svg xmlns="http://www.w3.org/2000/svg" width="{page_width}mm" height="{page_height}mm" viewBox="{-margin} {-margin} {page_width} {page_height}" font-family="sans-serif">
     <title>Gluing plan</title>
     <rect x="{-margin}" y="{-margin}" width="{page_width}" height="{page_height}" fill="white"/>
-    <path id="outline" d="{path_of(plan.shape)}" fill="#e9e4da" fill-rule="evenodd" stroke="#555" stroke-width="0.3" stroke-linejoin="round"/>
+    <path id="outline" d="{path_of(plan.shape.edges)}" fill="#e9e4da" fill-rule="evenodd" stroke="#555" stroke-width="0.3" stroke-linejoin="round"/>
     <g id="buttons" text-anchor="middle">
     {buttons}</g>
     <path d="M0 {ruler_top - 2}v2h100v-2" fill="none" stroke="black" stroke-width="0.3"/>
@@ -44,10 +43,10 @@ pub fn svg(plan: Plan) -> Text {
 
 fn whole_mm(coordinates: [geometry.Coordinate]) -> Int { (coordinates.max() else 0).ceil_div(100) }
 
-fn path_of(shape: Silhouette) -> Text {
+pub fn path_of(edges: [Edge]) -> Text {
   var path = ""
-  for at, edge in shape.edges {
-    if at == 0 or shape.edges[at - 1].to != edge.from {
+  for at, edge in edges {
+    if at == 0 or edges[at - 1].to != edge.from {
       path.add("M{in_mm(edge.from.x)} {in_mm(edge.from.y)}")
     }
 
@@ -57,22 +56,33 @@ fn path_of(shape: Silhouette) -> Text {
   path
 }
 
+fn numbered(button: Button, kind: Kind, number: Int) -> Html {
+  size = number_size(number, F64(button.disc.diameter) / 200.0)
+  figure: Html = """
+    <text y="{short(size * 0.36)}" font-size="{short(size)}" fill="{ink_on(kind.paint)}">{number}</text>
+    """
+  button_with([figure], button, kind, number)
+}
+
+pub fn number_size(number: Int, radius: F64) -> F64 {
+  radius * min(0.75, 2.0 / F64("{number}".size))
+}
+
 // The first circle is the button's exact size. Its rim and the ring on its face are drawn inside
 // that, so that buttons which touch don't seem to overlap.
-fn numbered(button: Button, kind: Kind, number: Int) -> Html {
+pub fn button_with(figures: List<Html>, button: Button, kind: Kind, number: Int) -> Html {
   (x, y) = (in_mm(button.disc.center.x), in_mm(button.disc.center.y))
   radius = F64(button.disc.diameter) / 200.0
-  text_size = radius * min(0.75, 2.0 / F64("{number}".size))
   ink = ink_on(kind.paint)
   """
-    <g transform="translate({x} {y})"><title>{number}: {name_of(kind)}, {button.stage.title}</title><circle r="{radius}" fill="{kind.paint.text()}"/><g fill="none" stroke-width="{short(radius * 0.06)}"><circle r="{short(radius * 0.97)}" stroke="black" opacity="0.45"/><circle r="{short(radius * 0.76)}" stroke="{ink}" opacity="0.2"/></g><text y="{short(text_size * 0.36)}" font-size="{short(text_size)}" fill="{ink}">{number}</text></g>
+    <g transform="translate({x} {y})"><title>{number}: {name_of(kind)}, {button.stage.title}</title><circle r="{radius}" fill="{kind.paint.text()}"/><g fill="none" stroke-width="{short(radius * 0.06)}"><circle r="{short(radius * 0.97)}" stroke="black" opacity="0.45"/><circle r="{short(radius * 0.76)}" stroke="{ink}" opacity="0.2"/></g>{figures}</g>
 
     """
 }
 
-fn short(length: F64) -> F64 { (length * 1000.0).round() / 1000.0 }
+pub fn short(length: F64) -> F64 { (length * 1000.0).round() / 1000.0 }
 
-fn ink_on(paint: Color) -> Str {
+pub fn ink_on(paint: Color) -> Str {
   if paint.to_oklab().0 < 0.6 and paint.alpha() > 127 { "white" } else { "black" }
 }
 

@@ -55,6 +55,19 @@ pub data Grid { size: SheetSize, way: Way, across: Run, down: Run }
 
 pub fn Grid.count(self) -> Int { @across.count * @down.count }
 
+// The part of the picture that a sheet shows.
+pub data Window { left: Int, top: Int, right: Int, bottom: Int }
+
+pub fn Grid.window(self, sheet: Int) -> Window {
+  (column, row) = (sheet % @across.count, sheet / @across.count)
+  Window {
+    left: @across.start(column),
+    top: @down.start(row),
+    right: @across.end(column),
+    bottom: @down.end(row),
+  }
+}
+
 // The sheets cover everything from 0, 0 to the `corner`.
 fn Grid.covering(corner: Point, size: SheetSize, way: Way, overlap: Overlap) -> Grid {
   (width, height) = window_mm(size, way)

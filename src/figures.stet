@@ -1,0 +1,30 @@
+// What's written on a button of a sheet: its number, and under that its diameter. Lengths are in
+// millimeters, and go from the button's center.
+import markup
+import ./drawing { short }
+import ./geometry { Length, in_mm }
+
+// As a multiple of the font's size.
+const digit_height = 0.73
+const line_gap = 0.2
+
+data Line { text: Text, size: F64, baseline: F64 }
+pub type Figures { number: Line, diameter: Line }
+
+pub fn Figures.of(number: Int, diameter: Length) -> Figures {
+  radius = F64(diameter) / 200.0
+  written = in_mm(diameter)
+  large = drawing.number_size(number, radius)
+  small = min(0.65 * large, 1.7 * radius / F64(written.size))
+  half_height = (large * (digit_height + line_gap) + small * digit_height) / 2.0
+  Figures {
+    number: Line { text: "{number}", size: large, baseline: large * digit_height - half_height },
+    diameter: Line { text: written, size: small, baseline: half_height },
+  }
+}
+
+pub fn Figures.svg(self, ink: Str) -> List<Html> { [@number.svg(ink), @diameter.svg(ink)] }
+
+fn Line.svg(self, ink: Str) -> Html {
+  "<text y='{short(@baseline)}' font-size='{short(@size)}' fill='{ink}'>{@text}</text>"
+}

@@ -1,0 +1,73 @@
+// Reads the pages of the sheets' file, as someone would off the paper. Lengths are in millimeters.
+import html { Tag }
+import ./booklet
+import ./path_data
+import ./plan { Plan }
+import ./sheets { SheetSize }
+
+pub data Writing { text: Text, x: F64, y: F64, size: F64 }
+
+// Its writing is placed from its center.
+pub data Face { x: F64, y: F64, radius: F64 = 0.0, paint: Text = "", writing: List<Writing> = [] }
+
+// `window` is the left, top, width and height of what it shows of the picture, if it's a sheet.
+// `writing` is all that isn't on a button.
+pub data PrintedPage {
+  tags: List<Tag> = [],
+  window: List<F64> = [],
+  faces: List<Face> = [],
+  writing: List<Writing> = [],
+}
+
+pub fn numbers_of(tag: Tag, name: Str) -> List<F64> {
+  text = (tag.get(name) else "0").trim_chars(ascii_set("translate()"))
+  path_data.numbers(text) catch e { panic("{e}") }
+}
+
+pub fn pages_of(plan: Plan, size: SheetSize = :a4) -> List<PrintedPage> {
+  grid = sheets.cut(plan, size) catch refusal { panic("{refusal}") }
+  booklet.html(plan, grid).split_text("<section>").list()[1..].map(read_page)
+}
+
+fn read_page(source: Str) -> PrintedPage {
+  var page = PrintedPage {}, is_on_button = false
+  for token in html.tokens(source) {
+    match token {
+      :start(tag) => {
+        if tag.get("class") == "window" { page.window = numbers_of(tag, "viewbox") }
+        if tag.get("class") == "buttons" { is_on_button = true }
+        if is_on_button and numbers_of(tag, "transform") is [x, y] {
+          page.faces.push(Face { x, y })
+        }
+
+        if is_on_button and tag.name == "circle" and tag.get("fill") is some(paint) {
+          edit face = page.faces.last() else panic("a face is in a button")
+          face.radius = numbers_of(tag, "r")[0]
+          face.paint = paint
+        }
+
+        if tag.name == "rect" { is_on_button = false }
+        page.tags.push(tag)
+      }
+      :text(text)
+          if page.tags.last() is some(tag) and tag.name == "text" and not text.is_blank() => {
+        [x, y, size] = ["x", "y", "font-size"].map(name => numbers_of(tag, name)[0]) else continue
+        writing = Writing { text, x, y, size }
+        if is_on_button {
+          page.faces[page.faces.size - 1].writing.push(writing)
+        } else {
+          page.writing.push(writing)
+        }
+      }
+      else => {}
+    }
+  }
+
+  page
+}
+
+pub fn PrintedPage.of_class(self, name: Str) -> List<Tag> {
+  @tags.filter(tag => tag.get("class") == name)
+}
+
+pub fn PrintedPage.texts(self) -> List<Text> { @writing.map(writing => writing.text) }
