@@ -76,7 +76,7 @@
   convex shape that holds all of it, such as the page. Upright rectangles may cut the paper.
 - The plan replaces an older file of its name, but never the outline or the jar.
 - The sheets replace an older file of their name, but never the outline, the jar or the plan, under any
-  name. If they're refused, neither file is saved. If they can't be written, the plan is saved already.
+  name. If they're refused, neither file is saved. If they can't be written, the plan may be saved already.
 - The first window starts at the silhouette's top and left. The fewest columns and rows that cover the
   silhouette are used, and blank sheets are kept. If no button fits, the sheets still show the outline.
 - A button belongs to the first sheet that shows it whole, even if it touches the window's edge.

@@ -1,26 +1,33 @@
-// buttons OUTLINE JAR --width MM --out PLAN [--narrow MM]
+// buttons OUTLINE JAR --width MM --out PLAN [--narrow MM] [--sheets FILE [--sheet-size SIZE]]
 //
-// Exits with 1 for a mistake in the outline or the jar, with 2 for a wrong option or a file that
-// can't be read, and with 3 if the output couldn't be written.
+// Exits with 1 for a mistake in the outline or the jar, with 2 for a wrong option, a file that
+// can't be read or sheets that are refused, and with 3 if the output couldn't be written.
 import cli
+import file_details
 import io
 import system
+import ./booklet
+import ./counting
 import ./drawing
 import ./geometry { Millimeters }
 import ./jar
 import ./layout
 import ./outline
+import ./plan { Plan }
 import ./report
+import ./sheets { Grid, SheetSize }
 
 // Packs a jar of buttons into a silhouette. Saves a numbered gluing plan, and lists what stays in
 // the jar.
 data Options {
-  outline: cli.File,     // an SVG drawing of the silhouette and its holes
-  jar: cli.File,         // a CSV file with the columns diameter, color and count
-  width: Millimeters,    // how wide the finished silhouette is
-  out: cli.File,         // where to save the plan, as SVG
-  narrow: Millimeters?,  // parts thinner than this get the small buttons first
-}
+  outline: cli.File,       // an SVG drawing of the silhouette and its holes
+  jar: cli.File,           // a CSV file with the columns diameter, color and count
+  width: Millimeters,      // how wide the finished silhouette is
+  out: cli.File,           // where to save the plan, as SVG
+  narrow: Millimeters?,    // parts thinner than this get the small buttons first
+  sheets: cli.File?,       // also save the plan as HTML, to print on sheets and tape together
+  sheet_size: SheetSize?,  // the paper for those sheets, which is a4 by default
+} where sheet_size is none or sheets is not none, "--sheet-size needs --sheets"
 
 Options is cli.Cli {
   outline as "OUTLINE"
@@ -28,6 +35,8 @@ Options is cli.Cli {
   width as "-w --width MM"
   out as "-o --out PLAN"
   narrow as "--narrow MM"
+  sheets as "--sheets FILE"
+  sheet_size as "--sheet-size SIZE"
 }
 
 data Failure { exit_code: u8, message: Text }
@@ -45,6 +54,49 @@ fn read_input(file: cli.File, out: cli.File) -> Text {
   text
 }
 
+fn check_sheets_file(options: Options) {
+  file = options.sheets else return
+  for other in [options.outline, options.jar, options.out] {
+    is_taken = are_one_file(file.path(), other.path()) catch e {
+      fail Failure { exit_code: 3, message: "{e}" }
+    }
+
+    if is_taken { fail overwrite_of(other) }
+  }
+}
+
+// Neither has to exist yet, and either may be a link to where the other will be.
+fn are_one_file(first: Path, second: Path) -> Bool {
+  if io.exists(first) or io.exists(second) { return io.is_same_file(first, second) }
+  (one, other) = (file_details.resolve_link(first), file_details.resolve_link(second))
+  io.is_within(one, other) and io.is_within(other, one)
+}
+
+// On a disk that ignores case, two new names only turn out to be one file once the plan is saved.
+fn save_sheets(pages: Str, file: cli.File, out: cli.File) {
+  if io.is_same_file(file.path(), out.path()) {
+    io.remove(file_details.resolve_link(out.path()))
+    fail overwrite_of(out)
+  }
+
+  io.save_or_print(file.path(), add => add(pages))
+}
+
+fn overwrite_of(file: cli.File) -> Failure {
+  Failure { exit_code: 2, message: "the sheets would overwrite {file.text()}" }
+}
+
+fn cut_into_sheets(plan: Plan, size: SheetSize) -> Grid {
+  sheets.cut(plan, size) catch refusal {
+    message = match refusal {
+      :overlap_too_wide => "the largest button would make the sheets overlap by over {sheets.max_overlap / sheets.mm} mm"
+      :too_many_sheets => "the picture needs over {sheets.max_sheets} sheets"
+    }
+
+    fail Failure { exit_code: 2, message }
+  }
+}
+
 fn mistake_in(file: cli.File, message: Str) -> Failure {
   Failure { exit_code: 1, message: "{file.text()}: {message}" }
 }
@@ -52,6 +104,7 @@ fn mistake_in(file: cli.File, message: Str) -> Failure {
 fn run(options: Options) {
   svg = read_input(options.outline, options.out)
   csv = read_input(options.jar, options.out)
+  check_sheets_file(options)
   shape = outline.parse(svg, options.width.units) catch e {
     fail mistake_in(options.outline, e.message)
   }
@@ -59,10 +112,18 @@ fn run(options: Options) {
   stock = jar.parse(csv) catch e { fail mistake_in(options.jar, e.message) }
 
   plan = layout.make(shape, stock, options.narrow.map(width => width.units))
+  var listing = report.text(plan), pages = ""
+  if options.sheets is not none {
+    grid = cut_into_sheets(plan, options.sheet_size else :a4)
+    listing.add(report.of_sheets(grid, counting.lists(plan, grid)))
+    pages = booklet.html(plan, grid)
+  }
+
   {
     io.save_or_print(options.out.path(), add => add(drawing.svg(plan)))
-    io.with_stdout(add => add(report.text(plan)))
-  } catch e {
+    if options.sheets is some(file) { save_sheets(pages, file, options.out) }
+    io.with_stdout(add => add(listing))
+  } catch io.Error(e) {
     fail Failure { exit_code: 3, message: "{e}" }
   }
 }

@@ -189,3 +189,162 @@ test "a switch's second choice doesn't become a hole" with scenarios {
       == listed(edge: 44, filling: 46)
   })
 }
+
+// Runs these shapes and these rows of a jar, and asks for sheets.
+fn run_with_sheets(shapes: Str, rows: Str, options: Str) -> CommandResult {
+  write_file("outline.svg", "<svg>{shapes}</svg>")
+  write_file("jar.csv", "diameter,color,count\n{rows}")
+  run_command("outline.svg jar.csv -o plan.svg --sheets sheets.html {options}")
+}
+
+const square = "<rect width='100' height='100'/>"
+
+test "a wide picture goes sideways, and a button that stays in the jar doesn't widen the overlap"
+    with scenarios {
+  with_tool(() => {
+    result = run_with_sheets("<rect width='277' height='100'/>", "10,red,200\n120,navy,1", "-w 277")
+    expect result == CommandResult {
+      stdout: """
+         mm  color  had  used  left
+         10  red    200   200     0
+        120  navy     1     0     1
+             total  201   200     1
+
+        Buttons by stage: narrow parts 0, edge 68, filling 132.
+        Sheets: 1 across, 1 down, A4 sideways, overlap 15 mm.
+        Buttons by sheet: 200.
+
+        """,
+    }
+  })
+}
+
+test "a sheet that no button belongs to is kept" with scenarios {
+  with_tool(() => {
+    result = run_with_sheets(square, "12,red,300", "-w 190.01 --sheet-size a4")
+    expect result == CommandResult {
+      stdout: """
+        mm  color  had  used  left
+        12  red    300   209    91
+            total  300   209    91
+
+        Buttons by stage: narrow parts 0, edge 56, filling 153.
+        Sheets: 2 across, 1 down, A4 upright, overlap 15 mm.
+        Buttons by sheet: 209, 0.
+
+        """,
+    }
+  })
+}
+
+test "sheets can be Letter, and overlap by the largest button" with scenarios {
+  with_tool(() => {
+    result = run_with_sheets(
+      "<circle r='50'/><circle r='15' fill='white'/>",
+      "11,red,200\n11,ivory,200\n18,navy,120\n27.5,gold,40",
+      "-w 360 --sheet-size letter",
+    )
+    expect result == CommandResult {
+      stdout: """
+          mm  color  had  used  left
+          11  red    200    88   112
+          11  ivory  200    88   112
+          18  navy   120   120     0
+        27.5  gold    40    40     0
+              total  560   336   224
+
+        Buttons by stage: narrow parts 0, edge 111, filling 225.
+        Sheets: 2 across, 2 down, Letter upright, overlap 28 mm.
+        Buttons by sheet: 119, 103, 62, 52.
+
+        """,
+    }
+  })
+}
+
+test "the lines about sheets come after the advice" with scenarios {
+  with_tool(() => {
+    result = run_with_sheets(square, "20,red,60", "-w 400")
+    expect result == CommandResult {
+      stdout: """
+        mm  color  had  used  left
+        20  red     60    60     0
+            total   60    60     0
+
+        Buttons by stage: narrow parts 0, edge 60, filling 0.
+        The jar ran out with 12% of the picture covered. Try --width 162.
+        Sheets: 3 across, 2 down, A4 upright, overlap 20 mm.
+        Buttons by sheet: 9, 8, 14, 13, 9, 7.
+
+        """,
+    }
+  })
+}
+
+test "sheets replace an older file, and change neither the plan nor the list" with scenarios {
+  with_tool(() => {
+    (width, total) = each((9, 0), (15, 1))
+    plain = run_command("tile.svg tin.csv -w {width} -o plain.svg")
+    write_file("sheets.html", "older sheets")
+    expect run_command("tile.svg tin.csv -w {width} -o plan.svg --sheets sheets.html")
+      == CommandResult {
+        stdout: "{plain.stdout}Sheets: 1 across, 1 down, A4 upright, overlap 15 mm.\nButtons by sheet: {total}.\n",
+      }
+
+    expect read_file("plan.svg") == read_file("plain.svg")
+    expect (read_file("sheets.html") else "").contains("Sheet 1 of 1")
+  })
+}
+
+test "too many sheets, or too wide an overlap, save neither file" with scenarios {
+  with_tool(() => {
+    expect run_with_sheets(square, "10,red,200", "-w 3000")
+      == refused(2, "the picture needs over 200 sheets")
+    expect run_with_sheets(square, "100.01,red,1", "-w 150")
+      == refused(2, "the largest button would make the sheets overlap by over 100 mm")
+    expect read_file("plan.svg") is none and read_file("sheets.html") is none
+  })
+}
+
+test "--sheet-size has to be a4 or letter, and needs --sheets" with scenarios {
+  with_tool(() => {
+    options = each(
+      "--sheet-size a4",
+      "--sheet-size letter",
+      "--sheets sheets.html --sheet-size a3",
+      "--sheets sheets.html --sheet-size A4",
+    )
+    result = run_command("{command} {options}")
+    expect result.exit_code == 2 and result.stdout == "" and result.stderr.contains("--sheet-size")
+    expect read_file("plan.svg") is none and read_file("sheets.html") is none
+  })
+}
+
+test "the sheets never replace an input or the plan" with scenarios {
+  with_tool(() => {
+    name = each("tile.svg", "tin.csv", "plan.svg")
+    if each(true, false) { write_file("plan.svg", "an older plan") }
+    write_file("folder/note", "")
+    before = (read_file(name), read_file("plan.svg"))
+    expect run_command("{command} --sheets {each("", "./", "folder/../")}{name}")
+      == refused(2, "the sheets would overwrite {name}")
+    expect (read_file(name), read_file("plan.svg")) == before
+  })
+}
+
+test "nor a new plan whose name differs only in case, on a disk that ignores that" with scenarios {
+  with_tool(() => {
+    scenarios.main_host().edit_disk(disk => { disk.ignores_case = true })
+    expect run_command("{command} --sheets PLAN.svg")
+      == refused(2, "the sheets would overwrite plan.svg")
+    expect read_file("plan.svg") is none and read_file("PLAN.svg") is none
+  })
+}
+
+test "it exits with 3 and prints no list if the sheets can't be written" with scenarios {
+  with_tool(() => {
+    write_file("folder/note", "")
+    result = run_command("{command} --sheets {each("nowhere/sheets.html", "folder", "tin.csv/a")}")
+    expect result.exit_code == 3 and result.stdout == ""
+  })
+}

@@ -2,9 +2,11 @@
 import math
 import unicode
 import ./board { Board, room_for }
+import ./counting { SheetList }
 import ./gaps
 import ./geometry { in_mm }
 import ./plan { Plan, Stage }
+import ./sheets { Grid }
 
 // About how much of a picture is covered when buttons of mixed sizes fill it, and the share below
 // which it looks bare.
@@ -12,6 +14,11 @@ const full_cover = 0.72
 const bare_cover = 0.6
 
 pub fn text(plan: Plan) -> Text { "{counts(plan)}\n{verdict(plan)}" }
+
+pub fn of_sheets(grid: Grid, lists: [SheetList]) -> Text {
+  totals = lists.map(list => "{list.total()}").join(", ")
+  "Sheets: {grid.summary()}.\nButtons by sheet: {totals}.\n"
+}
 
 fn counts(plan: Plan) -> Text {
   unicode.format_table(count_rows(plan), [:right, :left, :right, :right, :right])

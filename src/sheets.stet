@@ -55,6 +55,10 @@ pub data Grid { size: SheetSize, way: Way, across: Run, down: Run }
 
 pub fn Grid.count(self) -> Int { @across.count * @down.count }
 
+pub fn Grid.summary(self) -> Text {
+  "{@across.count} across, {@down.count} down, {@size.title} {@way.name}, overlap {@across.overlap / mm} mm"
+}
+
 // The part of the picture that a sheet shows.
 pub data Window { left: Int, top: Int, right: Int, bottom: Int }
 
