@@ -1,6 +1,7 @@
 // The HTML file that a browser prints. Each of its pages is an SVG picture as large as the paper.
 import markup
 import ./geometry { in_mm }
+import ./marks
 import ./plan { Plan }
 import ./sheet_page
 import ./sheets { Grid }
@@ -9,7 +10,8 @@ import ./sheets { Grid }
 const margin = 10
 
 pub fn html(plan: Plan, grid: Grid) -> Text {
-  contents = List.filled_by(grid.count(), sheet => sheet_page.draw(plan, grid, sheet))
+  placed = marks.place(plan, grid)
+  contents = List.filled_by(grid.count(), sheet => sheet_page.draw(plan, grid, placed, sheet))
   pages = contents.map(content => page_of(content, grid))
 
   // A page with no margin of its own leaves the browser no room for its headers and footers. A

@@ -1,6 +1,8 @@
 // Reads the pages of the sheets' file, as someone would off the paper. Lengths are in millimeters.
 import html { Tag }
+import vectors { vec2 }
 import ./booklet
+import ./marks { Mark }
 import ./path_data
 import ./plan { Plan }
 import ./sheets { SheetSize }
@@ -16,6 +18,7 @@ pub data PrintedPage {
   tags: List<Tag> = [],
   window: List<F64> = [],
   faces: List<Face> = [],
+  marks: List<Mark> = [],
   writing: List<Writing> = [],
 }
 
@@ -44,6 +47,12 @@ fn read_page(source: Str) -> PrintedPage {
           edit face = page.faces.last() else panic("a face is in a button")
           face.radius = numbers_of(tag, "r")[0]
           face.paint = paint
+        }
+
+        if page.tags.last() is some(group) and group.get("class") == "mark" {
+          place = numbers_of(group, "transform")
+          radius = numbers_of(tag, "r")[0] + numbers_of(tag, "stroke-width")[0] / 2.0
+          page.marks.push(Mark { center: vec2(place[0], place[1]), radius })
         }
 
         if tag.name == "rect" { is_on_button = false }

@@ -1,12 +1,15 @@
 // Draws one sheet: its window on the picture, and what's written below. One unit is a millimeter.
 import markup
+import vectors { vec2 }
+import ./curves { Bounds }
 import ./drawing
 import ./figures { Figures }
 import ./geometry { Disc, Edge, Point, in_mm }
+import ./marks { Mark }
 import ./plan { Plan }
 import ./sheets { Grid, Window, mm }
 
-pub fn draw(plan: Plan, grid: Grid, sheet: Int) -> Html {
+pub fn draw(plan: Plan, grid: Grid, marks: [Mark], sheet: Int) -> Html {
   window = grid.window(sheet)
   var buttons = List<Html>()
   for at, button in plan.buttons {
@@ -16,6 +19,7 @@ pub fn draw(plan: Plan, grid: Grid, sheet: Int) -> Html {
     buttons.push(drawing.button_with(figures, button, kind, at + 1))
   }
 
+  shown_marks = marks.filter(mark => mark.box().meets(box_of(window))).map(mark => mark.svg())
   (left, top) = (in_mm(window.left), in_mm(window.top))
   (width, height) = (grid.across.window / mm, grid.down.window / mm)
   outline = drawing.path_of(edges_for(window, plan.shape.edges))
@@ -25,7 +29,7 @@ pub fn draw(plan: Plan, grid: Grid, sheet: Int) -> Html {
     <g class="buttons" text-anchor="middle">
     {buttons}</g>
     <rect x="{left}" y="{top}" width="{width}" height="{height}" fill="none" stroke="#888" stroke-width="0.3"/>
-    </svg>
+    {shown_marks}</svg>
     <text x="1" y="{height + 6}" font-size="4.5" font-weight="bold">Sheet {sheet + 1} of {grid.count()}</text>
     <text x="50" y="{height + 6}" font-size="3.5">{neighbors_of(grid, sheet)}</text>
     <path class="ruler" d="M1 {height + 11}v2h100v-2" fill="none" stroke="black" stroke-width="0.3"/>
@@ -42,6 +46,14 @@ fn neighbors_of(grid: Grid, sheet: Int) -> Text {
     ("Below", sheet + columns, sheet + columns < grid.count()),
   ]
   sides.filter(side => side.2).map(((name, other, _)) => "{name}: sheet {other + 1}.").join(" ")
+}
+
+// In millimeters.
+fn box_of(window: Window) -> Bounds {
+  Bounds {
+    low: vec2(F64(window.left), F64(window.top)) / F64(mm),
+    high: vec2(F64(window.right), F64(window.bottom)) / F64(mm),
+  }
 }
 
 fn is_near(window: Window, disc: Disc) -> Bool {
