@@ -1,18 +1,24 @@
 // The HTML file that a browser prints. Each of its pages is an SVG picture as large as the paper.
 import markup
+import ./counting { SheetList }
 import ./geometry { in_mm }
+import ./list_pages
 import ./marks
 import ./plan { Plan }
 import ./sheet_page
-import ./sheets { Grid }
+import ./sheets { Grid, mm }
 
 // In millimeters. Nothing is drawn this near the paper's edge.
 const margin = 10
 
-pub fn html(plan: Plan, grid: Grid) -> Text {
+pub fn html(plan: Plan, grid: Grid, lists: [SheetList]) -> Text {
   placed = marks.place(plan, grid)
-  contents = List.filled_by(grid.count(), sheet => sheet_page.draw(plan, grid, placed, sheet))
-  pages = contents.map(content => page_of(content, grid))
+  cuts = List.filled_by(grid.count(), sheet => sheet_page.draw(plan, grid, placed, sheet))
+
+  // The other pages use as much of the paper as a sheet does.
+  (width, height) = (grid.across.window / mm, grid.down.window / mm + sheet_page.footer_height)
+  listed = list_pages.draw(plan.stock, lists, width, height).map(parts => Html.join(parts))
+  pages = (cuts + listed).map(content => page_of(content, grid))
 
   // A page with no margin of its own leaves the browser no room for its headers and footers. A
   // section is a little smaller than the paper, whose size a browser rounds, so that it's never

@@ -86,7 +86,7 @@ pub fn ink_on(paint: Color) -> Str {
   if paint.to_oklab().0 < 0.6 and paint.alpha() > 127 { "white" } else { "black" }
 }
 
-fn name_of(kind: Kind) -> Text { "{in_mm(kind.diameter)} mm {kind.color}" }
+pub fn name_of(kind: Kind) -> Text { "{in_mm(kind.diameter)} mm {kind.color}" }
 
 // The numbers of each kind's buttons.
 fn numbers_by_kind(plan: Plan) -> List<List<Int>> {
@@ -136,7 +136,7 @@ fn key(plan: Plan, columns: Int, top: Int) -> (List<Html>, Int) {
 }
 
 // As a multiple of the font's size. The viewer chooses the font, so this allows for a wide one.
-fn bold_width(text: Str) -> F64 {
+pub fn bold_width(text: Str) -> F64 {
   text.char_list().sum(character => match character {
     ' ' | ',' | '.' | ':' | 'i' | 'l' => 0.4
     'm' | 'w' | 'M' | 'W' | '@' | '%' => 1.1

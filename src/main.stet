@@ -115,8 +115,9 @@ fn run(options: Options) {
   var listing = report.text(plan), pages = ""
   if options.sheets is not none {
     grid = cut_into_sheets(plan, options.sheet_size else :a4)
-    listing.add(report.of_sheets(grid, counting.lists(plan, grid)))
-    pages = booklet.html(plan, grid)
+    lists = counting.lists(plan, grid)
+    listing.add(report.of_sheets(grid, lists))
+    pages = booklet.html(plan, grid, lists)
   }
 
   {

@@ -2,6 +2,7 @@
 import html { Tag }
 import vectors { vec2 }
 import ./booklet
+import ./counting
 import ./marks { Mark }
 import ./path_data
 import ./plan { Plan }
@@ -29,10 +30,13 @@ pub fn numbers_of(tag: Tag, name: Str) -> List<F64> {
 
 pub fn pages_of(plan: Plan, size: SheetSize = :a4) -> List<PrintedPage> {
   grid = sheets.cut(plan, size) catch refusal { panic("{refusal}") }
-  booklet.html(plan, grid).split_text("<section>").list()[1..].map(read_page)
+  booklet.html(plan, grid, counting.lists(plan, grid))
+    .split_text("<section>")
+    .list()[1..]
+    .map(read_page)
 }
 
-fn read_page(source: Str) -> PrintedPage {
+pub fn read_page(source: Str) -> PrintedPage {
   var page = PrintedPage {}, is_on_button = false
   for token in html.tokens(source) {
     match token {

@@ -9,6 +9,8 @@ import ./marks { Mark }
 import ./plan { Plan }
 import ./sheets { Grid, Window, mm }
 
+pub const footer_height = 15
+
 pub fn draw(plan: Plan, grid: Grid, marks: [Mark], sheet: Int) -> Html {
   window = grid.window(sheet)
   var buttons = List<Html>()
