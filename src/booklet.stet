@@ -5,6 +5,7 @@ import ./geometry { in_mm }
 import ./list_pages
 import ./marks
 import ./plan { Plan }
+import ./sheet_map
 import ./sheet_page
 import ./sheets { Grid, mm }
 
@@ -17,8 +18,10 @@ pub fn html(plan: Plan, grid: Grid, lists: [SheetList]) -> Text {
 
   // The other pages use as much of the paper as a sheet does.
   (width, height) = (grid.across.window / mm, grid.down.window / mm + sheet_page.footer_height)
-  listed = list_pages.draw(plan.stock, lists, width, height).map(parts => Html.join(parts))
-  pages = (cuts + listed).map(content => page_of(content, grid))
+  (map, map_bottom) = sheet_map.draw(plan.shape, grid, width, height)
+  var listed = list_pages.draw(plan.stock, lists, width, height, map_bottom)
+  listed[0].insert(0, map)
+  pages = (cuts + listed.map(parts => Html.join(parts))).map(content => page_of(content, grid))
 
   // A page with no margin of its own leaves the browser no room for its headers and footers. A
   // section is a little smaller than the paper, whose size a browser rounds, so that it's never

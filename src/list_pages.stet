@@ -45,9 +45,15 @@ fn wrapped(text: Str, width: Int) -> List<Text> {
 // `line` is the next free one on the last page.
 type Flow { pages: List<List<Html>>, line: Int, lines_per_page: Int }
 
-// Returns what's on each page.
-pub fn draw(stock: [Kind], lists: [SheetList], width: Int, height: Int) -> List<List<Html>> {
-  var flow = Flow { pages: [[]], line: 0, lines_per_page: height / line_height }
+// Returns what's on each page. The first is left empty down to `top`.
+pub fn draw(
+  stock: [Kind],
+  lists: [SheetList],
+  width: Int,
+  height: Int,
+  top: Int,
+) -> List<List<Html>> {
+  var flow = Flow { pages: [[]], line: top / line_height + 1, lines_per_page: height / line_height }
   for sheet, list in lists {
     var entries = List<Entry>()
     for kind, numbers in list.numbers {

@@ -45,7 +45,7 @@ fn check_lists(color: Str, counts: [(Int, Int)], width: Int, height: Int) -> Int
     }
   }
 
-  pages = draw(stock, lists, width, height).map(parts => read_page(Html.join(parts).text()))
+  pages = draw(stock, lists, width, height, 0).map(parts => read_page(Html.join(parts).text()))
   var sheet = 0, read_names = "", read_numbers = ""
   for page in pages {
     // Every page says whose list it has, and none ends with the heading of one that it hasn't.
