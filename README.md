@@ -15,6 +15,8 @@ numbers for each size and color.
 | `-w`, `--width MM` | How wide the finished silhouette is. |
 | `-o`, `--out PLAN` | Where to save the plan. |
 | `--narrow MM` | Parts thinner than this pick first. By default it's five small buttons, or half of the widest place if that's less. |
+| `--sheets FILE` | Also save the plan as HTML, to print at home on sheets and tape together. |
+| `--sheet-size SIZE` | The paper for those sheets: `a4`, the default, or `letter`. |
 
 **The outline** is an SVG drawing of paths, polygons, circles, ellipses and rectangles. A shape inside
 another is a hole, whatever its color. Each closed loop is a shape, so one path may have several. Apply
@@ -41,8 +43,34 @@ with a CSS color in the optional `paint` column.
     9,light blue,40,
     11.5,pearl,25,#f2ead8
 
-It exits with 1 for a mistake in the outline or the jar, 2 for a wrong option or a file that can't be
-read, and 3 if the output couldn't be written.
+It exits with 1 for a mistake in the outline or the jar, 2 for a wrong option, a file that can't be
+read or sheets that are refused, and 3 if the output couldn't be written.
+
+## Printing it at home
+    tmp/main examples/hare.svg examples/jar.csv --width 360 -o /tmp/plan.svg --sheets /tmp/sheets.html
+
+1. Open the file in a browser, and print it on one side of the paper. Choose a scale of 100%, and not
+   "fit to page". Leave the margins at their default or at none, with no headers or footers. The paper's
+   size and way should match the `Sheets:` line that the command prints.
+2. Measure the ruler at the foot of a sheet. It has to be 100 mm.
+3. Lay the sheets out as the map after them shows. Each names its neighbors below its gray frame.
+4. Trim each sheet along its frame, on the sides where it names a neighbor to the left or above.
+5. Going in order, lay each sheet over those neighbors, so that the black and white marks in its corners
+   lie on theirs, and tape it. Hold the sheets to a window, or push a pin through the marks' centers.
+6. Count the buttons out by the lists at the end. A button in an overlap is on several sheets, but is
+   listed only for the first that shows it whole. Each shows its number, and under that its diameter in mm.
+
+Each sheet shows this much of the picture, across by down, in mm. They all go the way that needs fewer,
+or upright on a tie.
+
+| | upright | sideways |
+|-|-|-|
+| A4 | 190 by 262 | 277 by 175 |
+| Letter | 195 by 244 | 259 by 180 |
+
+Neighbors overlap by the largest button that's used, rounded up to a whole mm, and by at least 15 mm.
+Sheets are refused, and nothing is saved, if that's over 100 mm, if the picture needs over 200 sheets, or
+if FILE is the outline, the jar or the plan.
 
 ## How sure it is
 The proofs are about runs that finish. Nothing proves that the search ends, or that it never panics.
@@ -68,6 +96,8 @@ The checks are also proved to accept every button that's in stock and has room.
 | Numbers go through the narrow parts, then the edge, then the filling. In the first and the last, they follow a fixed tour of the page. | That the tour keeps to nearby buttons, and the order along the edge, are only tested. |
 | The key's list for a size and color has just the numbers of those buttons, in order. | Writing the lists on the page is only tested. |
 | The printed list has a row for each size and color, with what you had, how many the plan uses, and the rest. | Its totals, its layout and how a size is written are only tested. |
+| The sheets' overlap follows the rule above. They're the fewest columns and rows that cover the silhouette, and go the way that needs fewer. They're refused for their overlap or their number just when it's over the limit. | The windows' sizes, which of the two refusals is given, and drawing the sheets are only tested. |
+| Each button is in the list of the first sheet whose window holds it whole, under its own size and color, and in no other. For every size and color, the lists add up to what's used. | That no button reaches beyond the sheets, or is wider than their overlap, is checked on every run. Writing the lists on their pages, and the printed totals, are only tested. |
 
 **Only tested.** Most of these are tried on generated shapes or jars, against slow, plain measurements.
 
@@ -84,8 +114,13 @@ The checks are also proved to accept every button that's in stock and has room.
   shape, and a `<switch>` with shapes in several choices. Overlaps are tried against a count of grid
   squares.
 - The SVG and the printed list show the plan as it is.
+- The sheets show each button as the plan does, and their marks coincide and hide no figures. The map and
+  the lists keep to their pages.
+- Asking for sheets changes neither the plan nor the list, and overwrites no input and no plan.
+- A browser prints each page on one sheet, at true size. That's tried in Chromium alone, to PDF.
 
 `stet prove` checks the proofs, and `stet test --scripts` runs the tests. One of its scripts runs the
 command at the top of this page, and checks rules 1 to 7 of NOTES.md on the saved plan, against the
 hare's true curves. Another checks that paper and a scrap don't change that plan, and a third packs a
-wreath of over 10,000 buttons.
+wreath of over 10,000 buttons. Others check the hare's sheets and a set of 200 against their plans, give
+`--sheets` links to the other files, and print sheets if Chromium is installed.
