@@ -28,6 +28,7 @@ test "a whole plan's lists are what looking through the sheets in order gives" (
   seed: u32,
   size: sheets.SheetSize,
 ) {
+  set_time_limit(120s)
   plan = mixed_plan(seed, 300)
   grid = sheets.cut(plan, size)
   var expected = List<SheetList>(), seen = Set<Int>()

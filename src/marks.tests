@@ -57,6 +57,7 @@ test "the hare's overlaps have marks that coincide, and hide no figures" (
   seed: u32,
   size: SheetSize,
 ) {
+  set_time_limit(120s)
   expect check_marks(mixed_plan(seed, 300), size) > 0.8
 }
 

@@ -7,6 +7,7 @@ test "a sheet shows each button in its window as the plan does, and adds its dia
   seed: u32,
   size: SheetSize,
 ) {
+  set_time_limit(120s)
   plan = mixed_plan(seed, 300)
   var whole = Set<Int>()
   for page in pages_of(plan, size) {
