@@ -1,9 +1,11 @@
 # Notes
 
 ## Open questions
-- **What if the paper is the only shape on the page, and runs off it under other shapes?** The paper
-  doesn't count, so no shape is on the page, and what lies on the paper is the picture, as it would be with
-  no paper. The other reading makes those shapes scraps, and the bare rectangle the picture.
+- **Should `--skip-blank` leave out a blank sheet that the others can't be joined without?** A bar with
+  buttons only at its ends may have 70, 0 and 70 on its sheets. The ticket would leave out sheet 2, but
+  sheets 1 and 3 share no marks, so nothing would say how far apart they go. That breaks rule 9, so sheet 2
+  is saved, and isn't named as left out. To leave it out, rule 9 would have to let a picture come in
+  loose pieces.
 
 ## Rules that must always hold
 1. No two buttons overlap.
@@ -21,6 +23,9 @@
 10. Each button is whole on its own sheet, and is in that sheet's list and no other. For every size and
     color, the lists add up to what's used.
 11. Asking for sheets never changes the plan, or what stays in the jar.
+12. A sheet that a button belongs to is never left out.
+13. With `--skip-blank`, each sheet that's saved shows the same window, and has the same list, as without it.
+14. The `Sheets left out:` line names just the sheets that are missing from the file.
 
 ## Other rules
 - A place is narrow if two walls face each other there, within 60 degrees, and are closer than the narrow
@@ -57,6 +62,8 @@
 - The paper doesn't count when scraps are looked for, so a speck off the page is a scrap even where it lies
   on the paper. A white rectangle with nothing on it is still the picture, and what's beside the page is
   then a scrap.
+- If the paper is the only shape on the page, and runs off it under other shapes, those shapes are the
+  picture.
 - A white copy of the paper is left out with it. A stroke of no width is no stroke, and a shape may cross
   the paper's edge by under 0.1 mm, measured as if the paper were the picture.
 - How far two shapes cross is how deep one reaches into the other, or out of it, whichever is least. It's
@@ -78,11 +85,15 @@
 - The sheets replace an older file of their name, but never the outline, the jar or the plan, under any
   name. If they're refused, neither file is saved. If they can't be written, the plan may be saved already.
 - The first window starts at the silhouette's top and left. The fewest columns and rows that cover the
-  silhouette are used, and blank sheets are kept. If no button fits, the sheets still show the outline.
+  silhouette are used, blank sheets included. If no button fits, the sheets still show the outline, and
+  none is left out.
 - A button belongs to the first sheet that shows it whole, even if it touches the window's edge.
-- A sheet's neighbors are those to its left and right, above it and below it.
+- A sheet's neighbors are the saved sheets just to its left and right, above it and below it.
+- Two sheets can be joined if two marks are whole on both, even if they only meet at a corner. Where blank
+  sheets are needed to join the rest, those nearest to sheets with buttons are kept. None of them could be
+  spared, but another choice might need fewer.
 - Each corner of a window that another sheet shares has two marks. They're up to 6 mm across, and shrink to
-  keep off the figures, so they're small among small buttons.
-- The map and the lists go the same way as the sheets. The lists are never cut off or shrunk, and a sheet
-  with no buttons has one that says so. The map keeps to one page, so a very long row of sheets gets tiny
-  numbers there.
+  keep off the figures, so they're small among small buttons. They stay if that other sheet is left out.
+- The map and the lists go the same way as the sheets. The lists are never cut off or shrunk, and a saved
+  sheet with no buttons has one that says so. The map keeps to one page, so a very long row of sheets gets
+  tiny numbers there.
