@@ -154,6 +154,16 @@ test "nor does a scrap that lies on the paper" with scenarios {
   })
 }
 
+test "what lies on the paper is the picture, if only the paper is on the page" with scenarios {
+  with_tool(() => {
+    expect run_drawing("""
+      <svg viewBox="0 0 100 100"><rect width="300" height="100" fill="white"/>
+      <circle cx="200" cy="50" r="40"/></svg>
+      """)
+      == listed(edge: 27, filling: 40)
+  })
+}
+
 test "a hole that CSS sizes or moves is refused" with scenarios {
   with_tool(() => {
     (hole, property) = each(
