@@ -12,14 +12,16 @@ import ./sheets { Grid, mm }
 // In millimeters. Nothing is drawn this near the paper's edge.
 const margin = 10
 
-pub fn html(plan: Plan, grid: Grid, lists: [SheetList]) -> Text {
+// The sheets that are `left_out` get no page and no list.
+pub fn html(plan: Plan, grid: Grid, lists: [SheetList], left_out: [Int]) -> Text {
   placed = marks.place(plan, grid)
-  cuts = List.filled_by(grid.count(), sheet => sheet_page.draw(plan, grid, placed, sheet))
+  saved = List.filled_by(grid.count(), sheet => sheet).filter(sheet => not left_out.has(sheet))
+  cuts = saved.map(sheet => sheet_page.draw(plan, grid, placed, left_out, sheet))
 
   // The other pages use as much of the paper as a sheet does.
   (width, height) = (grid.across.window / mm, grid.down.window / mm + sheet_page.footer_height)
-  (map, map_bottom) = sheet_map.draw(plan.shape, grid, width, height)
-  var listed = list_pages.draw(plan.stock, lists, width, height, map_bottom)
+  (map, map_bottom) = sheet_map.draw(plan.shape, grid, left_out, width, height)
+  var listed = list_pages.draw(plan.stock, lists, left_out, width, height, map_bottom)
   listed[0].insert(0, map)
   pages = (cuts + listed.map(parts => Html.join(parts))).map(content => page_of(content, grid))
 

@@ -49,12 +49,14 @@ type Flow { pages: List<List<Html>>, line: Int, lines_per_page: Int }
 pub fn draw(
   stock: [Kind],
   lists: [SheetList],
+  left_out: [Int],
   width: Int,
   height: Int,
   top: Int,
 ) -> List<List<Html>> {
   var flow = Flow { pages: [[]], line: top / line_height + 1, lines_per_page: height / line_height }
   for sheet, list in lists {
+    if left_out.has(sheet) { continue }
     var entries = List<Entry>()
     for kind, numbers in list.numbers {
       if not numbers.is_empty() { entries.push(Entry.of(stock[kind], numbers, width)) }

@@ -22,6 +22,13 @@ test "after the sheets, each has a list of its sizes and colors, how many, and t
   ]
 }
 
+test "a sheet that's left out has no list, and the others keep their numbers" {
+  plan = plan_of(530_00, 260_00, [(point(200, 10), 9_00)])
+  texts = pages_of(plan, left_out: [0])[2].texts()
+  expect texts[1..]
+    == ["1", "2", "3", "Sheet 2: 1 button", "9 mm red: use 1", "1", "Sheet 3: 0 buttons"]
+}
+
 // About how wide a character is in DejaVu Sans, as a fraction of the font's size.
 table in_dejavu(character: Char) -> F64 {
   ' ' or ',' or '.' or ':' => 0.34
@@ -45,7 +52,7 @@ fn check_lists(color: Str, counts: [(Int, Int)], width: Int, height: Int) -> Int
     }
   }
 
-  pages = draw(stock, lists, width, height, 0).map(parts => read_page(Html.join(parts).text()))
+  pages = draw(stock, lists, [], width, height, 0).map(parts => read_page(Html.join(parts).text()))
   var sheet = 0, read_names = "", read_numbers = ""
   for page in pages {
     // Every page says whose list it has, and none ends with the heading of one that it hasn't.

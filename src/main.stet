@@ -117,7 +117,7 @@ fn run(options: Options) {
     grid = cut_into_sheets(plan, options.sheet_size else :a4)
     lists = counting.lists(plan, grid)
     listing.add(report.of_sheets(grid, lists))
-    pages = booklet.html(plan, grid, lists)
+    pages = booklet.html(plan, grid, lists, left_out: [])
   }
 
   {

@@ -28,9 +28,9 @@ pub fn numbers_of(tag: Tag, name: Str) -> List<F64> {
   path_data.numbers(text) catch e { panic("{e}") }
 }
 
-pub fn pages_of(plan: Plan, size: SheetSize = :a4) -> List<PrintedPage> {
+pub fn pages_of(plan: Plan, size: SheetSize = :a4, left_out: [Int] = []) -> List<PrintedPage> {
   grid = sheets.cut(plan, size) catch refusal { panic("{refusal}") }
-  booklet.html(plan, grid, counting.lists(plan, grid))
+  booklet.html(plan, grid, counting.lists(plan, grid), left_out)
     .split_text("<section>")
     .list()[1..]
     .map(read_page)

@@ -1,7 +1,7 @@
 // Draws a small map of the sheets over the silhouette. One unit is a millimeter.
 import markup
 import ./drawing { short }
-import ./sheets { Grid, mm }
+import ./sheets { Grid, Window, mm }
 import ./silhouette { Silhouette }
 
 const top = 8
@@ -9,7 +9,13 @@ const largest_scale = 0.15
 const largest_font = 6.0
 
 // It fits in the width and the height. Also returns where it ends.
-pub fn draw(shape: Silhouette, grid: Grid, width: Int, height: Int) -> (Html, Int) {
+pub fn draw(
+  shape: Silhouette,
+  grid: Grid,
+  left_out: [Int],
+  width: Int,
+  height: Int,
+) -> (Html, Int) {
   whole = grid.window(grid.count() - 1)
   fitting =
     min(F64(width - 2) / F64(whole.right / mm), F64(height - top - 1) / F64(whole.bottom / mm))
@@ -34,16 +40,23 @@ pub fn draw(shape: Silhouette, grid: Grid, width: Int, height: Int) -> (Html, In
     )
   }
 
+  crosses = left_out.map(sheet => cross_over(grid.window(sheet)))
   map: Html = """
     <text x="1" y="4" font-size="4" font-weight="bold">Map of the sheets: {grid.summary()}</text>
     <g class="map" transform="translate(1 {top}) scale({scale})" stroke-width="{short(0.2 / scale)}" stroke-linejoin="round">
     <path d="{drawing.path_of(shape.edges)}" fill="#d9d2c3" fill-rule="evenodd" stroke="#555"/>
     <g fill="none" stroke="#2a62a8">
-    {windows}</g></g>
+    {windows}</g>{crosses}</g>
     <g text-anchor="middle" font-weight="bold">
     {numbers}</g>
 
     """
   depth = (F64(whole.bottom) * on_map).ceil().to_int() else panic("it fits on the page")
   (map, top + depth)
+}
+
+fn cross_over(window: Window) -> Html {
+  (left, right) = (window.left / mm, window.right / mm)
+  (upper, lower) = (window.top / mm, window.bottom / mm)
+  "<path class='cross' d='M{left} {upper}L{right} {lower}M{right} {upper}L{left} {lower}' fill='none' stroke='#c0392b'/>\n"
 }

@@ -36,3 +36,13 @@ test "the page after the sheets has a map of them over the silhouette, and then 
   expect pages[grid.count()..].flat_map(each => each.texts())[windows.size + 1]
     == "Sheet 1: 0 buttons"
 }
+
+test "the map still shows a sheet that's left out, with its number, and crosses it out" {
+  plan = plan_of(530_00, 500_00, [])
+  (whole, map) = (pages_of(plan)[6], pages_of(plan, left_out: [2, 3])[4])
+  expect map.writing[..7] == whole.writing[..7]
+  expect map.tags.filter(tag => tag.name == "rect") == whole.tags.filter(tag => tag.name == "rect")
+  expect map.of_class("cross").map(tag => tag.get("d") else "")
+    == ["M350 0L540 262M540 0L350 262", "M0 247L190 509M190 247L0 509"]
+  expect whole.of_class("cross").is_empty()
+}

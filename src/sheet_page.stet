@@ -11,7 +11,7 @@ import ./sheets { Grid, Window, mm }
 
 pub const footer_height = 15
 
-pub fn draw(plan: Plan, grid: Grid, marks: [Mark], sheet: Int) -> Html {
+pub fn draw(plan: Plan, grid: Grid, marks: [Mark], left_out: [Int], sheet: Int) -> Html {
   window = grid.window(sheet)
   var buttons = List<Html>()
   for at, button in plan.buttons {
@@ -33,13 +33,13 @@ pub fn draw(plan: Plan, grid: Grid, marks: [Mark], sheet: Int) -> Html {
     <rect x="{left}" y="{top}" width="{width}" height="{height}" fill="none" stroke="#888" stroke-width="0.3"/>
     {shown_marks}</svg>
     <text x="1" y="{height + 6}" font-size="4.5" font-weight="bold">Sheet {sheet + 1} of {grid.count()}</text>
-    <text x="50" y="{height + 6}" font-size="3.5">{neighbors_of(grid, sheet)}</text>
+    <text x="50" y="{height + 6}" font-size="3.5">{neighbors_of(grid, left_out, sheet)}</text>
     <path class="ruler" d="M1 {height + 11}v2h100v-2" fill="none" stroke="black" stroke-width="0.3"/>
     <text x="105" y="{height + 13}" font-size="3.5">100 mm when printed at full size</text>
     """
 }
 
-fn neighbors_of(grid: Grid, sheet: Int) -> Text {
+fn neighbors_of(grid: Grid, left_out: [Int], sheet: Int) -> Text {
   columns = grid.across.count
   sides = [
     ("Left", sheet - 1, sheet % columns > 0),
@@ -47,7 +47,10 @@ fn neighbors_of(grid: Grid, sheet: Int) -> Text {
     ("Above", sheet - columns, sheet >= columns),
     ("Below", sheet + columns, sheet + columns < grid.count()),
   ]
-  sides.filter(side => side.2).map(((name, other, _)) => "{name}: sheet {other + 1}.").join(" ")
+  sides
+    .filter(((_, other, exists)) => exists and not left_out.has(other))
+    .map(((name, other, _)) => "{name}: sheet {other + 1}.")
+    .join(" ")
 }
 
 // In millimeters.

@@ -54,6 +54,20 @@ test "sheets are in reading order, and name their neighbors below the window" {
   }
 }
 
+test "a sheet that's left out has no page, and isn't named as a neighbor" {
+  pages = pages_of(plan_of(530_00, 750_00, []), left_out: [2, 4])
+    .filter(page => not page.window.is_empty())
+  expect pages.map(page => "{page.window[..2]} {page.texts()[..2].join(". ")}") == [
+    "[0, 0] Sheet 1 of 9. Right: sheet 2. Below: sheet 4.",
+    "[175, 0] Sheet 2 of 9. Left: sheet 1.",
+    "[0, 247] Sheet 4 of 9. Above: sheet 1. Below: sheet 7.",
+    "[350, 247] Sheet 6 of 9. Below: sheet 9.",
+    "[0, 494] Sheet 7 of 9. Right: sheet 8. Above: sheet 4.",
+    "[175, 494] Sheet 8 of 9. Left: sheet 7. Right: sheet 9.",
+    "[350, 494] Sheet 9 of 9. Left: sheet 8. Above: sheet 6.",
+  ]
+}
+
 test "a page is as large as its paper, and its window is at true size" {
   (size, width, height, paper_width, paper_height) = each(
     (SheetSize.a4, 190, 262, 210.0, 297.0),
