@@ -90,8 +90,8 @@
 - A button belongs to the first sheet that shows it whole, even if it touches the window's edge.
 - A sheet's neighbors are the saved sheets just to its left and right, above it and below it.
 - Two sheets can be joined if two marks are whole on both, even if they only meet at a corner. Where blank
-  sheets are needed to join the rest, those nearest to sheets with buttons are kept. None of them could be
-  spared, but another choice might need fewer.
+  sheets are needed to join the rest, those that join the most sheets with buttons are kept, and then the
+  nearest to one. None of them could be spared, but another choice might need fewer.
 - Each corner of a window that another sheet shares has two marks. They're up to 6 mm across, and shrink to
   keep off the figures, so they're small among small buttons. They stay if that other sheet is left out.
 - The map and the lists go the same way as the sheets. The lists are never cut off or shrunk, and a saved

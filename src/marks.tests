@@ -1,16 +1,7 @@
 import ./geometry { Point }
-import ./printed { PrintedPage, pages_of }
+import ./printed { pages_of }
 import ./samples { mixed_plan, plan_of }
 import ./sheets { SheetSize }
-
-fn window_of(page: PrintedPage) -> Bounds {
-  low = vec2(page.window[0], page.window[1])
-  Bounds { low, high: low + vec2(page.window[2], page.window[3]) }
-}
-
-fn whole_marks(page: PrintedPage) -> List<Mark> {
-  page.marks.filter(mark => window_of(page).holds(mark.box()))
-}
 
 // Sheets that are side by side, one above the other or corner to corner have to share two marks,
 // and no mark may touch another, or any figures. Returns the smallest mark's radius.
@@ -22,9 +13,9 @@ fn check_marks(plan: Plan, size: SheetSize) -> F64 {
     for before, other in pages[..at] {
       (across, down) = ((at % columns - before % columns).abs(), at / columns - before / columns)
       if across > 1 or down > 1 { continue }
-      shared = whole_marks(page).filter(mark => window_of(other).holds(mark.box()))
+      shared = page.whole_marks().filter(mark => other.window_box().holds(mark.box()))
       expect shared.size >= 2
-      expect shared == whole_marks(other).filter(mark => window_of(page).holds(mark.box()))
+      expect shared == other.whole_marks().filter(mark => page.window_box().holds(mark.box()))
 
       // Marks that are close together wouldn't keep a sheet straight.
       expect across == down

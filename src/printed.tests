@@ -3,6 +3,7 @@ import html { Tag }
 import vectors { vec2 }
 import ./booklet
 import ./counting
+import ./curves { Bounds }
 import ./marks { Mark }
 import ./path_data
 import ./plan { Plan }
@@ -12,6 +13,8 @@ pub data Writing { text: Text, x: F64, y: F64, size: F64 }
 
 // Its writing is placed from its center.
 pub data Face { x: F64, y: F64, radius: F64 = 0.0, paint: Text = "", writing: List<Writing> = [] }
+
+pub fn Face.box(self) -> Bounds { Bounds.of([vec2(@x, @y)]).grown(@radius) }
 
 // `window` is the left, top, width and height of what it shows of the picture, if it's a sheet.
 // `writing` is all that isn't on a button.
@@ -84,3 +87,12 @@ pub fn PrintedPage.of_class(self, name: Str) -> List<Tag> {
 }
 
 pub fn PrintedPage.texts(self) -> List<Text> { @writing.map(writing => writing.text) }
+
+pub fn PrintedPage.window_box(self) -> Bounds {
+  low = vec2(@window[0], @window[1])
+  Bounds { low, high: low + vec2(@window[2], @window[3]) }
+}
+
+pub fn PrintedPage.whole_marks(self) -> List<Mark> {
+  @marks.filter(mark => @window_box().holds(mark.box()))
+}

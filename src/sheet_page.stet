@@ -54,7 +54,7 @@ fn neighbors_of(grid: Grid, left_out: [Int], sheet: Int) -> Text {
 }
 
 // In millimeters.
-fn box_of(window: Window) -> Bounds {
+pub fn box_of(window: Window) -> Bounds {
   Bounds {
     low: vec2(F64(window.left), F64(window.top)) / F64(mm),
     high: vec2(F64(window.right), F64(window.bottom)) / F64(mm),
