@@ -3,7 +3,7 @@ import markup
 import ./counting { SheetList }
 import ./geometry { in_mm }
 import ./list_pages
-import ./marks
+import ./marks { Mark }
 import ./plan { Plan }
 import ./sheet_map
 import ./sheet_page
@@ -13,10 +13,9 @@ import ./sheets { Grid, mm }
 const margin = 10
 
 // The sheets that are `left_out` get no page and no list.
-pub fn html(plan: Plan, grid: Grid, lists: [SheetList], left_out: [Int]) -> Text {
-  placed = marks.place(plan, grid)
+pub fn html(plan: Plan, grid: Grid, lists: [SheetList], marks: [Mark], left_out: [Int]) -> Text {
   saved = List.filled_by(grid.count(), sheet => sheet).filter(sheet => not left_out.has(sheet))
-  cuts = saved.map(sheet => sheet_page.draw(plan, grid, placed, left_out, sheet))
+  cuts = saved.map(sheet => sheet_page.draw(plan, grid, marks, left_out, sheet))
 
   // The other pages use as much of the paper as a sheet does.
   (width, height) = (grid.across.window / mm, grid.down.window / mm + sheet_page.footer_height)

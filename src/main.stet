@@ -1,4 +1,5 @@
-// buttons OUTLINE JAR --width MM --out PLAN [--narrow MM] [--sheets FILE [--sheet-size SIZE]]
+// buttons OUTLINE JAR --width MM --out PLAN [--narrow MM]
+//   [--sheets FILE [--sheet-size SIZE] [--skip-blank]]
 //
 // Exits with 1 for a mistake in the outline or the jar, with 2 for a wrong option, a file that
 // can't be read or sheets that are refused, and with 3 if the output couldn't be written.
@@ -6,12 +7,14 @@ import cli
 import file_details
 import io
 import system
+import ./blanks
 import ./booklet
 import ./counting
 import ./drawing
 import ./geometry { Millimeters }
 import ./jar
 import ./layout
+import ./marks
 import ./outline
 import ./plan { Plan }
 import ./report
@@ -27,7 +30,10 @@ data Options {
   narrow: Millimeters?,    // parts thinner than this get the small buttons first
   sheets: cli.File?,       // also save the plan as HTML, to print on sheets and tape together
   sheet_size: SheetSize?,  // the paper for those sheets, which is a4 by default
-} where sheet_size is none or sheets is not none, "--sheet-size needs --sheets"
+  skip_blank: Bool,        // leave out the sheets that no button belongs to
+}
+  where sheet_size is none or sheets is not none, "--sheet-size needs --sheets",
+    not skip_blank or sheets is not none, "--skip-blank needs --sheets"
 
 Options is cli.Cli {
   outline as "OUTLINE"
@@ -37,6 +43,7 @@ Options is cli.Cli {
   narrow as "--narrow MM"
   sheets as "--sheets FILE"
   sheet_size as "--sheet-size SIZE"
+  skip_blank as "--skip-blank"
 }
 
 data Failure { exit_code: u8, message: Text }
@@ -116,8 +123,16 @@ fn run(options: Options) {
   if options.sheets is not none {
     grid = cut_into_sheets(plan, options.sheet_size else :a4)
     lists = counting.lists(plan, grid)
+    placed = marks.place(plan, grid)
+    left_out: List<Int> = if options.skip_blank {
+      blanks.to_leave_out(grid, lists, placed)
+    } else {
+      []
+    }
+
     listing.add(report.of_sheets(grid, lists))
-    pages = booklet.html(plan, grid, lists, left_out: [])
+    if options.skip_blank { listing.add(report.of_left_out(left_out)) }
+    pages = booklet.html(plan, grid, lists, placed, left_out)
   }
 
   {

@@ -229,7 +229,7 @@ test "a wide picture goes sideways, and a button that stays in the jar doesn't w
   })
 }
 
-test "a sheet that no button belongs to is kept" with scenarios {
+test "a sheet that no button belongs to is kept, without --skip-blank" with scenarios {
   with_tool(() => {
     result = run_with_sheets(square, "12,red,300", "-w 190.01 --sheet-size a4")
     expect result == CommandResult {
@@ -356,5 +356,104 @@ test "it exits with 3 and prints no list if the sheets can't be written" with sc
     write_file("folder/note", "")
     result = run_command("{command} --sheets {each("nowhere/sheets.html", "folder", "tin.csv/a")}")
     expect result.exit_code == 3 and result.stdout == ""
+  })
+}
+
+// Checks the last three lines, and that the file has just these sheets and their lists.
+fn check_skipping(shapes: Str, width: Int, lines: [Str; 3], saved: [Int]) {
+  whole = run_with_sheets(shapes, "20,red,400", "-w {width}")
+  plan = read_file("plan.svg")
+  result = run_with_sheets(shapes, "20,red,400", "-w {width} --skip-blank")
+  expect result == CommandResult { stdout: "{whole.stdout}{lines[2]}\n" }
+  expect result.stdout.ends_with("\n{lines.join("\n")}\n") and read_file("plan.svg") == plan
+
+  file = read_file("sheets.html") else panic("it's saved")
+  numbers = List.filled_by(9, at => at + 1)
+  expect numbers.filter(number => file.contains(">Sheet {number} of ")) == saved
+  expect numbers.filter(number => file.contains(">Sheet {number}: ")) == saved
+}
+
+test "--skip-blank leaves out the middle of a frame, and the inside of a corner" with scenarios {
+  with_tool(() => {
+    check_skipping(
+      "<rect width='520' height='740'/><rect x='50' y='50' width='420' height='640'/>",
+      520,
+      [
+        "Sheets: 3 across, 3 down, A4 upright, overlap 20 mm.",
+        "Buttons by sheet: 38, 16, 39, 24, 0, 24, 38, 17, 36.",
+        "Sheets left out: 5.",
+      ],
+      saved: [1, 2, 3, 4, 6, 7, 8, 9],
+    )
+    check_skipping(
+      "<path d='M460 0H520V740H0V680H460z'/>",
+      520,
+      [
+        "Sheets: 3 across, 3 down, A4 upright, overlap 20 mm.",
+        "Buttons by sheet: 0, 0, 37, 0, 0, 36, 25, 26, 50.",
+        "Sheets left out: 1, 2, 4, 5.",
+      ],
+      saved: [3, 6, 7, 8, 9],
+    )
+  })
+}
+
+test "a sheet that shows only a bare part of the outline is left out" with scenarios {
+  with_tool(() => {
+    check_skipping(
+      "<path d='M0 0H150V98H340V102H150V200H0z'/>",
+      340,
+      [
+        "Sheets: 2 across, 1 down, A4 upright, overlap 20 mm.",
+        "Buttons by sheet: 70, 0.",
+        "Sheets left out: 2.",
+      ],
+      saved: [1],
+    )
+  })
+}
+
+test "a blank sheet that joins the two ends of a bar is saved, and isn't named" with scenarios {
+  with_tool(() => {
+    check_skipping(
+      "<path d='M0 0H150V98H380V0H530V200H380V102H150V200H0z'/>",
+      530,
+      [
+        "Sheets: 3 across, 1 down, A4 upright, overlap 20 mm.",
+        "Buttons by sheet: 70, 0, 68.",
+        "Sheets left out: none.",
+      ],
+      saved: [1, 2, 3],
+    )
+  })
+}
+
+test "no sheet is left out if no button fits" with scenarios {
+  with_tool(() => {
+    check_skipping(
+      "<rect width='500' height='10'/>",
+      500,
+      [
+        "Sheets: 2 across, 1 down, A4 sideways, overlap 15 mm.",
+        "Buttons by sheet: 0, 0.",
+        "Sheets left out: none.",
+      ],
+      saved: [1, 2],
+    )
+  })
+}
+
+test "blank sheets count toward the limit of 200" with scenarios {
+  with_tool(() => {
+    expect run_with_sheets(square, "10,red,1", "-w 3000 --skip-blank")
+      == refused(2, "the picture needs over 200 sheets")
+  })
+}
+
+test "--skip-blank needs --sheets" with scenarios {
+  with_tool(() => {
+    result = run_command("{command} --skip-blank")
+    expect result.exit_code == 2 and result.stdout == ""
+    expect result.stderr.contains("--skip-blank needs --sheets") and read_file("plan.svg") is none
   })
 }

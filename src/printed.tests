@@ -33,7 +33,7 @@ pub fn numbers_of(tag: Tag, name: Str) -> List<F64> {
 
 pub fn pages_of(plan: Plan, size: SheetSize = :a4, left_out: [Int] = []) -> List<PrintedPage> {
   grid = sheets.cut(plan, size) catch refusal { panic("{refusal}") }
-  booklet.html(plan, grid, counting.lists(plan, grid), left_out)
+  booklet.html(plan, grid, counting.lists(plan, grid), marks.place(plan, grid), left_out)
     .split_text("<section>")
     .list()[1..]
     .map(read_page)

@@ -20,6 +20,11 @@ pub fn of_sheets(grid: Grid, lists: [SheetList]) -> Text {
   "Sheets: {grid.summary()}.\nButtons by sheet: {totals}.\n"
 }
 
+pub fn of_left_out(left_out: [Int]) -> Text {
+  if left_out.is_empty() { return "Sheets left out: none.\n" }
+  "Sheets left out: {left_out.map(sheet => "{sheet + 1}").join(", ")}.\n"
+}
+
 fn counts(plan: Plan) -> Text {
   unicode.format_table(count_rows(plan), [:right, :left, :right, :right, :right])
 }
