@@ -3,11 +3,19 @@
 import graph { Graph }
 import ./counting { SheetList }
 import ./marks { Mark }
+import ./plan { Plan }
 import ./sheet_page
 import ./sheets { Grid }
 
 // It's every blank sheet, except those that the others can't be laid together without.
 pub fn to_leave_out(grid: Grid, lists: [SheetList], marks: [Mark]) -> List<Int> {
+  // Only sheets with empty lists are left out, in rising order.
+  claim every sheet in result { 0 <= sheet < lists.size and lists[sheet].total() == 0 }
+  claim every at in 1..result.size { result[at - 1] < result[at] }
+
+  // If no button fits, nothing is.
+  claim if lists.all(list => list.total() == 0) { result.is_empty() }
+
   every_sheet = List.filled_by(lists.size, sheet => sheet)
   homes = every_sheet.filter(sheet => lists[sheet].total() > 0)
   blank = every_sheet.filter(sheet => lists[sheet].total() == 0)
@@ -28,6 +36,18 @@ pub fn to_leave_out(grid: Grid, lists: [SheetList], marks: [Mark]) -> List<Int> 
   }
 
   blank.filter(sheet => not is_saved[sheet])
+}
+
+// No button loses its sheet: the first that shows it whole is always saved.
+pub fn keeps_every_button(plan: Plan, grid: Grid, marks: [Mark]) -> ProofOnly<Bool> {
+  claim result
+
+  left_out = to_leave_out(grid, counting.lists(plan, grid), marks)
+  proof_only(
+    every sheet in left_out {
+      every button in plan.buttons { not counting.belongs_to(grid, sheet, button.disc) }
+    }
+  )
 }
 
 // Two marks that are whole on both sheets fix where one lies on the other.

@@ -15,7 +15,7 @@ spec fn shows_whole(grid: Grid, sheet: Int, disc: Disc) -> Bool {
     and is_whole_in(grid.down, sheet / grid.across.count, disc.center.y, disc.diameter)
 }
 
-spec fn belongs_to(grid: Grid, sheet: Int, disc: Disc) -> Bool {
+pub spec fn belongs_to(grid: Grid, sheet: Int, disc: Disc) -> Bool {
   shows_whole(grid, sheet, disc)
     and every earlier in 0..sheet { not shows_whole(grid, earlier, disc) }
 }
