@@ -1,10 +1,14 @@
 #!/usr/bin/env python3
-"""Checks saved sheets against the saved plan: the hare's, and the most that are allowed."""
+"""Checks saved sheets against the saved plan: the hare's, and the most that are allowed.
+
+Then checks the sheets that --skip-blank saves against those that are saved without it.
+"""
 import os
 import re
 import subprocess
 from collections import Counter
 from decimal import Decimal
+from functools import partial
 from pathlib import Path
 from xml.etree import ElementTree
 
@@ -40,12 +44,18 @@ def lists_in(pages):
     return lists
 
 
+def run_program(outline, jar, width, *options):
+    command = [os.environ["PROGRAM"], outline, jar, "--width", width, *options]
+    return subprocess.run(command, check=True, capture_output=True, text=True).stdout.splitlines()
+
+
+def pages_in(source):
+    return [ElementTree.fromstring(page) for page in re.findall(r"<section>(.*?)</section>", source, re.S)]
+
+
 def check(outline, jar, width):
     """Returns the two lines that the printed list gains."""
-    def run(*options):
-        command = [os.environ["PROGRAM"], outline, jar, "--width", width, *options]
-        return subprocess.run(command, check=True, capture_output=True, text=True).stdout.splitlines()
-
+    run = partial(run_program, outline, jar, width)
     listing = run("-o", "plan.svg", "--sheets", "sheets.html")
     assert listing[:-2] == run("-o", "plain.svg")
     assert Path("plan.svg").read_bytes() == Path("plain.svg").read_bytes()
@@ -53,7 +63,7 @@ def check(outline, jar, width):
 
     source = Path("sheets.html").read_text()
     assert not re.search(r"href|src=|url\(|@import|<script", source), "it's self-contained"
-    pages = [ElementTree.fromstring(page) for page in re.findall(r"<section>(.*?)</section>", source, re.S)]
+    pages = pages_in(source)
     windows = [window for page in pages for window in page.findall(f"{SVG}svg")]
     lists = lists_in(pages[len(windows):])
     assert len(lists) == len(windows)
@@ -78,6 +88,42 @@ def check(outline, jar, width):
     return listing[-2:]
 
 
+def sheets_in(file):
+    """Each sheet's title, window, neighbors and list, by its number."""
+    source = Path(file).read_text()
+    pages = pages_in(source)
+    cuts = [page for page in pages if page.find(f"{SVG}svg") is not None]
+    numbers, lists = re.findall(r">Sheet (\d+): ", source), lists_in(pages[len(cuts):])
+    assert len(cuts) == len(numbers) == len(lists)
+
+    sheets = {}
+    for page, number, entries in zip(cuts, numbers, lists):
+        title, neighbors, _ = (line.text or "" for line in page.findall(f"{SVG}text"))
+        window = ElementTree.tostring(page.find(f"{SVG}svg"))
+        sheets[int(number)] = (title, window, re.findall(r"(\w+): sheet (\d+)", neighbors), entries)
+    return sheets
+
+
+def check_skipping(*arguments):
+    """Returns the last three lines that are printed with --skip-blank."""
+    whole_listing = run_program(*arguments, "-o", "plain.svg", "--sheets", "whole.html")
+    listing = run_program(*arguments, "-o", "plan.svg", "--sheets", "sheets.html", "--skip-blank")
+    assert Path("plan.svg").read_bytes() == Path("plain.svg").read_bytes()
+
+    whole, saved = sheets_in("whole.html"), sheets_in("sheets.html")
+    missing = [str(number) for number in whole if number not in saved]
+    assert listing == [*whole_listing, f"Sheets left out: {', '.join(missing) or 'none'}."]
+    map_page = pages_in(Path("sheets.html").read_text())[len(saved)]
+    assert len(map_page.findall(f".//{SVG}path[@class='cross']")) == len(missing)
+    assert list(saved) == sorted(saved)
+    for number, (title, window, neighbors, entries) in whole.items():
+        if number in saved:
+            assert saved[number] == (title, window, [side for side in neighbors if side[1] not in missing], entries)
+        else:
+            assert not entries
+    return listing[-3:]
+
+
 assert check(EXAMPLES / "hare.svg", EXAMPLES / "jar.csv", "360") == [
     "Sheets: 3 across, 2 down, A4 upright, overlap 28 mm.",
     "Buttons by sheet: 175, 23, 0, 118, 160, 4.",
@@ -86,3 +132,21 @@ assert check(EXAMPLES / "hare.svg", EXAMPLES / "jar.csv", "360") == [
 Path("wall.svg").write_text('<svg><rect width="1000" height="3340"/></svg>')
 Path("wall.csv").write_text("diameter,color,count\n100,gold,40\n20,red,2000\n12.25,navy,6000\n")
 assert check("wall.svg", "wall.csv", "1000")[0] == "Sheets: 10 across, 20 down, A4 upright, overlap 100 mm."
+
+assert check_skipping(EXAMPLES / "hare.svg", EXAMPLES / "jar.csv", "360") == [
+    "Sheets: 3 across, 2 down, A4 upright, overlap 28 mm.",
+    "Buttons by sheet: 175, 23, 0, 118, 160, 4.",
+    "Sheets left out: 3.",
+]
+assert check_skipping(EXAMPLES / "hare.svg", EXAMPLES / "jar.csv", "360", "--sheet-size", "letter") == [
+    "Sheets: 2 across, 2 down, Letter upright, overlap 28 mm.",
+    "Buttons by sheet: 165, 11, 139, 165.",
+    "Sheets left out: none.",
+]
+
+# A frame on 200 sheets has buttons on the 56 around its edge.
+Path("frame.svg").write_text('<svg><rect width="1720" height="4860"/><rect x="50" y="50" width="1620" height="4760"/></svg>')
+Path("frame.csv").write_text("diameter,color,count\n20,red,2000\n")
+cutting, _, left_out = check_skipping("frame.svg", "frame.csv", "1720")
+assert cutting == "Sheets: 10 across, 20 down, A4 upright, overlap 20 mm."
+assert numbers_in(left_out.rstrip(".")) == [10 * row + column for row in range(1, 19) for column in range(2, 10)]
