@@ -31,6 +31,7 @@ pub fn to_leave_out(grid: Grid, lists: [SheetList], marks: [Mark]) -> List<Int> 
 
   var is_saved = List.filled(lists.size, true)
   for sheet in in_turn {
+    // allow(slow-guard): the list that it checks has one sheet.
     is_joined = joins.reached_along([first_home], (_, next) => is_saved[next] and next != sheet)
     is_saved[sheet] = not homes.all(home => is_joined[home])
   }
