@@ -17,6 +17,7 @@ numbers for each size and color.
 | `--narrow MM` | Parts thinner than this pick first. By default it's five small buttons, or half of the widest place if that's less. |
 | `--sheets FILE` | Also save the plan as HTML, to print at home on sheets and tape together. |
 | `--sheet-size SIZE` | The paper for those sheets: `a4`, the default, or `letter`. |
+| `--skip-blank` | Leave out the sheets that no button belongs to. It needs `--sheets`. |
 
 **The outline** is an SVG drawing of paths, polygons, circles, ellipses and rectangles. A shape inside
 another is a hole, whatever its color. Each closed loop is a shape, so one path may have several. Apply
@@ -26,7 +27,7 @@ three rules apply in order:
 - **Scraps** are left out, also from the width. A scrap lies wholly off the `viewBox`, and shares no area
   with a shape that reaches the page. A shape that's partly on the page counts whole. With no `viewBox`,
   or no shape on the page, nothing is a scrap. The paper doesn't count here, so a speck off the page is a
-  scrap even where it lies on the paper.
+  scrap even where it lies on the paper. If only the paper is on the page, what lies on it is the picture.
 - **The paper** is left out in the same way. That's the first shown shape, if it's an upright
   rectangle that's filled pure white, has no stroke, and holds all the others, of which there's at least
   one. Any other background counts as a shape, and turns the picture inside out. So delete one that's
@@ -72,6 +73,17 @@ Neighbors overlap by the largest button that's used, rounded up to a whole mm, a
 Sheets are refused, and nothing is saved, if that's over 100 mm, if the picture needs over 200 sheets, or
 if FILE is the outline, the jar or the plan.
 
+**To save paper,** add `--skip-blank`. A sheet is blank if its list has no buttons, even if it shows some
+of the outline, or buttons that are listed for other sheets. Blank sheets get no page and no list, aren't
+named as neighbors, and are crossed out on the map. The cutting stays the same, so the others keep their
+numbers, and the limit of 200 counts the blank ones too. One more line is printed, such as
+`Sheets left out: 1, 2, 4, 5.` or `Sheets left out: none.`
+
+- A blank sheet is still saved if the others can't be laid together by their marks without it, as in the
+  middle of a bar that has buttons only at its ends. If no button fits at all, nothing is left out.
+- Beside a sheet that's left out, two sheets may overlap without naming each other, as at a corner. Lay
+  them together by the marks that they share, and trim off any margin that would cover the one below.
+
 ## How sure it is
 The proofs are about runs that finish. Nothing proves that the search ends, or that it never panics.
 
@@ -98,6 +110,7 @@ The checks are also proved to accept every button that's in stock and has room.
 | The printed list has a row for each size and color, with what you had, how many the plan uses, and the rest. | Its totals, its layout and how a size is written are only tested. |
 | The sheets' overlap follows the rule above. They're the fewest columns and rows that cover the silhouette, and go the way that needs fewer. They're refused for their overlap or their number just when it's over the limit. | The windows' sizes, which of the two refusals is given, and drawing the sheets are only tested. |
 | Each button is in the list of the first sheet whose window holds it whole, under its own size and color, and in no other. For every size and color, the lists add up to what's used. | That no button reaches beyond the sheets, or is wider than their overlap, is checked on every run. Writing the lists on their pages, and the printed totals, are only tested. |
+| A sheet that a button belongs to is never among those chosen to be left out. They're given in rising order, and there are none if every list is empty. | That blank sheets are chosen at all, which are kept to join the rest, and that the file and the last line follow the choice, are only tested. |
 
 **Only tested.** Most of these are tried on generated shapes or jars, against slow, plain measurements.
 
@@ -117,10 +130,14 @@ The checks are also proved to accept every button that's in stock and has room.
 - The sheets show each button as the plan does, and their marks coincide and hide no figures. The map and
   the lists keep to their pages.
 - Asking for sheets changes neither the plan nor the list, and overwrites no input and no plan.
+- With `--skip-blank`, the saved sheets can be laid together by their marks, and no blank one among them
+  could be spared, if any button fits. Each has the same window and list as without it, and the last line
+  names just those that are missing.
 - A browser prints each page on one sheet, at true size. That's tried in Chromium alone, to PDF.
 
 `stet prove` checks the proofs, and `stet test --scripts` runs the tests. One of its scripts runs the
 command at the top of this page, and checks rules 1 to 7 of NOTES.md on the saved plan, against the
 hare's true curves. Another checks that paper and a scrap don't change that plan, and a third packs a
-wreath of over 10,000 buttons. Others check the hare's sheets and a set of 200 against their plans, give
-`--sheets` links to the other files, and print sheets if Chromium is installed.
+wreath of over 10,000 buttons. Others check the hare's sheets and a set of 200 against their plans, compare
+sheets with and without `--skip-blank`, give `--sheets` links to the other files, and print sheets if
+Chromium is installed.
