@@ -85,32 +85,37 @@ numbers, and the limit of 200 counts the blank ones too. One more line is printe
   them together by the marks that they share, and trim off any margin that would cover the one below.
 
 ## How sure it is
-The proofs are about runs that finish. Nothing proves that the search ends, or that it never panics.
+The proofs are about the plan as the program works it out, and they share these limits:
 
-**Checked on every run, by checks that are proved.** The search proposes each button, and the plan
-takes it only if these stay true. Otherwise the program stops, and saves nothing.
+- They start from the outline and the jar as the program has read them, with curves cut into short straight
+  pieces. Reading them is only tested, and some drawings are misread without a warning (see REVIEWS.md).
+  So compare the plan with your drawing before you glue.
+- Drawing the plan and the sheets, and writing the lists out, are only tested.
+- Nothing proves that a run finishes, or that it never crashes.
+
+**Checked on every run, by checks that are proved.** A search proposes each button. If one would break
+these rules, the program stops, and saves nothing.
 
 - No two buttons overlap.
-- Every point under a button, to a hundredth of a millimeter, is inside the silhouette, and no part of
-  the outline or of a hole's edge is under it. That's the outline once it's cut into short straight
-  pieces. Inside is defined apart from the code: a ray from the point meets those an odd number of times.
+- Every button is inside the silhouette, to a hundredth of a millimeter. None crosses the outline or a
+  hole's edge.
 - For every size and color, the used and leftover buttons add up to the stock.
 
 The checks are also proved to accept every button that's in stock and has room.
 
 **Proved.**
 
-| What's proved | Where the proof stops |
+| What's proved | What's only tested |
 |-|-|
-| The narrow parts pick before the edge or the interior takes any button, and no later stage changes their picks. Their stage fills the region that it found, until a search of it finds no gap. | That the region is the narrow parts, and that the search misses no gap, are only tested. |
-| Once the edge is lined, the whole picture is filled until a search finds no gap. | It's the same search. |
-| The plan has each place that was found once, with a button of the size that it was found for. | Which color it gets is only tested. |
-| Numbers go through the narrow parts, then the edge, then the filling. In the first and the last, they follow a fixed tour of the page. | That the tour keeps to nearby buttons, and the order along the edge, are only tested. |
-| The key's list for a size and color has just the numbers of those buttons, in order. | Writing the lists on the page is only tested. |
-| The printed list has a row for each size and color, with what you had, how many the plan uses, and the rest. | Its totals, its layout and how a size is written are only tested. |
-| The sheets' overlap follows the rule above. They're the fewest columns and rows that cover the silhouette, and go the way that needs fewer. They're refused for their overlap or their number just when it's over the limit. | The windows' sizes, which of the two refusals is given, and drawing the sheets are only tested. |
-| Each button is in the list of the first sheet whose window holds it whole, under its own size and color, and in no other. For every size and color, the lists add up to what's used. | That no button reaches beyond the sheets, or is wider than their overlap, is checked on every run. Writing the lists on their pages, and the printed totals, are only tested. |
-| A sheet that a button belongs to is never among those chosen to be left out. They're given in rising order, and there are none if every list is empty. | That blank sheets are chosen at all, which are kept to join the rest, and that the file and the last line follow the choice, are only tested. |
+| The places that were found to be narrow pick their buttons first, until the search finds no more room there. Those buttons keep their places and sizes. | That the right places are found to be narrow, that they get small buttons, and that the search misses no gap. |
+| After the edge is lined, the whole picture is filled until the search finds no gap. | That the edge gets a full row, that the largest gaps go first, and that none is missed. |
+| Each place that the search chose gets one button in the plan, of the size that it chose. | Which color it gets. |
+| Numbers go through the narrow parts, then the edge, then the filling. In the narrow parts and the filling, they follow a fixed route over the page. | That the route keeps to nearby buttons, and the order along the edge. |
+| For each size and color, the key has just the numbers of those buttons, in order. | |
+| The printed list has a row for each size and color, with what you had, how many the plan uses, and the rest. | Its totals, and how a size is written. |
+| Sheets overlap as "Printing it at home" says, in the fewest columns and rows that cover the silhouette. They go the way that needs fewer, and are refused just when the overlap is over 100 mm or both ways need over 200. | How much of the picture a sheet shows, counting the sheets that each way needs, and which refusal you're given. |
+| Each button is in the list of the first sheet that shows it whole, under its own size and color, and in no other. For every size and color, the lists add up to what's used. This relies on a check in every run, that no button reaches beyond the sheets or is wider than their overlap. | That each page shows the part of the picture that its list was made for, and the printed totals. |
+| `--skip-blank` never chooses a sheet that a button belongs to, and chooses none if no button fits. Its choices are in rising order. | That it chooses the blank sheets, which of them it keeps to join the rest, and that the file and the last line follow its choice. |
 
 **Only tested.** Most of these are tried on generated shapes or jars, against slow, plain measurements.
 
@@ -120,8 +125,9 @@ The checks are also proved to accept every button that's in stock and has room.
   narrow width.
 - No leftover button fits a remaining gap.
 - The colors are spread evenly, in whole plans from jars of mixed sizes and colors. Among any button's
-  nearest 30, each color has to be within 8.5 buttons of its share of their sizes. Colors that come in
-  sizes of their own, within a fifth of each other, are tried against a looser bound.
+  nearest 30, each color has to be within 8.5 of the number that an even mix of those sizes would have.
+  Where each color has a size of its own, within a fifth of the others, a looser test covers just three
+  quarters of the picture. The narrow parts or the edge may then be all of one color.
 - The outline and the jar are read correctly, and the straight pieces follow the curves.
 - The paper and the scraps are left out, and overlaps are refused. So are CSS that sizes or moves a
   shape, and a `<switch>` with shapes in several choices. Overlaps are tried against a count of grid
