@@ -91,3 +91,98 @@ README.md or NOTES.md allows each of these, but they could hurt a user.
    `<path d="M0 0H20V9.5H80V0H100V20H80V10.5H20V20H0z"/>` at width 700, with `10,red,500`, prints
    `Buttons by sheet: 178, 0, 178.` and `Sheets left out: none.` The ticket would leave out sheet 2, and
    nothing that's printed says why it's kept.
+
+## 2027-01-07, a second look, at 7dea78a
+The code is as it was for the review above, so its bugs and questions still stand.
+
+**Tried,** on the built program:
+- About 90 more drawings, many in the forms that editors write, with the suspect ones compared in Chromium.
+- Thin and wide ears that compete for small buttons, and `--narrow` from 0.01 mm to 100 m.
+- 3,000 random paths on a coarse grid, with curves, retraced sides, tiny widths and odd jars. None panicked.
+- 150 widths that the program suggested, which all took buttons, and eight mixes of color, by eye.
+- 34 jars with odd numbers, quotes and names, and jars with thousands of sizes or colors.
+- Sheets with markup, Hebrew and Japanese in their names. A wreath's sheets with `--skip-blank`, printed to
+  PDF on both papers, took one sheet for each page. Nothing was printed on real paper.
+- Pipes, a full disk for the list, and four runs at once that saved to the same files.
+
+Unless it says otherwise, the drawings below have the same `<svg>`, width and jar as those above. Each exits
+with 0, and gives no warning.
+
+### Bugs, worst first
+**1. A straight line shrinks the picture, if its numbers were rounded.** Editors often save a line as a
+curve, or with a node in its middle, to two or three decimal places. Add this ground line to
+examples/hare.svg, and run README.md's first command:
+
+    <path d="M5 510C148.333 511.667 291.667 513.333 435 515" fill="none" stroke="black"/>
+
+- Right: a hare that's 360 mm wide, with 480 buttons, as when the line is written `M5 510L435 515`. NOTES.md
+  says that lines are ignored, and this one is straight to within 0.001 mm.
+- Did: counted the line in the width, so the hare is 327 mm wide, and has 357 buttons.
+- Beside `<circle cx="50" cy="50" r="20"/>`, the line `M0 10L33.333 13.333L100 20` gives a disc of 40 mm
+  with 11 buttons, and not one of 100 mm with 67.
+
+**2. A wide ear takes small buttons that a thin ear still needs.** The ears here are 19 and 60 mm wide. The
+`viewBox` is `0 0 300 300`, the width is 300, and the jar has `5,red,70` and `20,navy,200`.
+
+    <path d="M0 100H80V0H99V100H160V0H220V100H300V300H0z"/>
+
+- Right: the thin ear is filled before the wide one gets a red button, since no other size fits it. NOTES.md
+  says "Thinner places pick before wider ones". With `--narrow 30`, all 70 go in the thin ear.
+- Did: put 49 in the thin ear, and 21 in the wide one. The thin ear is left with bare stretches down its
+  middle, which have room for at least 10 more.
+
+**3. Paper with a stroke that isn't a color turns the picture inside out.**
+
+    <rect width="100" height="100" fill="#fff" stroke="null"/><circle cx="50" cy="50" r="40"/>
+
+- Right: 67 buttons in the circle, as without that attribute, or a refusal. A viewer ignores such a value,
+  and Chromium shows no stroke, so the rectangle is the paper (rule 8).
+- Did: put 37 buttons on the paper, and none in the circle. So does an unseen frame with
+  `fill="none" stroke=""`.
+
+**4. Some clips and masks cut a shape, but are neither followed nor refused.** This clip is much larger than
+the page, and cuts 15 off the circle's 80:
+
+    <clipPath id="c"><rect x="-9999" y="-9999" width="10074" height="20000"/></clipPath>
+    <circle cx="50" cy="50" r="40" clip-path="url(#c)"/>
+
+- Right: a refusal, as for `<rect width="75" height="100"/>`, which Chromium shows as the same cut. NOTES.md
+  only allows a clip that holds all of the shape.
+- Did: planned the whole circle, with 67 buttons (rule 2).
+- It does the same where half of the circle is hidden by `style="mask-image:url(#m)"`, with
+  `<mask id="m"><rect width="50" height="100" fill="white"/></mask>`, or by `-webkit-clip-path` with such a
+  clip. Chromium shows half a circle for both, and `style="mask:url(#m)"` is refused.
+
+**5. A style sheet that's only for print fills a hole.**
+
+    <style media="print">.a{display:none}</style>
+    <circle cx="50" cy="50" r="40"/><circle class="a" cx="50" cy="50" r="20" fill="white"/>
+
+- Right: a refusal, as for the same rule in `@media print{…}`, or 46 buttons in the ring that Chromium shows.
+- Did: used 67 buttons, and filled the hole with them (rule 2).
+
+**6. Shapes that a viewer doesn't draw turn the picture inside out.**
+
+    <g systemLanguage="xx"><rect width="100" height="100"/></g><circle cx="50" cy="50" r="40"/>
+
+- Right: 67 buttons in the circle, which is all that Chromium shows, or a refusal. NOTES.md says that hidden
+  parts are ignored.
+- Did: put 37 buttons around the circle, and none in it. So does a rectangle inside an element that SVG
+  doesn't have, such as `<guides>`.
+
+### For the owner to decide
+1. **Should a speck that's too small to see count in the width?** Tracing a photo can leave such specks.
+   `<rect width="50" height="50"/><circle cx="99" cy="99" r=".002"/>` gives a square of 50.5 mm with 23
+   buttons, and the speck isn't even on the plan. Without it, the square is 100 mm, with 89.
+2. **Should an outline that comes in separate strokes be joined, or refused?** Each piece is closed by
+   itself, as NOTES.md says. So a circle of four arcs,
+   `M10 50A40 40 0 0 1 50 10M50 10A40 40 0 0 1 90 50M90 50A40 40 0 0 1 50 90M50 90A40 40 0 0 1 10 50`, gets
+   20 buttons in four slivers, and a bare middle. A hole that's drawn as four `<line>`s is filled.
+3. **Should a white shape with a hole in it count as paper?** The picture frame
+   `<path fill="white" fill-rule="evenodd" d="M0 0H100V100H0zM20 20H80V80H20z"/>` loses its outer loop, and
+   its opening is enlarged and filled with 89 buttons. In red, the frame gets 59.
+4. **Is a jar of beads and very many sizes worth making faster?** The hare at width 800, with 5,000 beads of
+   2 mm and 3,000 buttons from 10 to 40 mm, takes 2 s if the sizes go by 1 mm, 12 s by 0.1 mm, and 96 s by
+   0.01 mm. With 20,000 beads of 1 mm, the first two take 10 s and 51 s.
+5. **Should a huge `--narrow` be refused?** For the hare at width 360, `--narrow 2000` makes every part
+   narrow, but `--narrow 20000` makes none narrow, not even the ears.
