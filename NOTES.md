@@ -1,11 +1,7 @@
 # Notes
 
 ## Open questions
-- **Should `--skip-blank` leave out a blank sheet that the others can't be joined without?** A bar with
-  buttons only at its ends may have 70, 0 and 68 on its sheets. The ticket would leave out sheet 2, but
-  sheets 1 and 3 share no marks, so nothing would say how far apart they go. That breaks rule 9, so sheet 2
-  is saved, and isn't named as left out. To leave it out, rule 9 would have to let a picture come in
-  loose pieces.
+None.
 
 ## Rules that must always hold
 1. No two buttons overlap.
