@@ -457,3 +457,13 @@ test "--skip-blank needs --sheets" with scenarios {
     expect result.stderr.contains("--skip-blank needs --sheets") and read_file("plan.svg") is none
   })
 }
+
+test "a jar of one row and no header is told that it needs one" with scenarios {
+  with_tool(() => {
+    write_file("bare.csv", "9,red,10\n")
+    expect run_command("tile.svg bare.csv -w 100 -o plan.svg") == refused(
+      1,
+      "bare.csv: the jar needs a header that names its columns: diameter, color and count",
+    )
+  })
+}
