@@ -87,3 +87,39 @@ test "how a row is read doesn't depend on the punctuation of any other cell" (
   kinds = parse(text.replace("|", separator))
   expect Map.of(kinds, kind => (Int(kind.diameter), Int(kind.count))) == had
 }
+
+fn said_of(text: Str) -> Text {
+  _ = parse(text) catch e { return e.message }
+  "accepted"
+}
+
+type Few = Int where 8 <= it <= 10
+type BareRows = List<(Few, Spelling, Few)> where 1 <= it.size <= 3
+
+// With so few numbers, a row's diameter and count are often the same.
+test "any jar that's right but for its header is told what a header needs" (rows: BareRows) {
+  (separator, end) = (each(",", ";", "\t"), each("", "\n", "\r\n\r\n"))
+  lines = rows.map(((diameter, spelling, count)) => "{diameter}|{spelling.written}|{count}")
+  text = (lines.join("\n") + end).replace("|", separator)
+  expect said_of("diameter|color|count\n".replace("|", separator) + text) == "accepted"
+  expect ["header", "diameter", "color", "count"].all(word => said_of(text).contains(word))
+}
+
+test "a jar with no rows is told that it has no buttons just when its header is right" (
+  columns: [Bool; 4],
+) {
+  names = ["Count", " colour", "diameter", "paint"]
+  header = List.filled_by(4, at => if columns[at] { names[at] } else { "note {at}" }).join(",")
+  said = said_of(header + each("", "\n", "\n,,,\n"))
+  if columns[..3].has(false) {
+    expect said.contains("header")
+  } else {
+    expect said == "the jar has no buttons"
+  }
+}
+
+test said_of {
+  ""                        => "the jar has no buttons"
+  ",,\n"                    => "the jar has no buttons"
+  "diameter,color\n9,red\n" => "count: there's no column with this name, on line 2"
+}
