@@ -37,8 +37,8 @@ three rules apply in order:
   itself, and the loops of one path may overlap if its fill rule is `evenodd`. What those cover twice is
   a hole.
 
-**The jar** is a CSV file, with diameters in millimeters. A color is a CSS color, or a name of your own
-with a CSS color in the optional `paint` column.
+**The jar** is a CSV file, with a header that names its columns, and diameters in millimeters. A color is a
+CSS color, or a name of your own with a CSS color in the optional `paint` column.
 
     diameter,color,count,paint
     9,light blue,40,

@@ -28,10 +28,11 @@ pub fn parse(text: Str) -> List<Kind> {
 
 fn read_rows(text: Str) -> List<Kind> {
   separator = csv.guess_separator(text)
+  check_header(text, separator)
   var reader = csv.named_reader(text, separator), kinds = List<Kind>()
-  reader.rename_columns(name => name.trim().lower_ascii().replace("colour", "color"))
+  reader.rename_columns(column_name)
   while reader.next() {
-    if reader.row.all(cell => cell.is_blank()) { continue }
+    if is_blank(reader.row) { continue }
     has_comma = (reader.get("diameter") else "").has(',')
     row = reader.decode<Row>(csv.RecordOptions {
       allow_missing: ["paint"],
@@ -46,6 +47,26 @@ fn read_rows(text: Str) -> List<Kind> {
 
   kinds
 }
+
+// A header that only lacks some columns is left to the next row, whose message says which.
+fn check_header(text: Str, separator: csv.Separator) {
+  var reader = csv.reader(text, separator)
+  if not reader.next() or is_blank(reader.row) { return }
+  names = reader.row.map(column_name)
+  has_columns = ["diameter", "color", "count"].map(column => names.has(column))
+  if not has_columns.has(false) { return }
+  while has_columns.has(true) and reader.next() {
+    if not is_blank(reader.row) { return }
+  }
+
+  fail BadJar {
+    message: "the jar needs a header that names its columns: diameter, color and count",
+  }
+}
+
+fn column_name(heading: Str) -> Text { heading.trim().lower_ascii().replace("colour", "color") }
+
+fn is_blank(row: [Text]) -> Bool { row.all(cell => cell.is_blank()) }
 
 fn add_row(edit kinds: List<Kind>, row: Row) {
   (color, paint) = color_of(row, kinds)
