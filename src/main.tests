@@ -467,3 +467,14 @@ test "a jar of one row and no header is told that it needs one" with scenarios {
     )
   })
 }
+
+test "a frame with no fill and a stroke of no width is hidden" with scenarios {
+  with_tool(() => {
+    expect run_drawing("""
+      <svg viewBox="0 0 100 100">
+      <rect width="100" height="100" style="fill:none;stroke:#000;stroke-width:0"/>
+      <circle cx="50" cy="50" r="40"/></svg>
+      """)
+      == listed(edge: 27, filling: 40)
+  })
+}
