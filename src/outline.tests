@@ -203,32 +203,89 @@ test "an icon's invisible box doesn't turn the picture inside out" {
   expect parse(drawing("<path d='M-2-2h24v24H-2z' fill='none'/>{framed}"), 10_000) == frame()
 }
 
-// The ways to write a fill or a stroke. A "|" stands for either word.
-table Paint | style: Str                | shows: Bool? {
-  unset     | ""                        | none
-  inherited | "|:inherit"               | none
-  empty     | "|:none"                  | false
-  clear     | "|:transparent"           | false
-  faded     | "|:red;|-opacity:0"       | false
-  red       | "|:red;|-opacity:0.5"     | true
-  gradient  | "|:url(#sky);|-opacity:1" | true
+// The ways to write a fill or a stroke. A "|" stands for either word. A viewer ignores a value that
+// isn't a paint.
+table Paint | style: Str                   | shows: Bool? {
+  unset     | ""                           | none
+  inherited | "|:inherit"                  | none
+  blank     | "|:"                         | none
+  null      | "|:null"                     | none
+  misspelt  | "|:#12"                      | none
+  empty     | "|:none"                     | false
+  clear     | "|:transparent"              | false
+  current   | "|:currentColor;color:#0000" | false
+  faded     | "|:red;|-opacity:0"          | false
+  negative  | "|:red;|-opacity:-1"         | false
+  red       | "|:red;|-opacity:0.5"        | true
+  system    | "|:CanvasText;|-opacity:1"   | true
+  gradient  | "|:url(#sky);|-opacity:1"    | true
 }
 
-// Each group is inside the one before, and has a fill and a stroke.
+table Weight | style: Str             | shows: Bool? {
+  unset      | ""                     | none
+  inherited  | "stroke-width:inherit" | none
+  zero       | "stroke-width:0"       | false
+  zero_mm    | "stroke-width: 0.0MM"  | false
+  hairline   | "stroke-width:.001px"  | true
+  initial    | "stroke-width:initial" | true
+}
+
+// Each group is inside the one before, and has a fill, a stroke and a width for that.
 test "a part is in the silhouette just when it has a fill or a stroke that shows" (
-  groups: List<(Paint, Paint)>,
+  groups: List<(Paint, Paint, Weight)>,
 ) {
-  var opening = "", has_fill = true, has_stroke = false
-  for (fill, stroke) in groups {
-    opening.add(
-      "<g style='{fill.style.replace("|", "fill")};{stroke.style.replace("|", "stroke")}'>"
-    )
+  var opening = each("<g>", "<g fill='none'>", "<g fill='none' stroke='red'>")
+  var has_fill = not opening.contains("fill"), has_stroke = opening.contains("stroke")
+  var has_width = true
+  for (fill, stroke, weight) in groups {
+    paints = "{fill.style.replace("|", "fill")};{stroke.style.replace("|", "stroke")}"
+    opening.add("<g style='{paints};{weight.style}'>")
     has_fill = fill.shows else has_fill
     has_stroke = stroke.shows else has_stroke
+    has_width = weight.shows else has_width
   }
 
-  expect hole_or_refusal("{opening}<circle cx='10' cy='10' r='3'/>{"</g>".repeat(groups.size)}")
-    == if has_fill or has_stroke { "hole" } else { "solid" }
+  closing = "</g>".repeat(groups.size + 1)
+  expect hole_or_refusal("{opening}<circle cx='10' cy='10' r='3'/>{closing}")
+    == if has_fill or (has_stroke and has_width) { "hole" } else { "solid" }
+}
+
+const unseen_frame = "x='-5' y='-5' width='30' height='30'"
+
+test "a shape that no viewer draws changes nothing, before the paper or after it" {
+  unseen = each(
+    "<rect {unseen_frame} fill='none' stroke='red' stroke-width='0'/>",
+    "<rect {unseen_frame} fill='none' stroke=''/>",
+    "<g stroke='red'><rect {unseen_frame} fill='none' stroke='initial'/></g>",
+    "<style>.a\{fill:none;stroke:red;stroke-width:0px}</style><rect class='a' {unseen_frame}/>",
+    "<guides><rect {unseen_frame}/></guides>",
+    "<filter><g><rect {unseen_frame}/></g></filter>",
+    "<circle><rect {unseen_frame}/></circle>",
+  )
+  paper = each("", "<rect width='100%' height='100%' fill='white' stroke='null'/>")
+  body = each(unseen + paper + framed, paper + framed + unseen)
+  expect parse(drawing(body), 10_000) == frame()
+}
+
+test "a shape that may or may not be seen is refused, unless it's a scrap" {
+  (css, attributes) = each(
+    (`#guides rect{fill:none}`, ""),
+    (`#guides > *{fill-opacity:0}`, ""),
+    (`rect[id=a]{fill:none}`, "id='a'"),
+    (`#guides rect{stroke-width:0}`, "fill='none' stroke='red'"),
+    (`#guides rect{stroke-width:1}`, "fill='none' stroke='red' stroke-width='0'"),
+    ("", "systemLanguage='xx'"),
+    ("", "requiredExtensions='urn:example:editor'"),
+  )
+  start = "<svg viewBox='0 0 20 20'><style>{css}</style><circle cx='10' cy='10' r='5'/>"
+  guide = "<rect {unseen_frame} {attributes}/>"
+  expect refusal("{start}<g id='guides'>{guide}</g></svg>").contains("may or may not be shown")
+  expect reading("{start}<g id='guides' transform='translate(50)'>{guide}</g></svg>")
+    == reading("{start}</svg>")
+}
+
+test "the only choice of a switch counts, whatever language it's for" {
+  expect parse(drawing("<switch><g systemLanguage='en'>{framed}</g></switch>"), 10_000) == frame()
 }
 
 const cut_refusal = "a clip or a mask may cut a <rect>, so it has to be applied or removed first"
