@@ -22,6 +22,7 @@ None.
 12. A sheet that a button belongs to is never left out.
 13. With `--skip-blank`, each sheet that's saved shows the same window, and has the same list, as without it.
 14. The `Sheets left out:` line names just the sheets that are missing from the file.
+15. Hidden shapes never change the plan.
 
 ## Other rules
 - A place is narrow if two walls face each other there, within 60 degrees, and are closer than the narrow
@@ -52,7 +53,11 @@ None.
 - The jar's cells may be separated by commas, semicolons or tabs, and "colour" is accepted. Between
   semicolons, a diameter may have a decimal comma. Both files have to be UTF-8.
 - The drawing's images, lines and hidden parts are ignored. A shape with no fill and no stroke is hidden,
-  and one with only a stroke counts as if it were filled.
+  and one with only a stroke counts as if it were filled. A stroke of no width is no stroke, and a fill or a
+  stroke that isn't a paint, such as `null`, is ignored. What's inside a shape, or an element that SVG
+  doesn't have, is hidden.
+- A shape that only some viewers may show is refused, unless it's a scrap. That's one under `systemLanguage`
+  or `requiredExtensions`, except as a `<switch>`'s choice, or one whose only paint a rule may give or take.
 - A shape that only touches the page is off it. A viewBox that's malformed or has no area is ignored.
 - A see-through white is pure white.
 - The paper doesn't count when scraps are looked for, so a speck off the page is a scrap even where it lies
@@ -60,8 +65,8 @@ None.
   then a scrap.
 - If the paper is the only shape on the page, and runs off it under other shapes, those shapes are the
   picture.
-- A white copy of the paper is left out with it. A stroke of no width is no stroke, and a shape may cross
-  the paper's edge by under 0.1 mm, measured as if the paper were the picture.
+- A white copy of the paper is left out with it. A shape may cross the paper's edge by under 0.1 mm,
+  measured as if the paper were the picture.
 - How far two shapes cross is how deep one reaches into the other, or out of it, whichever is least. It's
   measured to about 0.005 mm. The refusal names the first pair that overlaps.
 - Only the paper, or a background of 100% by 100%, may be measured in percent. If the page's size isn't

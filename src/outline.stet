@@ -113,10 +113,13 @@ fn fit(loops: [List<Vector>], width: Length) -> (Vector, F64) {
 
 // What an element passes on to those inside it. They can make themselves visible, but not shown.
 // They can only be seen through all of the `windows`, where none is one whose shape isn't known.
-// `motion` is a property by which CSS moves them.
+// `motion` is a property by which CSS moves them, and `is_conditional` says that only some viewers
+// show them.
 data Context {
   transform: Transform = Transform {},
   is_shown: Bool = true,
+  is_conditional: Bool = false,
+  is_switch: Bool = false,
   style: Style = Style {},
   motion: Property? = none,
   windows: List<Contour?> = [],
@@ -210,6 +213,7 @@ fn enter(
 
   placement = outer.transform.after(own_transform(tag, values))
   motion = own.motion() else outer.motion
+  is_conditional = outer.is_conditional or (has_condition(tag) and not outer.is_switch)
   var windows = outer.windows
   if (values.get(:mask) else "none") != "none" { windows.push(none) }
   if values.get(:clip_path) is some(reference) and reference != "none" {
@@ -217,7 +221,7 @@ fn enter(
   }
 
   if (values.get(:visibility) else "visible") is not "hidden" | "collapse" {
-    if own.geometry(tag.name) is some(property) and sheet.paints(values) {
+    if own.geometry(tag.name) is some(property) and sheet.paints(own) != false {
       fail set_by_style(tag, property)
     }
 
@@ -225,7 +229,8 @@ fn enter(
     element = Element { number: shapes.size, name: name_of(tag), is_evenodd }
     measured = page.measure(tag)
     for contour in placed_shape(measured else tag, placement) {
-      if not sheet.paints(values) { continue }
+      is_painted = sheet.paints(own)
+      if is_painted == false { continue }
       if motion is some(property) and not curves.is_straight(contour) {
         fail set_by_style(tag, property)
       }
@@ -234,6 +239,8 @@ fn enter(
         unit_mistake(tag)
       } else if clipping.may_cut(windows, contour) {
         "a clip or a mask may cut a <{tag.name}>, so it has to be applied or removed first"
+      } else if is_painted is none or is_conditional {
+        "a {element.name} may or may not be shown, so delete it, or save it with a plain fill and no conditions"
       } else {
         none
       }
@@ -248,7 +255,19 @@ fn enter(
     }
   }
 
-  Context { transform: placement, style: own, motion, windows }
+  Context {
+    transform: placement,
+    is_shown: tag.name is "svg" | "g" | "a" | "switch" | "foreignobject",
+    is_conditional,
+    is_switch: tag.name == "switch",
+    style: own,
+    motion,
+    windows,
+  }
+}
+
+fn has_condition(tag: Tag) -> Bool {
+  tag.get("systemlanguage") is not none or tag.get("requiredextensions") is not none
 }
 
 fn set_by_style(tag: Tag, property: Property) -> BadOutline {

@@ -68,6 +68,17 @@ const declaration_ends = ascii_set(";\{}")
 const combinators = ascii_set(" \t\r\n>+~")
 const units = ascii_set_where(c => c is 'a'..='z' | '%')
 
+// What a paint may be, besides a plain color or a function: a keyword, or a color of the system.
+const paint_words = """
+  none currentcolor context-fill context-stroke inherit initial unset revert revert-layer
+  accentcolor accentcolortext activeborder activecaption activetext appworkspace background
+  buttonborder buttonface buttonhighlight buttonshadow buttontext canvas canvastext captiontext
+  field fieldtext graytext highlight highlighttext inactiveborder inactivecaption
+  inactivecaptiontext infobackground infotext linktext mark marktext menu menutext scrollbar
+  selecteditem selecteditemtext threeddarkshadow threedface threedhighlight threedlightshadow
+  threedshadow visitedtext window windowframe windowtext
+  """
+
 data Declaration { property: Property, value: Text, is_important: Bool }
 
 // `names` are all that an element has to answer to, as in ["g", ".layer", "#ears"]. The
@@ -239,15 +250,12 @@ fn is_still(property: Property, value: Str) -> Bool {
   })
 }
 
-// Whether a shape with these values has a fill or a stroke that can be seen.
-pub fn Sheet.paints(self, values: Values) -> Bool {
-  if shows(values.get(:fill) else "black", values.get(:fill_opacity))
-      or shows(values.get(:stroke) else "none", values.get(:stroke_opacity)) {
-    return true
-  }
-
-  if @unknown_paint is some(selector) { fail UnknownSelector { selector } }
-  false
+// Whether the shape has a fill or a stroke that can be seen. It's none if that depends on a rule
+// that may not apply.
+pub fn Sheet.paints(self, own: Style) -> Bool? {
+  is_painted = has_paint(own.values)
+  if not is_painted and @unknown_paint is some(selector) { fail UnknownSelector { selector } }
+  if is_painted == has_paint(own.possible) { is_painted } else { none }
 }
 
 // Whether the shape is filled pure white, however faintly, and has no stroke. It's none if that
@@ -258,19 +266,34 @@ pub fn Style.is_plain_white(self) -> Bool? {
 }
 
 fn is_plain_white(values: Values) -> Bool {
-  fill = values.get(if values.get(:fill) == "currentcolor" { :color } else { :fill }) else "black"
-  has_stroke = shows(values.get(:stroke) else "none", values.get(:stroke_opacity))
+  color_of(values.get(:fill) else "black", values)?.with_alpha(255) == colors.rgb(255, 255, 255)
+    and not has_stroke(values)
+}
+
+fn has_paint(values: Values) -> Bool {
+  shows(values.get(:fill) else "black", :fill_opacity, values) or has_stroke(values)
+}
+
+fn has_stroke(values: Values) -> Bool {
+  paint = values.get(:stroke) else "initial"
+  paint != "initial"
+    and shows(paint, :stroke_opacity, values)
     and not is_zero(values.get(:stroke_width) else "1")
-  colors.parse(fill)?.with_alpha(255) == colors.rgb(255, 255, 255) and not has_stroke
 }
 
 fn is_zero(amount: Str) -> Bool { amount.trim_chars(units).to_float() == 0.0 }
 
-fn shows(paint: Str, opacity: Str?) -> Bool {
-  paint != "none" and colors.parse(paint)?.alpha() != 0 and not is_clear(opacity)
+fn shows(paint: Str, opacity: Property, values: Values) -> Bool {
+  paint != "none" and color_of(paint, values)?.alpha() != 0 and not is_clear(values.get(opacity))
 }
 
-pub fn is_clear(opacity: Str?) -> Bool { (opacity else "1").trim_suffix("%").to_float() == 0.0 }
+fn color_of(paint: Str, values: Values) -> colors.Color? {
+  colors.parse(if paint == "currentcolor" { values.get(:color) else "black" } else { paint })
+}
+
+pub fn is_clear(opacity: Str?) -> Bool {
+  (opacity else "1").trim_suffix("%").to_float() is some(amount) and amount <= 0.0
+}
 
 // This includes those in any inner blocks, as of `@media`.
 fn declarations_in(block: Str) -> List<Declaration> {
@@ -281,9 +304,17 @@ fn declarations_in(block: Str) -> List<Declaration> {
   })
 }
 
-fn declaration(property: Property, text: Str) -> Declaration {
-  (value, weight) = text.cut('!')
-  Declaration { property, value: value.trim().lower_ascii(), is_important: weight is not none }
+// A viewer ignores a fill or a stroke that isn't a paint, such as the "null" that some editors
+// save.
+fn declaration(property: Property, text: Str) -> Declaration? {
+  (written, weight) = text.cut('!')
+  value = written.trim().lower_ascii()
+  if property is :fill | :stroke and not may_be_paint(value) { return none }
+  Declaration { property, value, is_important: weight is not none }
+}
+
+fn may_be_paint(value: Str) -> Bool {
+  colors.parse(value) is not none or value.has('(') or paint_words.words().has(value)
 }
 
 // Returns none for a selector that depends on more than an element's own name, classes and id.
