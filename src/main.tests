@@ -478,3 +478,18 @@ test "a frame with no fill and a stroke of no width is hidden" with scenarios {
       == listed(edge: 27, filling: 40)
   })
 }
+
+test "a shape and its copy don't cancel out, if they're written in different ways" with scenarios {
+  with_tool(() => {
+    expect run_drawing("""
+      <svg viewBox="0 0 100 100"><rect width="100" height="100"/>
+      <circle cx="50" cy="50" r="30" fill="white"/>
+      <path d="M20 50A30 30 0 0 1 80 50A30 30 0 0 1 20 50" fill="none" stroke="red"/></svg>
+      """)
+      == listed(edge: 53, filling: 10)
+
+    expect run_drawing(
+      `<svg viewBox="0 0 100 100"><rect width="100" height="100"/><path d="M0 0H50H100V100H0z"/></svg>`
+    ) == listed(edge: 32, filling: 57)
+  })
+}
