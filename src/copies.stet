@@ -1,0 +1,1 @@
+// Finds the shapes that only repeat an earlier one.
