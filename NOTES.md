@@ -1,7 +1,11 @@
 # Notes
 
 ## Open questions
-None.
+- **Should a copy of the paper be left out if it isn't white, as a border around the page is?** Rule 15 says
+  that a copy never changes the plan. But a black square that just covers its paper has always been the
+  picture, and the two can't be told apart by their outlines. So such a copy still counts, and a border turns
+  the picture inside out, as README.md warns. To leave it out, a square that fills its page would have to
+  lose its paper first.
 
 ## Rules that must always hold
 1. No two buttons overlap.
@@ -22,7 +26,7 @@ None.
 12. A sheet that a button belongs to is never left out.
 13. With `--skip-blank`, each sheet that's saved shows the same window, and has the same list, as without it.
 14. The `Sheets left out:` line names just the sheets that are missing from the file.
-15. Hidden shapes never change the plan.
+15. Copies and hidden shapes never change the plan.
 
 ## Other rules
 - A place is narrow if two walls face each other there, within 60 degrees, and are closer than the narrow
@@ -71,7 +75,9 @@ None.
   measured to about 0.005 mm. The refusal names the first pair that overlaps.
 - Only the paper, or a background of 100% by 100%, may be measured in percent. If the page's size isn't
   given in the drawing's units, such a background holds everything if it's white, and is refused if not.
-- An open path is closed by a straight line, and an exact copy of a shape counts once.
+- An open path is closed by a straight line.
+- Copies are measured to about 0.0005 mm. A copy of a copy is left out too, even if it's over 0.1 mm from the
+  first. A copy is still refused for a mask, a clip or CSS, as any shape is.
 - `<use>`, `<text>` and a nested `<svg>` are refused. So is a CSS `transform`, and a rule that may hide a
   part by a selector that looks beyond the element.
 - A `<switch>` is refused if more than one of its choices has shown shapes, even scraps.

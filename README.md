@@ -22,7 +22,7 @@ numbers for each size and color.
 **The outline** is an SVG drawing of paths, polygons, circles, ellipses and rectangles. A shape inside
 another is a hole, whatever its color. Each closed loop is a shape, so one path may have several. Apply
 any mask or clip to the shapes that it cuts, and size and place them by attributes, not by CSS. These
-three rules apply in order:
+four rules apply in order:
 
 - **Scraps** are left out, also from the width. A scrap lies wholly off the `viewBox`, and shares no area
   with a shape that reaches the page. A shape that's partly on the page counts whole. With no `viewBox`,
@@ -32,6 +32,8 @@ three rules apply in order:
   rectangle that's filled pure white, has no stroke, and holds all the others, of which there's at least
   one. Any other background counts as a shape, and turns the picture inside out. So delete one that's
   off-white, rounded or outlined, or that lies on the paper.
+- **Copies** count once. Two outlines are copies if they're everywhere within 0.1 mm of each other, at
+  finished size, however they're written. Only the first counts.
 - **Overlaps** are refused: two shapes that share some area, where neither holds the other. Merge or
   subtract them first. Shapes may touch, or cross by under 0.1 mm at finished size. A loop may cross
   itself, and the loops of one path may overlap if its fill rule is `evenodd`. What those cover twice is

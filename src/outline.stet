@@ -3,6 +3,7 @@ import html { Tag }
 import scan
 import vectors { vec2 }
 import ./clipping { Clips }
+import ./copies
 import ./curves { Bounds, Contour, Ellipse, Vector, corners }
 import ./geometry { Length, Point, max_length }
 import ./overlaps
@@ -40,17 +41,23 @@ pub fn parse(svg: Str, width: Length) -> Silhouette {
     if shape.objection is some(message) { fail BadOutline { message } }
   }
 
-  // How finely to cut the curves depends on the scale, so measure a rough cut first.
-  (_, rough_scale) = fit(picture.map(shape => corners(shape.contour, _ => 64)), width)
-  cuts = picture.map(shape => curves.corners_within(shape.contour, curve_tolerance / rough_scale))
+  // A copy may reach a little past its original, so the scale is measured again without it.
+  kept = copies.without_copies(picture, rough_scale(picture, width))
+  tolerance = curve_tolerance / rough_scale(kept, width)
+  cuts = kept.map(shape => curves.corners_within(shape.contour, tolerance))
   (origin, scale) = fit(cuts, width)
-  loops = cuts.map(points => points.map(point => Point.nearest((point - origin) * scale)))
-  kept = originals(loops)
-  if overlaps.find(kept.map(at => picture[at]), scale) is some((first, second)) {
+  if overlaps.find(kept, scale) is some((first, second)) {
     fail overlap_of(first.element, second.element)
   }
 
-  Silhouette.of_loops(kept.map(at => loops[at]))
+  Silhouette.of_loops(
+    cuts.map(points => points.map(point => Point.nearest((point - origin) * scale)))
+  )
+}
+
+// How finely to cut the curves depends on the scale, so that's measured on a rough cut first.
+fn rough_scale(shapes: [Shape], width: Length) -> F64 {
+  fit(shapes.map(shape => corners(shape.contour, _ => 64)), width).1
 }
 
 fn overlap_of(first: Element, second: Element) -> BadOutline {
@@ -61,30 +68,6 @@ fn overlap_of(first: Element, second: Element) -> BadOutline {
   }
 
   BadOutline { message: "{both} overlap, so merge or subtract them first" }
-}
-
-// Which loops aren't copies. A copy that lies on its original would be a hole in it that leaves
-// nothing.
-fn originals(loops: [List<Point>]) -> List<Int> {
-  var seen = Set<List<Side>>()
-  List.filled_by(loops.size, at => at).filter(at => seen.add(sides_of(loops[at])))
-}
-
-// The x and y of both ends.
-type Side = ((Int, Int), (Int, Int))
-
-// The same for a loop wherever it starts, and whichever way it runs.
-fn sides_of(points: [Point]) -> List<Side> {
-  ends = points.map(point => (Int(point.x), Int(point.y)))
-  var sides = List<Side>()
-  for at, from in ends {
-    to = ends[(at + 1) % ends.size]
-    if from != to {
-      sides.push(if from < to { (from, to) } else { (to, from) })
-    }
-  }
-
-  sides.sorted()
 }
 
 fn without_lines(drawn: [Shape]) -> List<Shape> {

@@ -1,4 +1,5 @@
 // A white background is the paper that the picture is drawn on, and isn't part of it.
+import ./copies
 import ./curves { Bounds, Contour }
 import ./geometry { Length }
 import ./scraps { without_scraps }
@@ -21,16 +22,21 @@ pub fn picture_among(shapes: [Shape], view_box: Contour?, width: Length) -> List
 }
 
 // A blank rectangle that may be the paper. `slack` is how far a shape may cross its edge.
-data Paper { box: Bounds, slack: F64 }
+data Paper { shape: Shape, box: Bounds, slack: F64 }
 
 fn Paper.of(shape: Shape, width: Length) -> Paper? {
   box = try blank_rectangle(shape)
-  Paper { box, slack: box.size().x * least_crossing / F64(width) }
+  Paper { shape, box, slack: box.size().x * least_crossing / F64(width) }
 }
 
-// A copy of the paper goes with it.
+// A white copy of the paper goes with it, even one that's not quite a rectangle.
 fn Paper.is_drawn_by(self, shape: Shape) -> Bool {
-  blank_rectangle(shape) is some(other) and other.grown(@slack).holds(@box) and @holds(other)
+  if shape.is_blank == false { return false }
+  other = Bounds.of(curves.control_points(shape.contour))
+  other.grown(@slack).holds(@box)
+    and @holds(other)
+    and (blank_rectangle(shape) is not none
+      or copies.are_copies(@shape, shape, least_crossing / @slack))
 }
 
 fn Paper.holds(self, other: Bounds) -> Bool { @box.grown(@slack).holds(other) }

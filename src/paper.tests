@@ -58,6 +58,7 @@ const sheet = "<rect x='-5' y='-5' width='30' height='30' fill='white'/>"
 test "paper is left out when it's doubled, oversized, or measured by the page" {
   start = each(
     "<svg>{sheet}{sheet}",
+    "<svg>{sheet}<path d='M-5-5L9-4.99L25-5V25H-5.01z' fill='white'/>",
     "<svg><rect x='0.01' width='30' height='30' fill='white'/>",
     "<svg><rect width='30' height='1e6' fill='white'/>",
     "<svg><clipPath id='a'><rect width='20' height='20'/></clipPath><g clip-path='url(#a)'>{sheet}</g>",
