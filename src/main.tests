@@ -493,3 +493,24 @@ test "a shape and its copy don't cancel out, if they're written in different way
     ) == listed(edge: 32, filling: 57)
   })
 }
+
+const hare: Str = embed "../examples/hare.svg"
+const hare_jar: Str = embed "../examples/jar.csv"
+
+test "a ground line that was saved with rounded numbers doesn't shrink the picture" with scenarios {
+  set_time_limit(120s)
+  with_tool(() => {
+    expect run_drawing("""
+      <svg viewBox="0 0 100 100"><circle cx="50" cy="50" r="20"/>
+      <path d="M0 10L33.333 13.333L100 20" fill="none" stroke="black"/></svg>
+      """)
+      == listed(edge: 27, filling: 40)
+
+    ground = `<path d="M5 510C148.333 511.667 291.667 513.333 435 515" fill="none" stroke="black"/>`
+    write_file("hare.svg", hare.replace("</svg>", "{ground}</svg>"))
+    write_file("jar.csv", hare_jar)
+    expect run_command("hare.svg jar.csv -w 360 -o plan.svg").stdout.ends_with(
+      "total   514   480    34\n\nButtons by stage: narrow parts 169, edge 75, filling 236.\n"
+    )
+  })
+}
