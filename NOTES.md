@@ -26,7 +26,7 @@
 12. A sheet that a button belongs to is never left out.
 13. With `--skip-blank`, each sheet that's saved shows the same window, and has the same list, as without it.
 14. The `Sheets left out:` line names just the sheets that are missing from the file.
-15. Copies and hidden shapes never change the plan.
+15. Lines, copies and hidden shapes never change the plan.
 
 ## Other rules
 - A place is narrow if two walls face each other there, within 60 degrees, and are closer than the narrow
@@ -62,6 +62,9 @@
   doesn't have, is hidden.
 - A shape that only some viewers may show is refused, unless it's a scrap. That's one under `systemLanguage`
   or `requiredExtensions`, except as a `<switch>`'s choice, or one whose only paint a rule may give or take.
+- A shape is measured for being a line against the picture with it added, so the paper, the scraps and other
+  lines don't make it thin. A line is no shape on the page, and nothing on the paper. CSS may move one, but
+  may only scale one that's exactly straight.
 - A shape that only touches the page is off it. A viewBox that's malformed or has no area is ignored.
 - A see-through white is pure white.
 - The paper doesn't count when scraps are looked for, so a speck off the page is a scrap even where it lies

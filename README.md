@@ -22,13 +22,16 @@ numbers for each size and color.
 **The outline** is an SVG drawing of paths, polygons, circles, ellipses and rectangles. A shape inside
 another is a hole, whatever its color. Each closed loop is a shape, so one path may have several. Apply
 any mask or clip to the shapes that it cuts, and size and place them by attributes, not by CSS. These
-four rules apply in order:
+five rules apply in order:
 
-- **Scraps** are left out, also from the width. A scrap lies wholly off the `viewBox`, and shares no area
+- **Lines** are left out, also from the width, and so are specks. That's any shape that fits between two
+  parallel lines 0.1 mm apart, at finished size, as if it counted in the width. If every shape is that thin,
+  only the exactly straight ones are left out.
+- **Scraps** are left out in the same way. A scrap lies wholly off the `viewBox`, and shares no area
   with a shape that reaches the page. A shape that's partly on the page counts whole. With no `viewBox`,
   or no shape on the page, nothing is a scrap. The paper doesn't count here, so a speck off the page is a
   scrap even where it lies on the paper. If only the paper is on the page, what lies on it is the picture.
-- **The paper** is left out in the same way. That's the first shown shape, if it's an upright
+- **The paper** is left out too. That's the first shown shape, if it's an upright
   rectangle that's filled pure white, has no stroke, and holds all the others, of which there's at least
   one. Any other background counts as a shape, and turns the picture inside out. So delete one that's
   off-white, rounded or outlined, or that lies on the paper.

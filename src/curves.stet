@@ -43,6 +43,10 @@ pub fn Bounds.grown(self, margin: F64) -> Bounds {
   Bounds { low: @low - vec2(margin, margin), high: @high + vec2(margin, margin) }
 }
 
+pub fn Bounds.joined(self, other: Bounds) -> Bounds {
+  Bounds { low: @low.min(other.low), high: @high.max(other.high) }
+}
+
 pub fn Bounds.holds(self, other: Bounds) -> Bool {
   @low.min(other.low) == @low and @high.max(other.high) == @high
 }

@@ -1,4 +1,5 @@
 // Reads the outline and its holes from an SVG drawing.
+import arrays
 import html { Tag }
 import scan
 import vectors { vec2 }
@@ -6,6 +7,8 @@ import ./clipping { Clips }
 import ./copies
 import ./curves { Bounds, Contour, Ellipse, Vector, corners }
 import ./geometry { Length, Point, max_length }
+import ./hulls
+import ./lines
 import ./overlaps
 import ./page { Page }
 import ./paper
@@ -23,22 +26,17 @@ pub data BadOutline { message: Text }
 
 // Scales the drawing's shapes so that together they're `width` wide, with the top left at 0, 0.
 pub fn parse(svg: Str, width: Length) -> Silhouette {
-  (drawn, page) = read_shapes(svg) catch style.UnknownSelector(e) {
+  drawing = read_shapes(svg) catch style.UnknownSelector(e) {
     reason = if e.transform is some(property) { ", since it sets {property.written}" } else { "" }
     fail BadOutline {
       message: "the style for {e.selector} has to be saved on the shapes themselves{reason}",
     }
   }
 
-  with_area = without_lines(drawn)
-  picture = paper.picture_among(with_area, page.view_box, width) catch e {
+  picture = picture_in(drawing, width) catch paper.UnknownPaint(e) {
     fail BadOutline {
       message: "a style may decide whether a {e.element} is white paper, so its fill and stroke have to be saved on the shape itself",
     }
-  }
-
-  for shape in picture {
-    if shape.objection is some(message) { fail BadOutline { message } }
   }
 
   // A copy may reach a little past its original, so the scale is measured again without it.
@@ -55,9 +53,29 @@ pub fn parse(svg: Str, width: Length) -> Silhouette {
   )
 }
 
+// Leaves out the lines, the scraps and the paper, and refuses what can't be read among the rest.
+fn picture_in(drawing: Drawing, width: Length) -> List<Shape> {
+  if drawing.shapes.is_empty() { fail BadOutline { message: "it has no shapes" } }
+  with_area = drawing.shapes.filter(shape => not curves.is_straight(shape.contour))
+  if with_area.is_empty() { fail BadOutline { message: "its shapes have no area" } }
+
+  shapes = lines.without_lines(with_area, drawing.page.view_box, width)
+  for branch in drawing.branches { branch.check(shapes) }
+  for shape in shapes {
+    if shape.firm_objection is some(message) { fail BadOutline { message } }
+  }
+
+  picture = paper.picture_among(shapes, drawing.page.view_box, width)
+  for shape in picture {
+    if shape.objection is some(message) { fail BadOutline { message } }
+  }
+
+  picture
+}
+
 // How finely to cut the curves depends on the scale, so that's measured on a rough cut first.
 fn rough_scale(shapes: [Shape], width: Length) -> F64 {
-  fit(shapes.map(shape => corners(shape.contour, _ => 64)), width).1
+  fit(shapes.map(shape => [shape.box.low, shape.box.high]), width).1
 }
 
 fn overlap_of(first: Element, second: Element) -> BadOutline {
@@ -68,18 +86,6 @@ fn overlap_of(first: Element, second: Element) -> BadOutline {
   }
 
   BadOutline { message: "{both} overlap, so merge or subtract them first" }
-}
-
-fn without_lines(drawn: [Shape]) -> List<Shape> {
-  if drawn.is_empty() { fail BadOutline { message: "it has no shapes" } }
-  points = drawn.flat_map(shape => curves.control_points(shape.contour))
-  if points.any(point => not (point.max_abs_component() < 1e100 and point.is_finite())) {
-    fail BadOutline { message: "it has a number that's too large" }
-  }
-
-  shapes = drawn.filter(shape => not curves.is_straight(shape.contour))
-  if shapes.is_empty() { fail BadOutline { message: "its shapes have no area" } }
-  shapes
 }
 
 // Returns the top left corner of the loops, and the scale that makes them `width` wide.
@@ -96,8 +102,8 @@ fn fit(loops: [List<Vector>], width: Length) -> (Vector, F64) {
 
 // What an element passes on to those inside it. They can make themselves visible, but not shown.
 // They can only be seen through all of the `windows`, where none is one whose shape isn't known.
-// `motion` is a property by which CSS moves them, and `is_conditional` says that only some viewers
-// show them.
+// `motion` is a property by which CSS moves them, and `may_resize` says that it may scale them too.
+// `is_conditional` says that only some viewers show them.
 data Context {
   transform: Transform = Transform {},
   is_shown: Bool = true,
@@ -105,17 +111,20 @@ data Context {
   is_switch: Bool = false,
   style: Style = Style {},
   motion: Property? = none,
+  may_resize: Bool = false,
   windows: List<Contour?> = [],
 }
 
 // An element whose end hasn't come yet. The shapes in it start at `first_shape`.
 data Open { tag: Tag, context: Context, first_shape: Int }
 
-fn read_shapes(source: Str) -> (List<Shape>, Page) {
+data Drawing { shapes: List<Shape>, branches: List<Branch>, page: Page }
+
+fn read_shapes(source: Str) -> Drawing {
   svg = xml_names.resolve(source)
   sheet = read_sheet(svg)
   clips = clipping.read(svg)
-  var shapes = List<Shape>(), open = List<Open>(), page = Page {}
+  var shapes = List<Shape>(), branches = List<Branch>(), open = List<Open>(), page = Page {}
   for token in html.tokenizer(svg) {
     match token {
       :start(tag) if tag.name == "svg" or not open.is_empty() => {
@@ -128,7 +137,7 @@ fn read_shapes(source: Str) -> (List<Shape>, Page) {
         if tag.name == "svg" and context.is_shown and not open.is_empty() { fail unsupported(tag) }
         if open.is_empty() { page = Page.of(tag, context.transform) }
         if tag.is_self_closing {
-          check_choice(open, shapes, first_shape)
+          note_branch(open, first_shape, shapes.size, edit branches)
         } else {
           open.push(Open { tag, context, first_shape })
         }
@@ -141,8 +150,8 @@ fn read_shapes(source: Str) -> (List<Shape>, Page) {
           }
         }
 
-        check_choice(open, shapes, closed.first_shape)
-        if open.is_empty() { return (shapes, page) }
+        note_branch(open, closed.first_shape, shapes.size, edit branches)
+        if open.is_empty() { return Drawing { shapes, branches, page } }
       }
       else => {}
     }
@@ -151,20 +160,28 @@ fn read_shapes(source: Str) -> (List<Shape>, Page) {
   fail BadOutline { message: "it isn't a complete SVG drawing" }
 }
 
-// A viewer shows only one of a <switch>'s choices, and which one depends on the viewer. The element
-// that has just ended drew the shapes from `start` on.
-fn check_choice(open: [Open], shapes: [Shape], start: Int) {
-  parent = open.last() else return
-  if parent.tag.name == "switch"
-      and has_area(shapes[start..])
-      and has_area(shapes[parent.first_shape..start]) {
-    fail BadOutline {
-      message: "a {name_of(parent.tag)} has shapes in more than one choice, so delete all but one",
-    }
+// An element in a <switch>. It drew the shapes from `start` to `end`, and the choices before it
+// drew those from `first` on.
+data Branch { switch: Text, first: Int, start: Int, end: Int }
+
+fn note_branch(open: [Open], start: Int, end: Int, edit branches: List<Branch>) {
+  if open.last() is some(parent) and parent.tag.name == "switch" {
+    branches.push(Branch { switch: name_of(parent.tag), first: parent.first_shape, start, end })
   }
 }
 
-fn has_area(shapes: [Shape]) -> Bool { shapes.any(shape => not curves.is_straight(shape.contour)) }
+// A viewer shows only one of a <switch>'s choices, and which one depends on the viewer.
+fn Branch.check(self, shapes: [Shape]) {
+  [first, start, end] = arrays.map([@first, @start, @end], number => {
+    shapes.partition_point(shape => shape.element.number < number)
+  })
+
+  if first < start < end {
+    fail BadOutline {
+      message: "a {@switch} has shapes in more than one choice, so delete all but one",
+    }
+  }
+}
 
 // A rule applies to the whole drawing, wherever its <style> is.
 fn read_sheet(svg: Str) -> Sheet {
@@ -196,6 +213,7 @@ fn enter(
 
   placement = outer.transform.after(own_transform(tag, values))
   motion = own.motion() else outer.motion
+  may_resize = own.may_resize() or outer.may_resize
   is_conditional = outer.is_conditional or (has_condition(tag) and not outer.is_switch)
   var windows = outer.windows
   if (values.get(:mask) else "none") != "none" { windows.push(none) }
@@ -214,8 +232,12 @@ fn enter(
     for contour in placed_shape(measured else tag, placement) {
       is_painted = sheet.paints(own)
       if is_painted == false { continue }
-      if motion is some(property) and not curves.is_straight(contour) {
-        fail set_by_style(tag, property)
+      points = rough_corners(contour)
+      firm_objection = motion.map(property => set_by_style(tag, property).message)
+
+      // Only an exact line is still a line at any size.
+      if may_resize and not curves.is_straight(contour) and firm_objection is some(message) {
+        fail BadOutline { message }
       }
 
       objection: Text? = if measured is not none and not page.is_filled_by(tag) {
@@ -234,7 +256,15 @@ fn enter(
         own.is_plain_white()
       }
 
-      shapes.push(Shape { contour, element, is_blank, objection })
+      shapes.push(Shape {
+        contour,
+        box: Bounds.of(points),
+        thickness: hulls.thickness(points),
+        element,
+        is_blank,
+        objection,
+        firm_objection,
+      })
     }
   }
 
@@ -245,8 +275,21 @@ fn enter(
     is_switch: tag.name == "switch",
     style: own,
     motion,
+    may_resize,
     windows,
   }
+}
+
+fn rough_corners(contour: Contour) -> List<Vector> {
+  points = curves.control_points(contour)
+  if points.any(point => not (point.max_abs_component() < 1e100 and point.is_finite())) {
+    fail BadOutline { message: "it has a number that's too large" }
+  }
+
+  corners(contour, curve => {
+    is_line = curve.pieces_within(1e-12 * (curve.to - curve.from).length()) == 1.0
+    if is_line { 1 } else { 64 }
+  })
 }
 
 fn has_condition(tag: Tag) -> Bool {

@@ -94,7 +94,8 @@ test is_overlap {
   "<g fill-rule='evenodd'><path fill-rule='nonzero' {crossed}/></g>" => true
   "<g fill-rule='evenodd'><path d='M0 0H6V6H0z'/><path d='M3 3H9V9H3z'/></g>" => true
   "<rect y='4' width='9' height='1'/><rect x='4' width='1' height='9'/>" => true
-  "<rect width='100' height='100'/><rect x='50' y='80' width='0.05' height='40'/>" => true
+  "<rect width='100' height='100'/><rect x='50' y='80' width='0.11' height='40'/>" => true
+  "<rect width='100' height='100'/><rect x='50' y='80' width='0.05' height='40'/>" => false
   "<path d='M0 0L9 9V0L0 9z'/><path d='M0 0L7 7V2L0 9z'/>" => false
   "<path d='M0 0L9 9V0L0 9z'/><path d='M9 0V9L4.5 4.5L5 0H4L4.5 4.5z'/>" => true
   "<circle r='4'/><circle cx='4' r='4' display='none'/><path d='M0 0H9'/>" => false

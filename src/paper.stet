@@ -21,6 +21,15 @@ pub fn picture_among(shapes: [Shape], view_box: Contour?, width: Length) -> List
   on_paper(kept, width) else kept
 }
 
+// Shapes that are no paper and no scraps, whichever of the shapes turn out to be lines.
+pub fn part_of_picture(shapes: [Shape], view_box: Contour?, width: Length) -> List<Shape> {
+  on_page = scraps.on_page(shapes, view_box)
+  thickest = on_page.max_by(shape => shape.thickness) else panic("there are shapes")
+  paper = Paper.of(thickest, width) else return on_page
+  held = shapes.filter(shape => paper.holds(shape.box) and not paper.is_drawn_by(shape))
+  if held.is_empty() { on_page } else { scraps.on_page(held, view_box) }
+}
+
 // A blank rectangle that may be the paper. `slack` is how far a shape may cross its edge.
 data Paper { shape: Shape, box: Bounds, slack: F64 }
 
@@ -45,7 +54,7 @@ fn Paper.holds(self, other: Bounds) -> Bool { @box.grown(@slack).holds(other) }
 fn on_paper(shapes: [Shape], width: Length) -> List<Shape>? {
   paper = try Paper.of(shapes[0], width)
   others = shapes.filter(shape => not paper.is_drawn_by(shape))
-  holds_all = others.all(shape => paper.holds(Bounds.of(curves.corners(shape.contour, _ => 64))))
+  holds_all = others.all(shape => paper.holds(shape.box))
   if not holds_all or others.is_empty() { return none }
   if shapes[0].is_blank is none { fail UnknownPaint { element: shapes[0].element.name } }
   others

@@ -13,6 +13,13 @@ pub fn first_on_page(shapes: [Shape], view_box: Contour?) -> Shape? {
   shapes.first_where(shape => page.shares_with(shape.contour))
 }
 
+// With no page, or no shape on it, that's all of them.
+pub fn on_page(shapes: [Shape], view_box: Contour?) -> List<Shape> {
+  page = Ground.of(view_box else return shapes)
+  found = shapes.filter(shape => page.shares_with(shape.contour))
+  if found.is_empty() { shapes } else { found }
+}
+
 // A shape that doesn't count is kept, and has no say in which of the others are.
 pub fn without_scraps(
   shapes: [Shape],

@@ -1,5 +1,5 @@
 // The closed loops that a drawing shows.
-import ./curves { Contour }
+import ./curves { Bounds, Contour }
 
 // At finished size, in hundredths of a millimeter. Shapes that cross by less than this only touch.
 pub const least_crossing = 10.0
@@ -10,7 +10,16 @@ pub data Element { number: Int, name: Text, is_evenodd: Bool }
 
 // `is_blank` says that it's painted as paper is, and is none if its style leaves that open.
 // `objection` is a reason to refuse the drawing, unless this shape is left out of the picture.
-pub data Shape { contour: Contour, element: Element, is_blank: Bool?, objection: Text? }
+// `firm_objection` is one that holds unless the shape is a line.
+pub data Shape {
+  contour: Contour,
+  box: Bounds,
+  thickness: F64,
+  element: Element,
+  is_blank: Bool?,
+  objection: Text?,
+  firm_objection: Text?,
+}
 
 // In a path whose fill rule is evenodd, an overlap is drawn as the hole that it's read as.
 pub fn Shape.may_overlap(self, other: Shape) -> Bool {

@@ -238,6 +238,13 @@ pub fn Style.motion(self) -> Property? {
   none
 }
 
+// Whether that motion may change how thick a shape is.
+pub fn Style.may_resize(self) -> Bool {
+  @possible.any((property, value) => {
+    property is :scale | :zoom | :webkit_transform and not is_still(property, value)
+  })
+}
+
 // Whether it's a property of motion, with a value that moves nothing.
 fn is_still(property: Property, value: Str) -> Bool {
   property.role == :motion and value.words().all(word => {
