@@ -514,3 +514,28 @@ test "a ground line that was saved with rounded numbers doesn't shrink the pictu
     )
   })
 }
+
+// Runs these shapes and these rows of a jar.
+fn run_shapes(shapes: Str, rows: Str, options: Str) -> CommandResult {
+  write_file("outline.svg", "<svg>{shapes}</svg>")
+  write_file("jar.csv", "diameter,color,count\n{rows}")
+  run_command("outline.svg jar.csv -o plan.svg {options}")
+}
+
+test "a thin ear and a wide one take all of a small jar" with scenarios {
+  with_tool(() => {
+    ears = "<path d='M0 100H80V0H99V100H160V0H220V100H300V300H0z'/>"
+    expect run_shapes(ears, "5,red,50\n20,navy,5", "-w 300 --narrow 80") == CommandResult {
+      stdout: """
+        mm  color  had  used  left
+         5  red     50    50     0
+        20  navy     5     5     0
+            total   55    55     0
+
+        Buttons by stage: narrow parts 55, edge 0, filling 0.
+        The jar ran out with 4% of the picture covered. Try --width 69.
+
+        """,
+    }
+  })
+}

@@ -1,4 +1,5 @@
 import ./geometry { Disc }
+import ./layout
 import ./outline
 import ./samples { eared, jar_of, point, polygon, rectangle }
 import ./silhouette { Silhouette }
@@ -77,4 +78,21 @@ test "a neck is narrow, and so is the strip between a hole and the edge" {
 
 test "a corner of the body isn't narrow just because an ear's mouth is beside it" {
   expect reserved(eared(5, 3), "8,red,1\n10,red,1").is_empty()
+}
+
+// A body of 300 by 200 mm. Its ears are 100 mm long, and 19 and 60 mm wide.
+const uneven_ears = `<svg><path d="M0 100H80V0H99V100H160V0H220V100H300V300H0z"/></svg>`
+
+test "a wide ear takes none of the only buttons that fit a thin ear, while that has room" {
+  shape = outline.parse(uneven_ears, 30_000)
+  plan = each(
+    layout.make(shape, jar_of("5,red,50\n20,navy,5"), narrow_width: 8000),
+    layout.make(shape, jar_of("5,red,70\n20,navy,200")),
+  )
+  in_thin_ear = plan.buttons.count(button => {
+    Disc { center, diameter } = button.disc
+    diameter == 500 and 8000 < center.x < 9900 and center.y < 10_000
+  })
+
+  expect in_thin_ear == plan.stock[0].count
 }
