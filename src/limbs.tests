@@ -120,3 +120,33 @@ test "a limb gets the only small buttons, though the body has gaps for them" (li
   expect small.size == 4
   expect small.all(button => limb.depth_of(plain.place(button.disc.center)) < 35.0)
 }
+
+// The limb's width where the point is, if that's in the limb.
+fn Limb.width_at(self, point: Vector) -> F64? {
+  along = try fractions(100).min_by(along => (@at(along, 0.0) - point).length())
+  width = F64(@base) + F64(@tip - @base) * along
+  if along > 0.0 and (@at(along, 0.0) - point).length() <= width / 2.0 { width } else { none }
+}
+
+// Only the small buttons fit where it's under 15 mm. Places that are near that width are let off,
+// since a tapering limb can be measured in several ways.
+test "the thin end of a limb has no room for a button that went to its wide end" (
+  form: Limb,
+  count: Count,
+) {
+  limb = each(
+    Limb { ..form, base: 25, tip: form.tip / 2 },
+    Limb { ..form, base: 8 + form.base / 6, tip: 25 },
+  )
+  plan = layout.make(limb.shape(), jar_of("3,red,{count + 20}\n15,navy,99"), narrow_width: 3000)
+  discs = plan.buttons.map(button => button.disc)
+  is_taken = discs.any(disc => {
+    disc.diameter == 300 and limb.width_at(plain.place(disc.center)) is some(width) and width > 18.0
+  })
+
+  for place in limb.places() {
+    if plain.has_room(plan.shape, discs, 300, place) {
+      expect not (is_taken and limb.width_at(place) is some(width) and width < 13.0)
+    }
+  }
+}

@@ -1,6 +1,9 @@
+import random
+import vectors { vec2 }
 import ./geometry { Disc }
 import ./layout
 import ./outline
+import ./plain
 import ./samples { eared, jar_of, point, polygon, rectangle }
 import ./silhouette { Silhouette }
 
@@ -95,4 +98,55 @@ test "a wide ear takes none of the only buttons that fit a thin ear, while that 
   })
 
   expect in_thin_ear == plan.stock[0].count
+}
+
+// Ears of these widths, which are 60 mm long and start 60 mm apart. With a shallow body, that's
+// narrow too.
+fn comb(ears: [Int], depth: Int) -> Silhouette {
+  var corners = List<(Int, Int)>()
+  for at, width in ears {
+    left = 20 + at * 60
+    corners.extend([(left, 60), (left, 0), (left + width, 0), (left + width, 60)])
+  }
+
+  Silhouette.of_loops([polygon(corners + [(280, 60), (280, 60 + depth), (0, 60 + depth), (0, 60)])])
+}
+
+fn in_ear(discs: [Disc], at: Int) -> List<Disc> {
+  discs.filter(disc => disc.center.y < 6000 and (disc.center.x - 2000) / 6000 == at)
+}
+
+// The first row is of small buttons, which are what ears compete for.
+test "no ear has room for a button that went to one that more sizes fit" (seed: u32) {
+  var rng = random.new(seed)
+  ears = List.filled_by(2 + rng.below(3), _ => 5 + rng.below(40))
+  rows = List.filled_by(2 + rng.below(3), at => {
+    "{if at == 0 { 3 + rng.below(4) } else { 7 + rng.below(24) }}.5,red,{1 + rng.below(120)}"
+  })
+
+  stock = jar_of(rows.join("\n"))
+  plan = layout.make(comb(ears, each(46, 99)), stock, narrow_width: 5000)
+  discs = plan.buttons.map(button => button.disc)
+  choices = ears.map(width => stock.count(kind => kind.diameter < width * 100))
+  for thin, width in ears {
+    wider = List.filled_by(ears.size, at => at).filter(at => choices[at] > choices[thin])
+    taken = wider.flat_map(at => in_ear(discs, at)).map(disc => disc.diameter).min() else continue
+
+    // What the ear opens into reaches a little way into its mouth.
+    for y in 0..2 * (60 - width / 4) {
+      near = discs.filter(disc => (disc.center.y - y * 50).abs() < 3200)
+      for x in 0..2 * width {
+        place = plain.place(point(20 + thin * 60, 0)) + vec2(F64(x), F64(y)) * 0.5
+        expect not plain.has_room(plan.shape, near, taken, place)
+      }
+    }
+  }
+}
+
+type Plenty = Int where 2 <= it <= 130
+
+test "ears that the same sizes fit take turns, beside a wider one" (count: Plenty) {
+  plan = layout.make(comb([19, 44, 19], 99), jar_of("5,red,{count}\n20,navy,9"), narrow_width: 5000)
+  discs = plan.buttons.map(button => button.disc)
+  expect (in_ear(discs, 0).size - in_ear(discs, 2).size).abs() <= 3
 }
