@@ -27,6 +27,7 @@
 13. With `--skip-blank`, each sheet that's saved shows the same window, and has the same list, as without it.
 14. The `Sheets left out:` line names just the sheets that are missing from the file.
 15. Lines, copies and hidden shapes never change the plan.
+16. No narrow place is left with room for a button that went to a wider one, which more sizes fit.
 
 ## Other rules
 - A place is narrow if two walls face each other there, within 60 degrees, and are closer than the narrow
@@ -46,7 +47,9 @@
   has room for the largest button, so there may be none to suggest.
 - Each button keeps 0.05 mm from its neighbors and the walls. A gap that it fits with under 2% to spare
   may be missed.
-- Thinner places pick before wider ones, and places that the same sizes fit take turns.
+- Places that fewer sizes fit pick first. Those that the same sizes fit take turns to line their walls, and
+  then the largest gaps between go first. All the narrow walls are lined before any middle is filled, unless
+  that would break rule 16. Where one place tapers into another, their widths are told apart to about a fifth.
 - The edge is lined corners first, from the smaller three quarters of the jar's row while they last. Holes
   are lined too.
 - Numbers go through the narrow parts, then the edge, then the filling. The edge's go corners first, and

@@ -79,12 +79,22 @@ pub fn widest(board: Board) -> F64? {
   (try next_gap(edit queue, board, :everywhere)).room * 2.0
 }
 
+// Whether a button of this size would fit in the region, even if none is left.
+pub fn has_room(board: Board, region: Region, diameter: Length) -> Bool {
+  var queue = whole_board(board)
+  next_gap_for(diameter, edit queue, board, region) is not none
+}
+
 fn whole_board(board: Board) -> Heap<Cell> {
   Heap.of([Cell { square: board.square, bound: F64.infinity() }], is_roomier)
 }
 
 fn next_gap(edit queue: Heap<Cell>, board: Board, region: Region) -> Gap? {
-  needed = room_for(try board.smallest_left())
+  next_gap_for(try board.smallest_left(), edit queue, board, region)
+}
+
+fn next_gap_for(diameter: Length, edit queue: Heap<Cell>, board: Board, region: Region) -> Gap? {
+  needed = room_for(diameter)
   loop {
     square = (try queue.pop(is_roomier)).square
     reach = square.half * 2.0.sqrt()

@@ -18,6 +18,10 @@ const facing = 0.5
 // short edges of a curve don't count as corners.
 const roughness = 0.02
 
+// The discs in the mouth of a part are less than this many times as wide as the part, since its
+// corners have to face each other.
+const mouth_ratio = 1.2
+
 // The largest disc, up to the narrow width, that touches the wall at a station. `touch` is the
 // other wall that stops it from growing.
 data Span { center: Vector, radius: F64, touch: Touch }
@@ -26,7 +30,12 @@ type Touch = nothing | beside | across
 // A station in a narrow part. A stretch is a run of such stations, such as the rim of one ear.
 data Site { station: Size, width: F64, stretch: Int }
 
-data Narrows { region: Region, sites: List<Site> }
+// The narrow places that the same sizes fit. Its sites are in the order that they pick in, and
+// `discs` are the positions of its spans.
+data Tier { sites: List<Site> = [], discs: List<Size> = [], widest: F64 = 0.0 }
+
+// The tiers that fewer sizes fit come first, since they have the least choice.
+data Narrows { region: Region, spans: List<Span>, tiers: List<Tier> }
 
 // Five small buttons abreast, but at most half the widest place, so that a small picture still has
 // a broad part.
@@ -46,12 +55,56 @@ pub fn reserve(edit board: Board, border: Border, narrow_width: F64, small: Leng
   }
 
   narrows = find(board, border, narrow_width) else return
-  var rng = random.new(1)
-  for site in thinnest_first(narrows.sites, board) {
-    border.occupy(edit board, site.station, :narrow, now => size_for(site, now, small, edit rng))
+
+  // The rows are neatest if every wall is lined before any middle is filled.
+  untouched = board
+  pick(edit board, border, narrows.tiers.flat_map(tier => tier.sites), small)
+  gaps.fill(edit board, :narrow, narrows.region)
+  if not narrows.is_starved(board, untouched.smallest_left()) { return }
+
+  // There are too few small buttons for that, so each tier is finished before the next begins.
+  board = untouched
+  for tier in narrows.tiers {
+    pick(edit board, border, tier.sites, small)
+    gaps.fill(edit board, :narrow, narrows.region_of(tier, board))
   }
 
   gaps.fill(edit board, :narrow, narrows.region)
+}
+
+fn pick(edit board: Board, border: Border, sites: [Site], small: Length) {
+  claim only_adds(old board.spots, board.spots, :narrow)
+
+  var rng = random.new(1)
+  for site in sites {
+    border.occupy(edit board, site.station, :narrow, now => size_for(site, now, small, edit rng))
+  }
+}
+
+// Whether a tier has room for a button that went to a later one. `smallest` is the jar's smallest
+// size, for which no room is left if it has lasted.
+fn Narrows.is_starved(self, board: Board, smallest: Length?) -> Bool {
+  if board.smallest_left() == smallest { return false }
+  var later = board.spots.map(spot => spot.disc).filter(disc => @region.has(disc.center.vector()))
+  for tier in @tiers {
+    region = @region_of(tier, board)
+    later.retain(disc => not region.has(disc.center.vector()))
+    taken = later.map(disc => disc.diameter).min() else return false
+    if gaps.has_room(board, region, taken) { return true }
+  }
+
+  false
+}
+
+// It leaves out where the tier's last discs bulge into a wider part.
+fn Narrows.region_of(self, tier: Tier, board: Board) -> Region {
+  wider = discs_of(@spans, board, at => match @spans[at].touch {
+    :nothing => true
+    :across => @spans[at].radius * 2.0 > tier.widest * mouth_ratio
+    :beside => false
+  })
+
+  Region.within(discs_of(tier.discs.map(at => @spans[at]), board, _ => true), except: wider)
 }
 
 // Two buttons abreast follow both walls. Where no two fit, one that nearly spans the part is best.
@@ -73,12 +126,13 @@ fn find(board: Board, border: Border, narrow_width: F64) -> Narrows? {
       shut_in[at] else width_beyond(border.stations[at], span, board.walls, narrow_width)
   }
 
+  widths = List.filled_by(spans.size, at => {
+    if is_across[at] { return spans[at].radius * 2.0 }
+    if spans[at].radius >= least_radius { shut_in[at] } else { none }
+  })
+
   across = discs_of(spans, board, at => is_across[at])
-  narrow = discs_of(
-    spans,
-    board,
-    at => is_across[at] or (shut_in[at] is not none and spans[at].radius >= least_radius),
-  )
+  narrow = discs_of(spans, board, at => widths[at] is not none)
 
   // The last disc at the base of an ear bulges into the head, where the full-size discs reach too.
   broad = discs_of(spans, board, at => spans[at].touch == :nothing)
@@ -95,7 +149,7 @@ fn find(board: Board, border: Border, narrow_width: F64) -> Narrows? {
     }
   }
 
-  Narrows { region, sites }
+  Narrows { region, tiers: tiers_of(sites, widths, board), spans }
 }
 
 // A run of wall is shut in if it leads from one narrow span to the next, and no full-size disc
@@ -168,16 +222,35 @@ fn radius_through(station: Station, point: Vector) -> F64 {
   chord.length_squared() / (2.0 * chord.dot(station.inward))
 }
 
-// Places that fewer sizes fit go first, since they have the least choice. Among equals, the
-// stretches take turns, so that two ears share what there is.
-fn thinnest_first(sites: [Site], board: Board) -> List<Site> {
-  var turns_taken = Map<(Int, Int), Int>(), queue = List<((Int, Int), Site)>()
+// `widths` has the width of the part that each span is in, if that's narrow.
+fn tiers_of(sites: [Site], widths: [F64?], board: Board) -> List<Tier> {
+  var tiers = List.filled(board.supplies.size + 1, Tier {})
+  for at, found in widths {
+    width = found else continue
+    edit tier = tiers[sizes_that_fit(width, board)]
+    tier.discs.push(at)
+    tier.widest = max(tier.widest, width)
+  }
+
+  for choices, equals in sites.group_by(site => sizes_that_fit(site.width, board)) {
+    tiers[choices].sites = in_turns(equals)
+  }
+
+  tiers.filter(tier => not (tier.sites.is_empty() and tier.discs.is_empty()))
+}
+
+fn sizes_that_fit(width: F64, board: Board) -> Int {
+  board.supplies.partition_point(supply => room_for(supply.diameter) * 2.0 <= width)
+}
+
+// The stretches take turns, so that two ears share what there is. Each goes from its thinnest site.
+fn in_turns(sites: [Site]) -> List<Site> {
+  var turns_taken = Map<Int, Int>(), queue = List<(Int, Site)>()
 
   // Widths are rounded to a millimeter, so that the sites on parallel walls stay in order.
   for site in sites.sorted_by(site => (site.width / 100.0).round()) {
-    choices = board.supplies.count(supply => room_for(supply.diameter) * 2.0 <= site.width)
-    edit turn = turns_taken.get_or_insert((choices, site.stretch), 0)
-    queue.push(((choices, turn), site))
+    edit turn = turns_taken.get_or_insert(site.stretch, 0)
+    queue.push((turn, site))
     turn += 1
   }
 

@@ -145,8 +145,14 @@ test "no ear has room for a button that went to one that more sizes fit" (seed: 
 
 type Plenty = Int where 2 <= it <= 130
 
-test "ears that the same sizes fit take turns, beside a wider one" (count: Plenty) {
+// Their middles are filled as all gaps are, from the largest.
+test "ears that the same sizes fit take turns to line their walls, beside a wider one" (
+  count: Plenty,
+) {
   plan = layout.make(comb([19, 44, 19], 99), jar_of("5,red,{count}\n20,navy,9"), narrow_width: 5000)
-  discs = plan.buttons.map(button => button.disc)
+  discs = plan.buttons.map(button => button.disc).filter(disc => {
+    plain.distance_to_wall(plan.shape, plain.place(disc.center)) < plain.radius(disc) + 0.1
+  })
+
   expect (in_ear(discs, 0).size - in_ear(discs, 2).size).abs() <= 3
 }
