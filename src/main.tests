@@ -539,3 +539,21 @@ test "a thin ear and a wide one take all of a small jar" with scenarios {
     }
   })
 }
+
+test "a cross's arms take all of a small jar of two near sizes" with scenarios {
+  with_tool(() => {
+    cross = "<path d='M47 0h6v35h12v12h35v6h-35v12h-12v35h-6v-35h-12v-12h-35v-6h35v-12h12z'/>"
+    expect run_shapes(cross, "11.4,red,30\n11.5,navy,29", "-w 400") == CommandResult {
+      stdout: """
+          mm  color  had  used  left
+        11.4  red     30    30     0
+        11.5  navy    29    29     0
+              total   59    59     0
+
+        Buttons by stage: narrow parts 59, edge 0, filling 0.
+        The jar ran out with 22% of the picture covered. Try --width 221.
+
+        """,
+    }
+  })
+}

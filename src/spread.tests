@@ -1,7 +1,9 @@
 // Tries "the colors are spread evenly" on whole plans, from jars of mixed sizes and colors.
 import random
+import vectors { vec2 }
 import ./geometry { Disc }
 import ./layout
+import ./outline
 import ./plain
 import ./plan { Plan }
 import ./samples { HareWidth, hare, jar_of, mixed_plan }
@@ -148,4 +150,51 @@ test "colors in sizes of their own are mixed, if those are within a fifth of eac
   rows = colors.map(color => "{geometry.in_mm(1000 + rng.below(251))},{color},999")
   sizes = patch_sizes(layout.make(hare(width), jar_of(rows.join("\n"))))
   expect sizes[sizes.size * 3 / 4] <= 30 / colors.size + 10
+}
+
+// Its arms are 24 mm wide, and 140 mm long.
+const cross =
+  `<svg><path d="M47 0h6v35h12v12h35v6h-35v12h-12v35h-6v-35h-12v-12h-35v-6h35v-12h12z"/></svg>`
+
+// The colors in each of the cross's arms, from its tip inward.
+fn arms_of(rows: Str) -> List<List<Text>> {
+  plan = layout.make(outline.parse(cross, 40_000), jar_of(rows))
+  [vec2(1.0, 0.0), vec2(0.0, 1.0), vec2(-1.0, 0.0), vec2(0.0, -1.0)].map(outward => {
+    by_reach = plan.buttons.map(button => {
+      reach = (plain.place(button.disc.center) - vec2(200.0, 200.0)).dot(outward)
+      (-reach, plan.stock[button.kind].color)
+    })
+
+    by_reach.filter(pair => pair.0 < -60.0).sorted_by(pair => pair.0).map(pair => pair.1)
+  })
+}
+
+test "a tenth of a millimeter doesn't keep a color out of the cross's arms" {
+  for arm in arms_of(each("11.4,red,300\n11.5,navy,290", "11.4,red,30\n11.5,navy,29")) {
+    expect ["red", "navy"].all(color => arm.count(seen => seen == color) * 3 >= arm.size)
+    expect arm.size >= 12 and arm.chunks_by(color => color).all(run => run.size <= 4)
+  }
+}
+
+test "a millimeter doesn't keep a color off a disc's edge" {
+  disc = outline.parse("<svg><circle r='1'/></svg>", 30_000)
+  plan = layout.make(disc, jar_of("10,red,700\n11,navy,200"))
+  edge = plan.buttons.filter(button => button.stage == :edge)
+  expect edge.count(button => plan.stock[button.kind].color == "navy") * 10 >= edge.size
+}
+
+test "nor does it keep a color off the hare's ears or its front leg" {
+  plan = layout.make(hare(300), jar_of("10,red,300\n11,navy,250"))
+  (left, top, right, bottom) = each((45, 0, 95, 100), (100, 10, 170, 100), (35, 315, 102, 390))
+  on_walls = plan.buttons.filter(button => {
+    at = plain.place(button.disc.center)
+    F64(left) < at.x < F64(right)
+      and F64(top) < at.y < F64(bottom)
+      and plain.distance_to_wall(plan.shape, at) < plain.radius(button.disc) + 0.1
+  })
+
+  expect on_walls.size >= 10
+  for kind in 0..2 {
+    expect on_walls.count(button => button.kind == kind) * 4 >= on_walls.size
+  }
 }
