@@ -139,8 +139,7 @@ test "red buttons of 10 mm are mixed with navy ones of 10.2 mm" {
 
 type LargeHare = Int where 150 <= it <= 300
 
-// The ears and the edge keep to the smaller sizes, so a quarter of the picture is let off. The
-// worst of 3,000 such plans was 9 over.
+// The worst of 3,000 such plans was 9 over.
 test "colors in sizes of their own are mixed, if those are within a fifth of each other" (
   seed: u32,
   width: LargeHare,
@@ -149,7 +148,36 @@ test "colors in sizes of their own are mixed, if those are within a fifth of eac
   colors = ["red", "navy", "gold", "tan", "teal", "pink"][..2 + rng.below(5)]
   rows = colors.map(color => "{geometry.in_mm(1000 + rng.below(251))},{color},999")
   sizes = patch_sizes(layout.make(hare(width), jar_of(rows.join("\n"))))
-  expect sizes[sizes.size * 3 / 4] <= 30 / colors.size + 10
+  expect sizes[sizes.size - 1] <= 30 / colors.size + 10
+}
+
+type WideHare = Int where 280 <= it <= 400
+
+// Every size fits nearly all along these walls, and none runs out. A color may be rare.
+test "any stretch of wall has its share of each color, from sizes within a fifth of each other" (
+  seed: u32,
+  width: WideHare,
+) {
+  var rng = random.new(seed)
+  colors = ["red", "navy", "gold", "tan"][..2 + rng.below(3)]
+  rows = colors.map(color => {
+    "{geometry.in_mm(800 + 50 * rng.below(5))},{color},{1000 + rng.below(9000)}"
+  })
+
+  plan = layout.make(hare(width), jar_of(rows.join("\n")))
+  total = plan.stock.sum(kind => F64(kind.count))
+  on_walls = plan.buttons.filter(button => is_on_wall(plan, button.disc))
+  for middle in on_walls {
+    near = on_walls.sorted_by(other => plain.gap_between(middle.disc, other.disc))[..20]
+    for at, kind in plan.stock {
+      share = 20.0 * F64(kind.count) / total
+      expect (F64(near.count(button => button.kind == at)) - share).abs() < 5.0
+    }
+  }
+}
+
+fn is_on_wall(plan: Plan, disc: Disc) -> Bool {
+  plain.distance_to_wall(plan.shape, plain.place(disc.center)) < plain.radius(disc) + 0.1
 }
 
 // Its arms are 24 mm wide, and 140 mm long.
@@ -190,7 +218,7 @@ test "nor does it keep a color off the hare's ears or its front leg" {
     at = plain.place(button.disc.center)
     F64(left) < at.x < F64(right)
       and F64(top) < at.y < F64(bottom)
-      and plain.distance_to_wall(plan.shape, at) < plain.radius(button.disc) + 0.1
+      and is_on_wall(plan, button.disc)
   })
 
   expect on_walls.size >= 10
