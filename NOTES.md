@@ -15,7 +15,7 @@
    part has room for it.
 5. No button stays in the jar while the picture has a gap that it fits.
 6. The colors are spread evenly, without patches of one color, except that size wins over color where
-   sizes are more than a fifth apart.
+   sizes are more than a fifth apart. Sizes within a fifth of each other mix their colors wherever both fit.
 7. The plan shows each button once, with its own number, at its true size and place.
 8. The paper and the scraps never get a button, and never change the picture's size or the list.
 9. Laid together by their marks, the sheets show every button at the plan's own size and place, with the
@@ -34,11 +34,13 @@
   width that README.md gives. A square corner isn't narrow, unless it's shut in by narrow places, as at
   the tip of a square ear.
 - Lay the whole jar in a row, by size. Buttons up to the size at its middle are small.
-- A narrow part's walls get small buttons while those last. In a wide ear, the gaps between get the
-  largest that fit.
+- A narrow part's walls get small buttons while those last, or ones within a fifth of a small one, for their
+  color. In a wide ear, the gaps between get the largest that fit.
 - An ear that's thinner than every button stays bare, and only the plan shows that.
 - In an even mix, each size is used in the jar's own proportions of color, and each color is spread over
   the picture. It doesn't mean equal numbers of every color, and no number is promised for how even it is.
+- Two sizes are within a fifth if the smaller is at least four fifths of the larger. Along a wall, their colors
+  come in the jar's proportions. If they have the same colors, the size is chosen as if they weren't near.
 - A gap may take a button up to a fifth smaller than the largest that fits, for a color that its neighbors
   lack. Beyond that, a color goes where its sizes go: 10 mm red and 15 mm navy give a red edge and a
   mostly navy middle.
@@ -50,8 +52,8 @@
 - Places that fewer sizes fit pick first. Those that the same sizes fit take turns to line their walls, and
   then the largest gaps between go first. All the narrow walls are lined before any middle is filled, unless
   that would break rule 16. Where one place tapers into another, their widths are told apart to about a fifth.
-- The edge is lined corners first, from the smaller three quarters of the jar's row while they last. Holes
-  are lined too.
+- The edge is lined corners first, from the smaller three quarters of the jar's row while they last, or
+  from sizes within a fifth of those, for their color. Holes are lined too.
 - Numbers go through the narrow parts, then the edge, then the filling. The edge's go corners first, and
   then along each wall. In the other two, the next number is usually on one of the nearest buttons.
 - The same inputs always give the same plan.

@@ -1,8 +1,9 @@
 // Places along the outline and the holes, where a button can sit against the wall.
-import ./board { Board, only_adds, room_for }
+import ./board { Board, are_alike, only_adds, room_for }
 import ./curves { Vector }
 import ./geometry { Edge, Length }
 import ./plan { Stage }
+import ./tally { Tally }
 import ./silhouette { Silhouette }
 
 // Stations are this fraction of the smallest button's radius apart, unless that would make more
@@ -77,16 +78,40 @@ fn steps_in(amount: F64, step: F64) -> Int {
 
 // Puts buttons against the wall at this station or beside it, until none that's left fits there.
 // `wanted` gives the size to try first, and smaller ones are tried if that doesn't fit.
-pub fn Border.occupy(self, edit board: Board, at: Size, stage: Stage, wanted: fn(Board) -> Length) {
+pub fn Border.occupy(
+  self,
+  edit board: Board,
+  at: Size,
+  stage: Stage,
+  edit tally: Tally,
+  wanted: fn(Board) -> Length,
+) {
   claim only_adds(old board.spots, board.spots, stage)
   claim if board.smallest_left() is some(smallest) { seat(board, @stations[at], smallest) is none }
 
   while board.smallest_left() is some(smallest)
       and seat(board, @stations[at], smallest) is not none {
-    (center, diameter) = @largest_seat(board, at, max(wanted(board), smallest))
+    (center, diameter) = @best_seat(board, at, max(wanted(board), smallest), edit tally)
       else panic("the smallest size fits here")
     board.place(center, diameter, stage)
   }
+}
+
+// The largest size up to `limit` that fits, or a near one that fits too, for its color.
+fn Border.best_seat(
+  self,
+  board: Board,
+  at: Size,
+  limit: Length,
+  edit tally: Tally,
+) -> (Vector, Length)? {
+  (center, usual) = try @largest_seat(board, at, limit)
+  alike = board.supplies.filter(supply => are_alike(supply.diameter, usual))
+  if alike.size == 1 { return (center, usual) }
+
+  (_, largest) = try @largest_seat(board, at, alike[alike.size - 1].diameter)
+  choices = alike.filter(supply => supply.diameter <= largest)
+  @largest_seat(board, at, tally.choose(board, choices, usual, center))
 }
 
 fn Border.largest_seat(self, board: Board, at: Size, limit: Length) -> (Vector, Length)? {

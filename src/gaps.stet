@@ -4,7 +4,7 @@
 // center of a square puts a bound on the room anywhere in it, and splitting the square with the
 // highest bound closes in on the largest gap. New buttons only take room away, so the bounds stay
 // true, and one queue of squares serves for the whole job.
-import ./board { Board, only_adds, room_for }
+import ./board { Board, are_alike, only_adds, room_for }
 import ./curves { Vector }
 import ./geometry { Length }
 import ./obstacles { Nearest, Obstacles, Square }
@@ -15,10 +15,6 @@ const precision = 0.01
 
 // A button is moved to the side of its gap if the gap is less than this many times its size.
 const snug_ratio = 3.0
-
-// A button that's at least this fraction of the largest that fits may take its place, for its
-// color.
-const alike_ratio = 0.8
 
 data Cell { square: Square, bound: F64 }
 
@@ -58,7 +54,7 @@ pub fn fill(edit board: Board, stage: Stage, region: Region = :everywhere) {
 fn size_for(board: Board, gap: Gap) -> Length {
   largest = board.largest_left(gap.room) else panic("a gap fits the smallest button")
   choices = board.supplies.filter(supply => {
-    alike_ratio * F64(largest) <= F64(supply.diameter) and supply.diameter <= largest
+    supply.diameter <= largest and are_alike(supply.diameter, largest)
   })
 
   if choices.size == 1 { return largest }

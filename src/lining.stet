@@ -3,19 +3,21 @@ import random
 import ./board { Board, only_adds }
 import ./border { Border }
 import ./geometry { Length }
+import ./tally { Tally }
 
-// Uses buttons over `largest` only when the others have run out, since they'd blur the shape.
+// Buttons over `largest` would blur the shape. So it only uses those within a fifth of a size that
+// isn't, for their colors, until the others have run out.
 pub fn line(edit board: Board, border: Border, largest: Length) {
   claim only_adds(old board.spots, board.spots, :edge)
 
-  var rng = random.new(1)
+  var rng = random.new(1), tally = Tally.new()
 
   // Corners go first, since a row that runs into one seldom ends just there.
   var is_past_corner = true
   for at, station in border.stations {
     if is_past_corner {
       count = board.spots.size
-      border.occupy(edit board, at, :edge, now => now.draw_size(largest, edit rng))
+      border.occupy(edit board, at, :edge, edit tally, now => now.draw_size(largest, edit rng))
       is_past_corner = board.spots.size == count
     }
 
@@ -23,6 +25,6 @@ pub fn line(edit board: Board, border: Border, largest: Length) {
   }
 
   for at in 0..border.stations.size {
-    border.occupy(edit board, at, :edge, now => now.draw_size(largest, edit rng))
+    border.occupy(edit board, at, :edge, edit tally, now => now.draw_size(largest, edit rng))
   }
 }

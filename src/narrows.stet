@@ -10,6 +10,7 @@ import ./curves { Vector }
 import ./gaps { Region }
 import ./geometry { Length }
 import ./obstacles { Obstacles }
+import ./tally { Tally }
 
 // The cosine of the largest angle between two walls that still face each other, 60 degrees.
 const facing = 0.5
@@ -44,7 +45,7 @@ pub fn usual_width(board: Board, small: Length) -> F64 {
 }
 
 // Lines the narrow parts and fills them, until they have no room for any button that's left. Their
-// walls only get buttons over `small` when the others have run out.
+// walls get buttons up to `small`, or within a fifth of one, until those have run out.
 pub fn reserve(edit board: Board, border: Border, narrow_width: F64, small: Length) {
   claim only_adds(old board.spots, board.spots, :narrow)
 
@@ -75,9 +76,15 @@ pub fn reserve(edit board: Board, border: Border, narrow_width: F64, small: Leng
 fn pick(edit board: Board, border: Border, sites: [Site], small: Length) {
   claim only_adds(old board.spots, board.spots, :narrow)
 
-  var rng = random.new(1)
+  var rng = random.new(1), tally = Tally.new()
   for site in sites {
-    border.occupy(edit board, site.station, :narrow, now => size_for(site, now, small, edit rng))
+    border.occupy(
+      edit board,
+      site.station,
+      :narrow,
+      edit tally,
+      now => size_for(site, now, small, edit rng),
+    )
   }
 }
 

@@ -4,6 +4,10 @@ import ./jar { Kind }
 // Each color's share.
 pub type Palette = Map<Text, F64>
 
+pub fn add(edit total: Palette, palette: Palette, amount: F64) {
+  for color, share in palette { total.get_or_insert(color, 0.0) += share * amount }
+}
+
 pub type Palettes { by_size: Map<Int, Palette> }
 
 pub fn Palettes.new(stock: [Kind]) -> Palettes {
@@ -34,6 +38,6 @@ pub fn Palettes.share_in(self, palette: Palette, diameter: Int) -> F64 {
   @of_size(diameter).map((color, share) => share * (palette.get(color) else 0.0)).sum()
 }
 
-fn Palettes.of_size(self, diameter: Int) -> read Palette {
+pub fn Palettes.of_size(self, diameter: Int) -> read Palette {
   @by_size.get(diameter) else panic("every button's size is in the jar")
 }

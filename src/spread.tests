@@ -139,7 +139,7 @@ test "red buttons of 10 mm are mixed with navy ones of 10.2 mm" {
 
 type LargeHare = Int where 150 <= it <= 300
 
-// The worst of 3,000 such plans was 9 over.
+// The worst of 500 such plans was 7 over.
 test "colors in sizes of their own are mixed, if those are within a fifth of each other" (
   seed: u32,
   width: LargeHare,
