@@ -49,10 +49,13 @@ pub fn usual_width(board: Board, small: Length) -> F64 {
 pub fn reserve(edit board: Board, border: Border, narrow_width: F64, small: Length) {
   claim only_adds(old board.spots, board.spots, :narrow)
 
-  // It always looks for narrow parts, and fills the whole region that it finds.
+  // It always looks for narrow parts, and fills the whole region that it finds, on the board that
+  // it keeps.
   claim any find(_, _, width) returned _ { identical(width, narrow_width) }
   claim after find returned some(found) {
-    any gaps.fill(_, _, filled) returned _ { identical(filled, found.region) }
+    any gaps.fill(filled, _, region) returned _ {
+      identical(region, found.region) and filled.spots == board.spots
+    }
   }
 
   narrows = find(board, border, narrow_width) else return
