@@ -48,6 +48,7 @@ pub fn usual_width(board: Board, small: Length) -> F64 {
 // walls get buttons up to `small`, or within a fifth of one, until those have run out.
 pub fn reserve(edit board: Board, border: Border, narrow_width: F64, small: Length) {
   claim only_adds(old board.spots, board.spots, :narrow)
+  claim every gaps.fill(_, stage, _) returned _ { stage == :narrow }
 
   // It always looks for narrow parts, and fills the whole region that it finds, on the board that
   // it keeps.
