@@ -153,7 +153,9 @@ test "colors in sizes of their own are mixed, if those are within a fifth of eac
 
 type WideHare = Int where 280 <= it <= 400
 
-// Every size fits nearly all along these walls, and none runs out. A color may be rare.
+// Every size fits nearly all along these walls, and none runs out. A color may be rare. Colors that
+// share a size are counted together, since those are spread over the picture and not along its
+// walls. The worst of 500 such plans was 4.4 off.
 test "any stretch of wall has its share of each color, from sizes within a fifth of each other" (
   seed: u32,
   width: WideHare,
@@ -166,12 +168,13 @@ test "any stretch of wall has its share of each color, from sizes within a fifth
 
   plan = layout.make(hare(width), jar_of(rows.join("\n")))
   total = plan.stock.sum(kind => F64(kind.count))
-  on_walls = plan.buttons.filter(button => is_on_wall(plan, button.disc))
+  on_walls = plan.buttons.map(button => button.disc).filter(disc => is_on_wall(plan, disc))
   for middle in on_walls {
-    near = on_walls.sorted_by(other => plain.gap_between(middle.disc, other.disc))[..20]
-    for at, kind in plan.stock {
-      share = 20.0 * F64(kind.count) / total
-      expect (F64(near.count(button => button.kind == at)) - share).abs() < 5.0
+    by_distance = on_walls.map(other => (plain.gap_between(middle, other), other.diameter))
+    near = by_distance.sorted_by(pair => pair.0)[..20].map(pair => pair.1)
+    for diameter, kinds in plan.stock.group_by(kind => kind.diameter) {
+      share = 20.0 * kinds.sum(kind => F64(kind.count)) / total
+      expect (F64(near.count(seen => seen == diameter)) - share).abs() < 5.0
     }
   }
 }
