@@ -58,18 +58,24 @@ const square = "<rect x='-50' y='-50' width='100' height='100'/>"
 // In hundredths of a millimeter.
 type Distance = Int where -20 <= it <= 20
 
+fn is_rim_ignored(distance: Distance, width: Int, turn: u8) -> Bool {
+  radius = 30.0 + F64(distance) * 100.0 / F64(width)
+  arc = "A{radius} {radius} 0 0 1"
+  first = "{square}<circle r='30'/>"
+  second = "<path transform='rotate({turn})' d='M{radius} 0{arc} {-radius} 0{arc} {radius} 0'/>"
+  outline.parse("<svg>{first}{second}</svg>", width) == outline.parse("<svg>{first}</svg>", width)
+}
+
 test "a second circle is a copy just when it's within 0.1 mm of the first" (
   distance: Distance,
   turn: u8,
 ) {
-  (width, off) = (each(10_000, 200_000), each(distance, 10, 11))
-  radius = 30.0 + F64(off) * 100.0 / F64(width)
-  arc = "A{radius} {radius} 0 0 1"
-  first = "{square}<circle r='30'/>"
-  second = "<path transform='rotate({turn})' d='M{radius} 0{arc} {-radius} 0{arc} {radius} 0'/>"
-  is_ignored =
-    outline.parse("<svg>{first}{second}</svg>", width) == outline.parse("<svg>{first}</svg>", width)
-  expect is_ignored == (off.abs() <= 10)
+  expect is_rim_ignored(distance, 10_000, turn) == (distance.abs() <= 10)
+}
+
+test "that limit is at finished size, however large that is" {
+  (distance, width) = (each(-11, -10, 0, 10, 11), each(10_000, 200_000))
+  expect is_rim_ignored(distance, width, each(0, 7)) == (distance.abs() <= 10)
 }
 
 test "two outlines that part anywhere aren't copies, whichever comes first" (distance: Distance) {
