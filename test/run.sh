@@ -17,3 +17,12 @@ sed "s|</title>|&$clutter|" "$examples/hare.svg" > cluttered.svg
 grep -q 'fill="white"' cluttered.svg
 "$PROGRAM" cluttered.svg "$examples/jar.csv" --width 360 -o again.svg | diff list -
 cmp plan.svg again.svg
+
+# And the hare with a ground line, a speck, a rim on its eye and a frame that can't be seen.
+clutter='<path d="M5 510C148.333 511.667 291.667 513.333 435 515"/><circle cx="2" cy="2" r=".01"/>'
+clutter="$clutter"'<ellipse cx="101.03" cy="202" rx="13" ry="11" fill="none" stroke="red"/>'
+clutter="$clutter"'<rect width="440" height="520" fill="none" stroke="red" stroke-width="0"/>'
+sed "s|</svg>|$clutter&|" "$examples/hare.svg" > cluttered.svg
+grep -q '<ellipse' cluttered.svg
+"$PROGRAM" cluttered.svg "$examples/jar.csv" --width 360 -o again.svg | diff list -
+cmp plan.svg again.svg
