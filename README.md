@@ -1,8 +1,9 @@
 # Silhouettes Full of Buttons
 
 Packs a jar of round buttons into a silhouette. Narrow parts such as ears get their pick of the small
-buttons first. Then the edge is lined, the largest remaining gaps are filled, and the colors are
-mixed evenly. It saves a numbered gluing plan as SVG, and prints what stays in the jar.
+buttons first. Then the edge is lined, the largest remaining gaps are filled, and the colors are mixed
+evenly, even between sizes that are within a fifth of each other. It saves a numbered gluing plan as SVG,
+and prints what stays in the jar.
 
     stet build
     tmp/main examples/hare.svg examples/jar.csv --width 360 -o /tmp/plan.svg
@@ -27,14 +28,14 @@ five rules apply in order:
 - **Lines** are left out, also from the width, and so are specks. That's any shape that fits between two
   parallel lines 0.1 mm apart, at finished size, as if it counted in the width. If every shape is that thin,
   only the exactly straight ones are left out.
-- **Scraps** are left out in the same way. A scrap lies wholly off the `viewBox`, and shares no area
-  with a shape that reaches the page. A shape that's partly on the page counts whole. With no `viewBox`,
-  or no shape on the page, nothing is a scrap. The paper doesn't count here, so a speck off the page is a
-  scrap even where it lies on the paper. If only the paper is on the page, what lies on it is the picture.
-- **The paper** is left out too. That's the first shown shape, if it's an upright
-  rectangle that's filled pure white, has no stroke, and holds all the others, of which there's at least
-  one. Any other background counts as a shape, and turns the picture inside out. So delete one that's
-  off-white, rounded or outlined, or that lies on the paper.
+- **Scraps** are left out in the same way. A scrap lies wholly off the `viewBox`, and shares no area with
+  a shape that reaches the page. A shape that's partly on the page counts whole. With no `viewBox`, or no
+  shape on the page, nothing is a scrap. The paper doesn't count here, so a speck off the page is a scrap
+  even where it lies on the paper. If only the paper is on the page, what lies on it is the picture.
+- **The paper** is left out too. That's the first shown shape, if it's an upright rectangle that's filled
+  pure white, has no stroke, and holds all the others, of which there's at least one. Any other background
+  counts as a shape, and turns the picture inside out. So delete one that's off-white, rounded or
+  outlined, or that lies on the paper.
 - **Copies** count once. Two outlines are copies if they're everywhere within 0.1 mm of each other, at
   finished size, however they're written. Only the first counts.
 - **Overlaps** are refused: two shapes that share some area, where neither holds the other. Merge or
@@ -128,15 +129,17 @@ The checks are also proved to accept every button that's in stock and has room.
 - Narrow parts are found, and are left with no room for any button that went elsewhere. That's tried
   on straight, bent, tapering and slanted limbs, and on tangled shapes. Fixed cases try the default
   narrow width.
+- No narrow place has room for a button that went to a wider one, which more sizes fit. That's tried on
+  rows of ears and on tapering limbs.
 - No leftover button fits a remaining gap.
 - The colors are spread evenly, in whole plans from jars of mixed sizes and colors. Among any button's
   nearest 30, each color has to be within 8.5 of the number that an even mix of those sizes would have.
-  Where each color has a size of its own, within a fifth of the others, a looser test covers just three
-  quarters of the picture. The narrow parts or the edge may then be all of one color.
+  Where each color has a size of its own, within a fifth of the others, the commonest color among those 30
+  has to be within 10 of an even share, and each size among any 20 along a wall within 5 of its share.
 - The outline and the jar are read correctly, and the straight pieces follow the curves.
-- The paper and the scraps are left out, and overlaps are refused. So are CSS that sizes or moves a
-  shape, and a `<switch>` with shapes in several choices. Overlaps are tried against a count of grid
-  squares.
+- Lines, hidden shapes, scraps, the paper and copies are left out, and overlaps are refused. So are CSS that
+  sizes or moves a shape, and a `<switch>` with shapes in several choices. Overlaps are tried against a
+  count of grid squares.
 - The SVG and the printed list show the plan as it is.
 - The sheets show each button as the plan does, and their marks coincide and hide no figures. The map and
   the lists keep to their pages.
@@ -147,8 +150,8 @@ The checks are also proved to accept every button that's in stock and has room.
 - A browser prints each page on one sheet, at true size. That's tried in Chromium alone, to PDF.
 
 `stet prove` checks the proofs, and `stet test --scripts` runs the tests. One of its scripts runs the
-command at the top of this page, and checks rules 1 to 7 of NOTES.md on the saved plan, against the
-hare's true curves. Another checks that paper and a scrap don't change that plan, and a third packs a
-wreath of over 10,000 buttons. Others check the hare's sheets and a set of 200 against their plans, compare
-sheets with and without `--skip-blank`, give `--sheets` links to the other files, and print sheets if
-Chromium is installed.
+command at the top of this page, and checks rules 1 to 7 of NOTES.md on the saved plan, against the hare's
+true curves. Another checks that paper, scraps, lines, copies and hidden shapes don't change that plan,
+and a third packs a wreath of over 10,000 buttons. Others check the hare's sheets and a set of 200 against
+their plans, compare sheets with and without `--skip-blank`, give `--sheets` links to the other files, and
+print sheets if Chromium is installed.

@@ -1,5 +1,11 @@
 # Reviews
 
+## What's still open
+The owner has settled every question below as the program has it, apart from near sizes and specks, which
+README.md now covers. These bugs aren't mended, and the rest are:
+- From the first review, 3 (paper that's white by a CSS variable) and 5 (a page that stretches its drawing).
+- From the second, 4 (a very large clip, `mask-image` and `-webkit-clip-path`) and 5 (`<style media="print">`).
+
 ## 2027-01-07, at 607972e
 **Tried,** on the built program:
 - 3,000 random drawings and jars, with and without `--skip-blank`. It refused 83. For the rest, a separate
