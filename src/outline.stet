@@ -1,5 +1,4 @@
 // Reads the outline and its holes from an SVG drawing.
-import arrays
 import html { Tag }
 import scan
 import vectors { vec2 }
@@ -172,15 +171,17 @@ fn note_branch(open: [Open], start: Int, end: Int, edit branches: List<Branch>) 
 
 // A viewer shows only one of a <switch>'s choices, and which one depends on the viewer.
 fn Branch.check(self, shapes: [Shape]) {
-  [first, start, end] = arrays.map([@first, @start, @end], number => {
-    shapes.partition_point(shape => shape.element.number < number)
-  })
-
-  if first < start < end {
+  if has_any(shapes, @first, @start) and has_any(shapes, @start, @end) {
     fail BadOutline {
       message: "a {@switch} has shapes in more than one choice, so delete all but one",
     }
   }
+}
+
+// Whether any of the shapes that were drawn from `start` to `end` is still among these.
+fn has_any(shapes: [Shape], start: Int, end: Int) -> Bool {
+  next = shapes.get(shapes.partition_point(shape => shape.element.number < start))
+  next is some(shape) and shape.element.number < end
 }
 
 // A rule applies to the whole drawing, wherever its <style> is.
