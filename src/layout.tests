@@ -3,16 +3,12 @@ import math
 import random
 import ./plain
 import ./plan { Stage }
-import ./samples { HareWidth, eared, jar_of, mixed_plan }
+import ./samples { HareWidth, eared, jar_of, mixed_plan, red_jar }
 
 type EarWidth = Int where 3 <= it <= 25
 type Diameter = Int where 6 <= it <= 22
 type Count = Int where 1 <= it <= 25
 type Rows = List<(Diameter, Count)> where 1 <= it.size <= 4
-
-fn jar_with(rows: Rows) -> List<Kind> {
-  jar_of(rows.map(((diameter, count)) => "{diameter},red,{count}").join("\n"))
-}
 
 // Whether a button could be added with its center at a point of a 1 mm grid in this box. It needs a
 // little to spare, since the search keeps 0.05 mm of play and measures gaps to within 2%.
@@ -38,7 +34,7 @@ test "no button goes elsewhere, or stays in the jar, while an ear has room for i
   second: EarWidth,
   rows: Rows,
 ) {
-  plan = make(eared(first, second), jar_with(rows), narrow_width: 3000)
+  plan = make(eared(first, second), red_jar(rows), narrow_width: 3000)
   picked = plan.buttons.filter(button => button.stage == :narrow)
   for at, kind in plan.stock {
     if picked.count(button => button.kind == at) == kind.count { continue }
@@ -63,7 +59,7 @@ test "in any shape, no button stays in the jar while there's a gap for it" (
 ) {
   shape =
     Silhouette.of_loops([outer, inner].map(corners => corners.map(((x, y)) => samples.point(x, y))))
-  plan = make(shape, jar_with(rows))
+  plan = make(shape, red_jar(rows))
   if plan.left.find_where(count => count > 0) is some(smallest) {
     expect not has_room(shape, plan.buttons, plan.stock[smallest].diameter, (0, 0, 70, 70))
   }
@@ -151,8 +147,7 @@ test "an ear's walls get small buttons, and the edge gets none from the largest 
   plan = make(eared(24, 1), jar_of("4,red,150\n6,red,200\n9,red,100\n14,red,30"))
   for stage, largest in Map.of_pairs([(Stage.narrow, 600), (:edge, 900)]) {
     on_walls = plan.buttons.filter(button => {
-      to_wall = plain.distance_to_wall(plan.shape, plain.place(button.disc.center))
-      button.stage == stage and to_wall < plain.radius(button.disc) + 0.1
+      button.stage == stage and plain.is_on_wall(plan.shape, button.disc)
     })
 
     expect on_walls.map(button => button.disc.diameter).max() == largest

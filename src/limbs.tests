@@ -4,9 +4,10 @@ import math { pi }
 import vectors { vec2 }
 import ./curves { Vector, direction }
 import ./geometry { Length, Point }
+import ./jar { Kind }
 import ./layout
 import ./plain
-import ./samples { jar_of }
+import ./samples { jar_of, red_jar }
 import ./silhouette { Silhouette }
 
 // Lengths are in millimeters, and angles in degrees.
@@ -89,8 +90,8 @@ type Diameter = Int where 3 <= it <= 22
 type Count = Int where 1 <= it <= 60
 type Rows = List<(Diameter, Count)> where 1 <= it.size <= 4
 
-fn check_picks_first(limb: Limb, rows: Str) {
-  plan = layout.make(limb.shape(), jar_of(rows), narrow_width: 3000)
+fn check_picks_first(limb: Limb, stock: [Kind]) {
+  plan = layout.make(limb.shape(), stock, narrow_width: 3000)
   expect plain.passed_over(plan, limb.places()) == []
 
   // Calling everything narrow would pass that too. A sharp shoulder is narrow, but not this far in.
@@ -100,17 +101,17 @@ fn check_picks_first(limb: Limb, rows: Str) {
 }
 
 test "a limb of any form has no room for a button that went elsewhere" (limb: Limb, rows: Rows) {
-  check_picks_first(limb, rows.map(((diameter, count)) => "{diameter},red,{count}").join("\n"))
+  check_picks_first(limb, red_jar(rows))
 }
 
 // A generated jar seldom outlasts a wide limb, and then there's nothing to pass over.
 test "a limb of any form is filled first from a jar with small buttons to spare" (limb: Limb) {
-  check_picks_first(limb, "3,red,300\n6,red,99\n12,red,99")
+  check_picks_first(limb, jar_of("3,red,300\n6,red,99\n12,red,99"))
 }
 
 test "the corners of a square tip pick first, wherever the outline starts" {
   limb = Limb { base: 22, tip: 24, bend: 7, start: each(0, 18, 19), is_reversed: each(false, true) }
-  check_picks_first(limb, each("3,red,14\n5,red,41\n7,red,13", "3,red,300"))
+  check_picks_first(limb, jar_of(each("3,red,14\n5,red,41\n7,red,13", "3,red,300")))
 }
 
 // This goes by where the buttons end up, and not by the stage that the program says they're from.

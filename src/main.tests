@@ -1,5 +1,6 @@
 // These tests run the real main on a simulated machine.
 import server/scenarios { CommandResult, check_all_or_nothing, read_file, run_command, write_file }
+import ./samples { cross_drawing, hare_drawing, uneven_ears_drawing }
 
 const tile = `<svg><g transform="scale(2)"><path d="M0 0h10v10q-5 1-10 0z"/></g></svg>`
 const tin = "diameter,color,count,paint\n10,red,7,\n30,pearl,2,#f2ead8\n"
@@ -80,19 +81,18 @@ test "whatever fails, the saved plan is the old one or the new one" with scenari
 
 test "the width that it suggests for a thin wreath takes the jar's buttons" with scenarios {
   with_tool(() => {
-    write_file("wreath.svg", "<svg><circle r='100'/><circle r='90'/></svg>")
-    write_file("few.csv", "diameter,color,count\n15,red,30\n")
-    advice = run_command("wreath.svg few.csv -w 400 -o plan.svg").stdout.cut_text("Try ").1 else ""
-    again = run_command("wreath.svg few.csv {advice.trim().trim_suffix(".")} -o plan.svg")
+    (wreath, few) = ("<svg><circle r='100'/><circle r='90'/></svg>", "15,red,30")
+    advice = run_drawing(wreath, few, "-w 400").stdout.cut_text("Try ").1 else ""
+    again = run_drawing(wreath, few, advice.trim().trim_suffix("."))
     expect again.stdout.contains("total   30    30     0")
   })
 }
 
-// Runs a drawing at 100 mm, with 200 red buttons of 10 mm.
-fn run_drawing(svg: Str) -> CommandResult {
+// Each of the jar's rows is a diameter, a color and a count.
+fn run_drawing(svg: Str, rows: Str = "10,red,200", options: Str = "-w 100") -> CommandResult {
   write_file("outline.svg", svg)
-  write_file("red.csv", "diameter,color,count\n10,red,200\n")
-  run_command("outline.svg red.csv -w 100 -o plan.svg")
+  write_file("jar.csv", "diameter,color,count\n{rows}\n")
+  run_command("outline.svg jar.csv -o plan.svg {options}")
 }
 
 fn listed(edge: Int, filling: Int) -> CommandResult {
@@ -200,19 +200,17 @@ test "a switch's second choice doesn't become a hole" with scenarios {
   })
 }
 
-// Runs these shapes and these rows of a jar, and asks for sheets.
-fn run_with_sheets(shapes: Str, rows: Str, options: Str) -> CommandResult {
-  write_file("outline.svg", "<svg>{shapes}</svg>")
-  write_file("jar.csv", "diameter,color,count\n{rows}")
-  run_command("outline.svg jar.csv -o plan.svg --sheets sheets.html {options}")
-}
-
-const square = "<rect width='100' height='100'/>"
+const to_sheets = "--sheets sheets.html"
+const square = "<svg><rect width='100' height='100'/></svg>"
 
 test "a wide picture goes sideways, and a button that stays in the jar doesn't widen the overlap"
     with scenarios {
   with_tool(() => {
-    result = run_with_sheets("<rect width='277' height='100'/>", "10,red,200\n120,navy,1", "-w 277")
+    result = run_drawing(
+      "<svg><rect width='277' height='100'/></svg>",
+      "10,red,200\n120,navy,1",
+      "-w 277 {to_sheets}",
+    )
     expect result == CommandResult {
       stdout: """
          mm  color  had  used  left
@@ -231,7 +229,7 @@ test "a wide picture goes sideways, and a button that stays in the jar doesn't w
 
 test "a sheet that no button belongs to is kept, without --skip-blank" with scenarios {
   with_tool(() => {
-    result = run_with_sheets(square, "12,red,300", "-w 190.01 --sheet-size a4")
+    result = run_drawing(square, "12,red,300", "-w 190.01 --sheet-size a4 {to_sheets}")
     expect result == CommandResult {
       stdout: """
         mm  color  had  used  left
@@ -249,10 +247,10 @@ test "a sheet that no button belongs to is kept, without --skip-blank" with scen
 
 test "sheets can be Letter, and overlap by the largest button" with scenarios {
   with_tool(() => {
-    result = run_with_sheets(
-      "<circle r='50'/><circle r='15' fill='white'/>",
+    result = run_drawing(
+      "<svg><circle r='50'/><circle r='15' fill='white'/></svg>",
       "11,red,200\n11,ivory,200\n18,navy,120\n27.5,gold,40",
-      "-w 360 --sheet-size letter",
+      "-w 360 --sheet-size letter {to_sheets}",
     )
     expect result == CommandResult {
       stdout: """
@@ -274,7 +272,7 @@ test "sheets can be Letter, and overlap by the largest button" with scenarios {
 
 test "the lines about sheets come after the advice" with scenarios {
   with_tool(() => {
-    result = run_with_sheets(square, "20,red,60", "-w 400")
+    result = run_drawing(square, "20,red,60", "-w 400 {to_sheets}")
     expect result == CommandResult {
       stdout: """
         mm  color  had  used  left
@@ -308,9 +306,9 @@ test "sheets replace an older file, and change neither the plan nor the list" wi
 
 test "too many sheets, or too wide an overlap, save neither file" with scenarios {
   with_tool(() => {
-    expect run_with_sheets(square, "10,red,200", "-w 3000")
+    expect run_drawing(square, "10,red,200", "-w 3000 {to_sheets}")
       == refused(2, "the picture needs over 200 sheets")
-    expect run_with_sheets(square, "100.01,red,1", "-w 150")
+    expect run_drawing(square, "100.01,red,1", "-w 150 {to_sheets}")
       == refused(2, "the largest button would make the sheets overlap by over 100 mm")
     expect read_file("plan.svg") is none and read_file("sheets.html") is none
   })
@@ -360,10 +358,10 @@ test "it exits with 3 and prints no list if the sheets can't be written" with sc
 }
 
 // Checks the last three lines, and that the file has just these sheets and their lists.
-fn check_skipping(shapes: Str, width: Int, lines: [Str; 3], saved: [Int]) {
-  whole = run_with_sheets(shapes, "20,red,400", "-w {width}")
+fn check_skipping(svg: Str, width: Int, lines: [Str; 3], saved: [Int]) {
+  whole = run_drawing(svg, "20,red,400", "-w {width} {to_sheets}")
   plan = read_file("plan.svg")
-  result = run_with_sheets(shapes, "20,red,400", "-w {width} --skip-blank")
+  result = run_drawing(svg, "20,red,400", "-w {width} --skip-blank {to_sheets}")
   expect result == CommandResult { stdout: "{whole.stdout}{lines[2]}\n" }
   expect result.stdout.ends_with("\n{lines.join("\n")}\n") and read_file("plan.svg") == plan
 
@@ -376,7 +374,7 @@ fn check_skipping(shapes: Str, width: Int, lines: [Str; 3], saved: [Int]) {
 test "--skip-blank leaves out the middle of a frame, and the inside of a corner" with scenarios {
   with_tool(() => {
     check_skipping(
-      "<rect width='520' height='740'/><rect x='50' y='50' width='420' height='640'/>",
+      "<svg><rect width='520' height='740'/><rect x='50' y='50' width='420' height='640'/></svg>",
       520,
       [
         "Sheets: 3 across, 3 down, A4 upright, overlap 20 mm.",
@@ -386,7 +384,7 @@ test "--skip-blank leaves out the middle of a frame, and the inside of a corner"
       saved: [1, 2, 3, 4, 6, 7, 8, 9],
     )
     check_skipping(
-      "<path d='M460 0H520V740H0V680H460z'/>",
+      "<svg><path d='M460 0H520V740H0V680H460z'/></svg>",
       520,
       [
         "Sheets: 3 across, 3 down, A4 upright, overlap 20 mm.",
@@ -401,7 +399,7 @@ test "--skip-blank leaves out the middle of a frame, and the inside of a corner"
 test "a sheet that shows only a bare part of the outline is left out" with scenarios {
   with_tool(() => {
     check_skipping(
-      "<path d='M0 0H150V98H340V102H150V200H0z'/>",
+      "<svg><path d='M0 0H150V98H340V102H150V200H0z'/></svg>",
       340,
       [
         "Sheets: 2 across, 1 down, A4 upright, overlap 20 mm.",
@@ -416,7 +414,7 @@ test "a sheet that shows only a bare part of the outline is left out" with scena
 test "a blank sheet that joins the two ends of a bar is saved, and isn't named" with scenarios {
   with_tool(() => {
     check_skipping(
-      "<path d='M0 0H150V98H380V0H530V200H380V102H150V200H0z'/>",
+      "<svg><path d='M0 0H150V98H380V0H530V200H380V102H150V200H0z'/></svg>",
       530,
       [
         "Sheets: 3 across, 1 down, A4 upright, overlap 20 mm.",
@@ -431,7 +429,7 @@ test "a blank sheet that joins the two ends of a bar is saved, and isn't named" 
 test "no sheet is left out if no button fits" with scenarios {
   with_tool(() => {
     check_skipping(
-      "<rect width='500' height='10'/>",
+      "<svg><rect width='500' height='10'/></svg>",
       500,
       [
         "Sheets: 2 across, 1 down, A4 sideways, overlap 15 mm.",
@@ -445,7 +443,7 @@ test "no sheet is left out if no button fits" with scenarios {
 
 test "blank sheets count toward the limit of 200" with scenarios {
   with_tool(() => {
-    expect run_with_sheets(square, "10,red,1", "-w 3000 --skip-blank")
+    expect run_drawing(square, "10,red,1", "-w 3000 --skip-blank {to_sheets}")
       == refused(2, "the picture needs over 200 sheets")
   })
 }
@@ -494,7 +492,6 @@ test "a shape and its copy don't cancel out, if they're written in different way
   })
 }
 
-const hare: Str = embed "../examples/hare.svg"
 const hare_jar: Str = embed "../examples/jar.csv"
 
 test "a ground line that was saved with rounded numbers doesn't shrink the picture" with scenarios {
@@ -507,7 +504,7 @@ test "a ground line that was saved with rounded numbers doesn't shrink the pictu
       == listed(edge: 27, filling: 40)
 
     ground = `<path d="M5 510C148.333 511.667 291.667 513.333 435 515" fill="none" stroke="black"/>`
-    write_file("hare.svg", hare.replace("</svg>", "{ground}</svg>"))
+    write_file("hare.svg", hare_drawing.replace("</svg>", "{ground}</svg>"))
     write_file("jar.csv", hare_jar)
     expect run_command("hare.svg jar.csv -w 360 -o plan.svg").stdout.ends_with(
       "total   514   480    34\n\nButtons by stage: narrow parts 169, edge 75, filling 236.\n"
@@ -515,35 +512,27 @@ test "a ground line that was saved with rounded numbers doesn't shrink the pictu
   })
 }
 
-// Runs these shapes and these rows of a jar.
-fn run_shapes(shapes: Str, rows: Str, options: Str) -> CommandResult {
-  write_file("outline.svg", "<svg>{shapes}</svg>")
-  write_file("jar.csv", "diameter,color,count\n{rows}")
-  run_command("outline.svg jar.csv -o plan.svg {options}")
-}
-
 test "a thin ear and a wide one take all of a small jar" with scenarios {
   with_tool(() => {
-    ears = "<path d='M0 100H80V0H99V100H160V0H220V100H300V300H0z'/>"
-    expect run_shapes(ears, "5,red,50\n20,navy,5", "-w 300 --narrow 80") == CommandResult {
-      stdout: """
-        mm  color  had  used  left
-         5  red     50    50     0
-        20  navy     5     5     0
-            total   55    55     0
+    expect run_drawing(uneven_ears_drawing, "5,red,50\n20,navy,5", "-w 300 --narrow 80")
+      == CommandResult {
+        stdout: """
+          mm  color  had  used  left
+           5  red     50    50     0
+          20  navy     5     5     0
+              total   55    55     0
 
-        Buttons by stage: narrow parts 55, edge 0, filling 0.
-        The jar ran out with 4% of the picture covered. Try --width 69.
+          Buttons by stage: narrow parts 55, edge 0, filling 0.
+          The jar ran out with 4% of the picture covered. Try --width 69.
 
-        """,
-    }
+          """,
+      }
   })
 }
 
 test "a cross's arms take all of a small jar of two near sizes" with scenarios {
   with_tool(() => {
-    cross = "<path d='M47 0h6v35h12v12h35v6h-35v12h-12v35h-6v-35h-12v-12h-35v-6h35v-12h12z'/>"
-    expect run_shapes(cross, "11.4,red,30\n11.5,navy,29", "-w 400") == CommandResult {
+    expect run_drawing(cross_drawing, "11.4,red,30\n11.5,navy,29", "-w 400") == CommandResult {
       stdout: """
           mm  color  had  used  left
         11.4  red     30    30     0

@@ -4,7 +4,7 @@ import ./geometry { Disc }
 import ./layout
 import ./outline
 import ./plain
-import ./samples { eared, jar_of, point, polygon, rectangle }
+import ./samples { eared, jar_of, point, polygon, rectangle, uneven_ears_drawing }
 import ./silhouette { Silhouette }
 
 // What the narrow parts take, if anything under 30 mm is narrow and buttons up to 12 mm are small.
@@ -83,11 +83,8 @@ test "a corner of the body isn't narrow just because an ear's mouth is beside it
   expect reserved(eared(5, 3), "8,red,1\n10,red,1").is_empty()
 }
 
-// A body of 300 by 200 mm. Its ears are 100 mm long, and 19 and 60 mm wide.
-const uneven_ears = `<svg><path d="M0 100H80V0H99V100H160V0H220V100H300V300H0z"/></svg>`
-
 test "a wide ear takes none of the only buttons that fit a thin ear, while that has room" {
-  shape = outline.parse(uneven_ears, 30_000)
+  shape = outline.parse(uneven_ears_drawing, 30_000)
   plan = each(
     layout.make(shape, jar_of("5,red,50\n20,navy,5"), narrow_width: 8000),
     layout.make(shape, jar_of("5,red,70\n20,navy,200")),
@@ -150,9 +147,6 @@ test "ears that the same sizes fit take turns to line their walls, beside a wide
   count: Plenty,
 ) {
   plan = layout.make(comb([19, 44, 19], 99), jar_of("5,red,{count}\n20,navy,9"), narrow_width: 5000)
-  discs = plan.buttons.map(button => button.disc).filter(disc => {
-    plain.distance_to_wall(plan.shape, plain.place(disc.center)) < plain.radius(disc) + 0.1
-  })
-
+  discs = plan.buttons.map(button => button.disc).filter(disc => plain.is_on_wall(plan.shape, disc))
   expect (in_ear(discs, 0).size - in_ear(discs, 2).size).abs() <= 3
 }

@@ -35,6 +35,10 @@ pub fn distance_to_wall(shape: Silhouette, point: Vector) -> F64 {
   least
 }
 
+pub fn is_on_wall(shape: Silhouette, disc: Disc) -> Bool {
+  distance_to_wall(shape, place(disc.center)) < radius(disc) + 0.1
+}
+
 pub fn distance_to_rim(disc: Disc, point: Vector) -> F64 {
   (place(disc.center) - point).length() - radius(disc)
 }

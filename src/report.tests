@@ -1,6 +1,6 @@
 import ./layout
 import ./outline
-import ./samples { jar_of }
+import ./samples { jar_of, red_jar }
 
 type Band = Int where 8 <= it <= 45
 type Diameter = Int where 5 <= it <= 15
@@ -12,7 +12,7 @@ test "a width that's suggested is smaller, and has room for every size in the ja
   rows: Rows,
 ) {
   wreath = "<svg><circle r='50'/><circle r='{50 - band}'/></svg>"
-  stock = jar_of(rows.map(((diameter, count)) => "{diameter},red,{count}").join("\n"))
+  stock = red_jar(rows)
   said = verdict(layout.make(outline.parse(wreath, 20_000), stock))
   advice = said.cut_text("Try --width ").1 else panic("no advice in: {said}")
   width = advice.trim_suffix(".\n").to_int() else panic("no width in: {said}")

@@ -7,7 +7,14 @@ import ./outline
 import ./plan { Plan }
 import ./silhouette { Silhouette }
 
-const hare_drawing: Str = embed "../examples/hare.svg"
+pub const hare_drawing: Str = embed "../examples/hare.svg"
+
+// At a width of 400 mm, its arms are 24 mm wide, and 140 mm long.
+pub const cross_drawing =
+  `<svg><path d="M47 0h6v35h12v12h35v6h-35v12h-12v35h-6v-35h-12v-12h-35v-6h35v-12h12z"/></svg>`
+
+// At a width of 300 mm, its body is 200 mm tall. Its ears are 100 mm long, and 19 and 60 mm wide.
+pub const uneven_ears_drawing = `<svg><path d="M0 100H80V0H99V100H160V0H220V100H300V300H0z"/></svg>`
 
 pub fn point(x: Int, y: Int) -> Point { Point { x: x * 100, y: y * 100 } }
 
@@ -40,6 +47,12 @@ pub fn reading(svg: Str) -> Text {
 // Each row is a diameter, a color and a count.
 pub fn jar_of(rows: Str) -> List<Kind> {
   jar.parse("diameter,color,count\n{rows}") catch e { panic("{e.message}") }
+}
+
+// Each row is a diameter and a count. They're generic so that each test can draw from its own
+// ranges.
+pub fn red_jar<Diameter: Shown, Count: Shown>(rows: [(Diameter, Count)]) -> List<Kind> {
+  jar_of(rows.map(((diameter, count)) => "{diameter},red,{count}").join("\n"))
 }
 
 // A body of 80 by 60 mm, with two upright ears of these widths. They're 40 mm long, and start at

@@ -6,7 +6,7 @@ import ./layout
 import ./outline
 import ./plain
 import ./plan { Plan }
-import ./samples { HareWidth, hare, jar_of, mixed_plan }
+import ./samples { HareWidth, cross_drawing, hare, jar_of, mixed_plan }
 
 // `chances` has each color's share of the jar's buttons of this size. Colors are judged against
 // those, since one that only comes in a small size has to go where the small buttons go.
@@ -168,7 +168,8 @@ test "any stretch of wall has its share of each color, from sizes within a fifth
 
   plan = layout.make(hare(width), jar_of(rows.join("\n")))
   total = plan.stock.sum(kind => F64(kind.count))
-  on_walls = plan.buttons.map(button => button.disc).filter(disc => is_on_wall(plan, disc))
+  on_walls =
+    plan.buttons.map(button => button.disc).filter(disc => plain.is_on_wall(plan.shape, disc))
   for middle in on_walls {
     by_distance = on_walls.map(other => (plain.gap_between(middle, other), other.diameter))
     near = by_distance.sorted_by(pair => pair.0)[..20].map(pair => pair.1)
@@ -179,17 +180,9 @@ test "any stretch of wall has its share of each color, from sizes within a fifth
   }
 }
 
-fn is_on_wall(plan: Plan, disc: Disc) -> Bool {
-  plain.distance_to_wall(plan.shape, plain.place(disc.center)) < plain.radius(disc) + 0.1
-}
-
-// Its arms are 24 mm wide, and 140 mm long.
-const cross =
-  `<svg><path d="M47 0h6v35h12v12h35v6h-35v12h-12v35h-6v-35h-12v-12h-35v-6h35v-12h12z"/></svg>`
-
 // The colors in each of the cross's arms, from its tip inward.
 fn arms_of(rows: Str) -> List<List<Text>> {
-  plan = layout.make(outline.parse(cross, 40_000), jar_of(rows))
+  plan = layout.make(outline.parse(cross_drawing, 40_000), jar_of(rows))
   [vec2(1.0, 0.0), vec2(0.0, 1.0), vec2(-1.0, 0.0), vec2(0.0, -1.0)].map(outward => {
     by_reach = plan.buttons.map(button => {
       reach = (plain.place(button.disc.center) - vec2(200.0, 200.0)).dot(outward)
@@ -221,7 +214,7 @@ test "nor does it keep a color off the hare's ears or its front leg" {
     at = plain.place(button.disc.center)
     F64(left) < at.x < F64(right)
       and F64(top) < at.y < F64(bottom)
-      and is_on_wall(plan, button.disc)
+      and plain.is_on_wall(plan.shape, button.disc)
   })
 
   expect on_walls.size >= 10
