@@ -30,6 +30,19 @@ test "a frame with no fill and a stroke of no width is hidden" with scenarios {
   })
 }
 
+test "a frame that a style sheet may hide is refused" with scenarios {
+  with_tool(() => {
+    expect run_drawing("""
+      <svg viewBox="0 0 100 100"><style>#guides rect\{fill:none}</style>
+      <g id="guides"><rect width="100" height="100"/></g><circle cx="50" cy="50" r="40"/></svg>
+      """)
+      == refused(
+        1,
+        "outline.svg: a <rect> may or may not be shown, so delete it, or save it with a plain fill and no conditions",
+      )
+  })
+}
+
 test "a hole that CSS sizes or moves is refused" with scenarios {
   with_tool(() => {
     (hole, property) = each(
@@ -42,6 +55,20 @@ test "a hole that CSS sizes or moves is refused" with scenarios {
         "outline.svg: a style sets {property} for a <circle>, but only attributes can size or move a shape",
       )
     expect read_file("plan.svg") is none
+  })
+}
+
+test "a scrap that CSS moves is refused, and so is a speck that it scales" with scenarios {
+  with_tool(() => {
+    (stray, property) = each(
+      (`<circle cx="300" cy="50" r="5" style="translate:-250px"/>`, "translate"),
+      (`<circle r="0.001" style="scale:999"/>`, "scale"),
+    )
+    expect run_drawing("<svg viewBox='0 0 100 100'><circle cx='50' cy='50' r='40'/>{stray}</svg>")
+      == refused(
+        1,
+        "outline.svg: a style sets {property} for a <circle>, but only attributes can size or move a shape",
+      )
   })
 }
 
@@ -63,6 +90,18 @@ test "a switch's second choice doesn't become a hole" with scenarios {
       <g><rect width="50" height="100"/><rect x="50" width="50" height="100"/></g></switch></svg>
       """)
       == listed(edge: 44, filling: 46)
+  })
+}
+
+test "a line may be moved by CSS or be a switch's choice, and a scrap may be masked"
+    with scenarios {
+  with_tool(() => {
+    expect run_drawing("""
+      <svg viewBox="0 0 100 100"><switch>
+      <path d="M0 10L33.333 13.333L100 20" style="translate:9px"/><circle cx="50" cy="50" r="40"/>
+      </switch><circle cx="300" r="5" mask="url(#a)"/></svg>
+      """)
+      == listed(edge: 27, filling: 40)
   })
 }
 
@@ -140,6 +179,16 @@ test "a shape and its copy don't cancel out, if they're written in different way
     expect run_drawing(
       `<svg viewBox="0 0 100 100"><rect width="100" height="100"/><path d="M0 0H50H100V100H0z"/></svg>`
     ) == listed(edge: 32, filling: 57)
+  })
+}
+
+test "a copy of the paper that isn't white counts as a shape" with scenarios {
+  with_tool(() => {
+    expect run_drawing("""
+      <svg viewBox="0 0 100 100"><rect width="100" height="100" fill="white"/>
+      <rect width="100" height="100"/></svg>
+      """)
+      == listed(edge: 32, filling: 57)
   })
 }
 

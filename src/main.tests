@@ -40,6 +40,27 @@ test "it saves the plan, and lists what stays in the jar" with scenarios {
   })
 }
 
+test "a spreadsheet's jar is listed by size, with its rows of one kind added up" with scenarios {
+  with_tool(() => {
+    write_file("square.svg", `<svg viewBox="0 0 100 100"><rect width="100" height="100"/></svg>`)
+    write_file(
+      "saved.csv",
+      "Count;Colour;Diameter;Paint\r\n25;Pearl;14,5;#f2ead8\r\n;;;\r\n15;pearl;14.5;\r\n90;light blue;9;\r\n",
+    )
+    expect run_command("square.svg saved.csv -w 100 -o plan.svg") == CommandResult {
+      stdout: """
+          mm  color       had  used  left
+           9  light blue   90    27    63
+        14.5  Pearl        40    35     5
+              total       130    62    68
+
+        Buttons by stage: narrow parts 0, edge 30, filling 32.
+
+        """,
+    }
+  })
+}
+
 test "it says when the picture is too small or too large for the jar" with scenarios {
   with_tool(() => {
     expect run_command("tile.svg tin.csv -w 9 -o plan.svg").stdout
@@ -84,6 +105,22 @@ test "a thin ear and a wide one take all of a small jar" with scenarios {
   })
 }
 
+test "a thin ear and a wide one take all the small buttons from a large jar" with scenarios {
+  with_tool(() => {
+    expect run_drawing(uneven_ears_drawing, "5,red,70\n20,navy,200", "-w 300") == CommandResult {
+      stdout: """
+        mm  color  had  used  left
+         5  red     70    70     0
+        20  navy   200   148    52
+            total  270   218    52
+
+        Buttons by stage: narrow parts 84, edge 40, filling 94.
+
+        """,
+    }
+  })
+}
+
 test "a cross's arms take all of a small jar of two near sizes" with scenarios {
   with_tool(() => {
     expect run_drawing(cross_drawing, "11.4,red,30\n11.5,navy,29", "-w 400") == CommandResult {
@@ -98,6 +135,24 @@ test "a cross's arms take all of a small jar of two near sizes" with scenarios {
 
         """,
     }
+  })
+}
+
+test "a cross uses three near sizes in about the jar's proportions" with scenarios {
+  with_tool(() => {
+    expect run_drawing(cross_drawing, "10,red,300\n11,navy,250\n12,gold,200", "-w 400")
+      == CommandResult {
+        stdout: """
+          mm  color  had  used  left
+          10  red    300    83   217
+          11  navy   250    66   184
+          12  gold   200    60   140
+              total  750   209   541
+
+          Buttons by stage: narrow parts 103, edge 31, filling 75.
+
+          """,
+      }
   })
 }
 
