@@ -1,6 +1,7 @@
 // Checks whole plans against plain searches, which use none of the packing's code.
 import math
 import random
+import ./curves { Vector }
 import ./plain
 import ./plan { Stage }
 import ./samples { HareWidth, eared, jar_of, mixed_plan, red_jar }
@@ -10,23 +11,21 @@ type Diameter = Int where 6 <= it <= 22
 type Count = Int where 1 <= it <= 25
 type Rows = List<(Diameter, Count)> where 1 <= it.size <= 4
 
-// Whether a button could be added with its center at a point of a 1 mm grid in this box. It needs a
-// little to spare, since the search keeps 0.05 mm of play and measures gaps to within 2%.
-fn has_room(
+// The places of a 1 mm grid in this box that have room for another button.
+fn free_places(
   shape: Silhouette,
   buttons: [Button],
   diameter: Length,
   box: (Int, Int, Int, Int),
-) -> Bool {
+) -> List<Vector> {
   (left, top, right, bottom) = box
+  discs = buttons.map(button => button.disc)
+  var places = List<Vector>()
   for x in left..=right {
-    for y in top..=bottom {
-      disc = geometry.Disc { center: samples.point(x, y), diameter: (diameter + 10) * 103 / 100 }
-      if not buttons.any(button => disc.overlaps(button.disc)) and shape.holds(disc) { return true }
-    }
+    for y in top..=bottom { places.push(plain.place(samples.point(x, y))) }
   }
 
-  false
+  places.filter(place => plain.has_room(shape, discs, diameter, place))
 }
 
 test "no button goes elsewhere, or stays in the jar, while an ear has room for it" (
@@ -40,65 +39,20 @@ test "no button goes elsewhere, or stays in the jar, while an ear has room for i
     if picked.count(button => button.kind == at) == kind.count { continue }
 
     // The broad part reaches up to 7 mm into the mouth of the widest ear.
-    expect not has_room(plan.shape, picked, kind.diameter, (0, 0, 80, 32))
+    expect free_places(plan.shape, picked, kind.diameter, (0, 0, 80, 32)) == []
   }
 
   // What they picked went to the ears or their mouths, which are never deeper than they're wide.
   expect picked.all(button => button.disc.center.y < (40 + max(first, second)) * 100)
 }
 
-type Corners = List<(Place, Place)> where 3 <= it.size <= 7
-type Place = Int where 0 <= it <= 70
-
-// These loops may cross themselves and each other, double back, or have no area. `make` panics if
-// the search proposes a button that overlaps, isn't inside or isn't in stock.
-test "in any shape, no button stays in the jar while there's a gap for it" (
-  outer: Corners,
-  inner: Corners,
-  rows: Rows,
-) {
-  shape =
-    Silhouette.of_loops([outer, inner].map(corners => corners.map(((x, y)) => samples.point(x, y))))
-  plan = make(shape, red_jar(rows))
-  if plan.left.find_where(count => count > 0) is some(smallest) {
-    expect not has_room(shape, plan.buttons, plan.stock[smallest].diameter, (0, 0, 70, 70))
-  }
-}
-
-// A larger hare empties most of these jars, and then there's nothing to check.
-type SmallHare = Int where 60 <= it <= 150
-
-test "in a curved shape, no button stays in a mixed jar while there's a gap for it" (
-  seed: u32,
-  width: SmallHare,
-) {
-  plan = mixed_plan(seed, width)
-  smallest = plan.left.find_where(count => count > 0) else return
-  for y in 0..=width * 13 / 10 {
-    // Buttons that are further from this row can't be in the way.
-    near =
-      plan.buttons.map(button => button.disc).filter(disc => (disc.center.y - y * 100).abs() < 2500)
-    for x in 0..=width {
-      here = plain.place(samples.point(x, y))
-      expect not plain.has_room(plan.shape, near, plan.stock[smallest].diameter, here)
-    }
-  }
-}
-
 test "the ears get the only small buttons, though the body has gaps that they'd fit" {
   plan = make(eared(9, 9), jar_of("8,red,8\n18,blue,99"))
   small = plan.buttons.filter(button => button.disc.diameter == 800)
   expect small.size == 8 and small.all(button => button.disc.center.y < 4000)
-  expect has_room(plan.shape, plan.buttons, 800, (0, 45, 80, 100))
-}
 
-test "the stages come in order, and a full jar covers most of the picture" {
-  plan = make(eared(15, 20), jar_of("5,red,99\n8,red,99\n12,red,99\n20,red,4"))
-  expect plan.buttons.map(button => Int(button.stage)).is_sorted()
-  expect Stage.all.all(stage => plan.buttons.any(button => button.stage == stage))
-
-  covered = plan.buttons.sum(button => (F64(button.disc.diameter) / 200.0).powi(2) * math.pi)
-  expect covered / (80.0 * 60.0 + 35.0 * 40.0) > 0.7
+  // A gap would even take one that's a little larger.
+  expect not free_places(plan.shape, plan.buttons, 810, (0, 45, 80, 100)).is_empty()
 }
 
 test "in any shape, no button goes elsewhere while there's room for it between two close walls" (
@@ -152,6 +106,53 @@ test "an ear's walls get small buttons, and the edge gets none from the largest 
 
     expect on_walls.map(button => button.disc.diameter).max() == largest
   }
+}
+
+type Corners = List<(Place, Place)> where 3 <= it.size <= 7
+type Place = Int where 0 <= it <= 70
+
+// These loops may cross themselves and each other, double back, or have no area. `make` panics if
+// the search proposes a button that overlaps, isn't inside or isn't in stock.
+test "in any shape, no button stays in the jar while there's a gap for it" (
+  outer: Corners,
+  inner: Corners,
+  rows: Rows,
+) {
+  shape =
+    Silhouette.of_loops([outer, inner].map(corners => corners.map(((x, y)) => samples.point(x, y))))
+  plan = make(shape, red_jar(rows))
+  if plan.left.find_where(count => count > 0) is some(smallest) {
+    expect free_places(shape, plan.buttons, plan.stock[smallest].diameter, (0, 0, 70, 70)) == []
+  }
+}
+
+// A larger hare empties most of these jars, and then there's nothing to check.
+type SmallHare = Int where 60 <= it <= 150
+
+test "in a curved shape, no button stays in a mixed jar while there's a gap for it" (
+  seed: u32,
+  width: SmallHare,
+) {
+  plan = mixed_plan(seed, width)
+  smallest = plan.left.find_where(count => count > 0) else return
+  for y in 0..=width * 13 / 10 {
+    // Buttons that are further from this row can't be in the way.
+    near =
+      plan.buttons.map(button => button.disc).filter(disc => (disc.center.y - y * 100).abs() < 2500)
+    for x in 0..=width {
+      here = plain.place(samples.point(x, y))
+      expect not plain.has_room(plan.shape, near, plan.stock[smallest].diameter, here)
+    }
+  }
+}
+
+test "the stages come in order, and a full jar covers most of the picture" {
+  plan = make(eared(15, 20), jar_of("5,red,99\n8,red,99\n12,red,99\n20,red,4"))
+  expect plan.buttons.map(button => Int(button.stage)).is_sorted()
+  expect Stage.all.all(stage => plan.buttons.any(button => button.stage == stage))
+
+  covered = plan.buttons.sum(button => (F64(button.disc.diameter) / 200.0).powi(2) * math.pi)
+  expect covered / (80.0 * 60.0 + 35.0 * 40.0) > 0.7
 }
 
 // By chance, hardly any would be. The worst of 600 such plans had three quarters.
