@@ -1,5 +1,5 @@
 import html
-import ./path_data
+import ./printed { Face, faces_in, numbers_of, read_page }
 import ./samples { HareWidth, frame, mixed_plan, point }
 
 fn sample_plan() -> Plan {
@@ -11,6 +11,13 @@ fn sample_plan() -> Plan {
   plan
 }
 
+fn buttons_and_key(page: Str) -> (List<Face>, List<Face>) {
+  (picture, some(legend)) = page.cut_text(`<g id="key"`) else panic("there's a key")
+  (faces_in(picture), faces_in(legend))
+}
+
+fn view_box(page: Str) -> List<F64> { numbers_of(read_page(page).tags[0], "viewbox") }
+
 test "the page is at true size, with the outline and its hole" {
   page = svg(sample_plan())
   expect page.contains(`width="200mm" height="152mm" viewBox="-10 -10 200 152"`)
@@ -18,21 +25,9 @@ test "the page is at true size, with the outline and its hole" {
 }
 
 test "each button is drawn in its place, at its size and in its color" {
-  var drawn = List<Text>(), place = ""
-  buttons = svg(sample_plan()).cut_text(`id="key"`).0
-  for token in html.tokens(buttons) {
-    :start(tag) = token else continue
-    if tag.get("transform") is some(moved) { place = moved }
-    if tag.name == "circle" and tag.get("fill") is some(paint) {
-      drawn.push("{place} {tag.get("r") else "?"} {paint}")
-    }
-  }
-
-  expect drawn == [
-    "translate(5 6) 5 #ff0000",
-    "translate(80.5 20.01) 6.125 #000080",
-    "translate(20 90) 5 #ff0000",
-  ]
+  (buttons, _) = buttons_and_key(svg(sample_plan()))
+  expect buttons.map(drawn => (drawn.x, drawn.y, drawn.radius, drawn.paint))
+    == [(5.0, 6.0, 5.0, "#ff0000"), (80.5, 20.01, 6.125, "#000080"), (20.0, 90.0, 5.0, "#ff0000")]
 }
 
 test "buttons are numbered in order, and the key lists the numbers of each kind that's used" {
@@ -56,49 +51,12 @@ test "buttons are numbered in order, and the key lists the numbers of each kind 
   ]
 }
 
-// A button or an entry of the key, as someone reads it off the page.
-data Group {
-  x: F64,
-  y: F64,
-  radius: F64 = 0.0,
-  paint: Text = "",
-  texts: List<Text> = [],
-  depth: F64 = 0.0,
-}
-
-fn numbers_in(text: Str?) -> List<F64> {
-  path_data.numbers((text else "0").trim_chars(ascii_set("translate()"))) catch e { panic("{e}") }
-}
-
-fn groups_in(part: Str) -> List<Group> {
-  var groups = List<Group>()
-  for token in html.tokens(part) {
-    if token is :start(tag) and tag.get("transform") is some(moved) {
-      groups.push(Group { x: numbers_in(moved)[0], y: numbers_in(moved)[1] })
-    }
-
-    edit group = groups.last() else continue
-    match token {
-      :start(tag) if tag.name == "circle" and tag.get("fill") is some(paint) => {
-        group.radius = numbers_in(tag.get("r"))[0]
-        group.paint = paint
-      }
-      :start(tag) if tag.name == "text" => group.depth = numbers_in(tag.get("y"))[0]
-      :text(text) if not text.is_blank() => group.texts.push(text)
-      else => {}
-    }
-  }
-
-  groups
-}
-
 test "a whole plan shows each button once, and its key names the same ones" (
   seed: u32,
   width: HareWidth,
 ) {
   plan = mixed_plan(seed, width)
-  (picture, some(legend)) = svg(plan).cut_text(`<g id="key"`) else panic("there's a key")
-  buttons = groups_in(picture)
+  (buttons, entries) = buttons_and_key(svg(plan))
   expect buttons.size == plan.buttons.size
   for at, button in plan.buttons {
     drawn = buttons[at]
@@ -106,7 +64,7 @@ test "a whole plan shows each button once, and its key names the same ones" (
       == (F64(button.disc.center.x) / 100.0, F64(button.disc.center.y) / 100.0)
     expect drawn.radius * 2.0 == F64(button.disc.diameter) / 100.0
     expect drawn.paint == plan.stock[button.kind].paint.text()
-    expect drawn.texts[1] == "{at + 1}"
+    expect drawn.texts()[0] == "{at + 1}"
   }
 
   // What the key should say is worked out from the picture.
@@ -116,10 +74,10 @@ test "a whole plan shows each button once, and its key names the same ones" (
     alike = buttons.filter(drawn => drawn.radius * 2.0 == size and drawn.paint == kind.paint.text())
     if alike.is_empty() { continue }
     heading = "{size} mm {kind.color}: use {alike.size}, {Int(kind.count) - alike.size} left"
-    expected.push((kind.paint.text(), heading, alike.map(drawn => drawn.texts[1]).join(", ")))
+    expected.push((kind.paint.text(), heading, alike.map(drawn => drawn.texts()[0]).join(", ")))
   }
 
-  expect groups_in(legend).map(entry => (entry.paint, entry.texts[0], entry.texts[1..].join(" ")))
+  expect entries.map(entry => (entry.paint, entry.texts()[0], entry.texts()[1..].join(" ")))
     == expected
 }
 
@@ -129,18 +87,18 @@ test "the key's entries are on the page, clear of the picture and of each other"
 ) {
   plan = mixed_plan(seed, width)
   page = svg(plan)
-  box = numbers_in(page.cut_text(`viewBox="`).1?.cut('"').0)
+  box = view_box(page)
   picture_bottom = F64(plan.shape.edges.map(edge => edge.from.y).max() else 0) / 100.0
-  entries = groups_in(page.cut_text(`<g id="key"`).1 else "")
+  (_, entries) = buttons_and_key(page)
   for at, entry in entries {
+    depth = entry.writing[entry.writing.size - 1].y
+
     // A digit of the key is 1.6 mm wide, a line begins 9 mm in, and a heading is 3.5 mm tall.
-    right = entry.x + 9.0 + 1.6 * F64(entry.texts[1..].map(line => line.size).max() else 0)
-    expect right <= box[0] + box[2] and entry.y + entry.depth <= box[1] + box[3]
+    right = entry.x + 9.0 + 1.6 * F64(entry.texts()[1..].map(line => line.size).max() else 0)
+    expect right <= box[0] + box[2] and entry.y + depth <= box[1] + box[3]
     expect entry.y - 3.5 > picture_bottom
-    expect entry.depth >= 2.8 * F64(entry.texts.size - 1)
-    for later in entries[at + 1..] {
-      expect later.x >= right or later.y - 3.5 > entry.y + entry.depth
-    }
+    expect depth >= 2.8 * F64(entry.writing.size - 1)
+    for later in entries[at + 1..] { expect later.x >= right or later.y - 3.5 > entry.y + depth }
   }
 }
 
@@ -161,22 +119,19 @@ fn check_entry_for(color: Str) {
   var plan = Plan.new(frame(), jar.parse("diameter,color,count,paint\n12.5,{color},100,tan"))
   plan.glue(0, point(10, 10), :edge)
   page = svg(plan)
-  legend = page.cut_text(`<g id="key"`).1?.cut('>').1 else ""
-  var size = 0.0, y = -9.0, lines = List<Text>()
-  for token in html.tokens(legend) {
-    if token is :start(tag) and tag.name == "text" {
-      size = numbers_in(tag.get("font-size") else "2.8")[0]
-      expect numbers_in(tag.get("y"))[0] >= y + size
-      y = numbers_in(tag.get("y"))[0]
-    } else if token is :text(text) and not text.is_blank() {
-      expect 9.0 + size * text.char_list().sum(in_arial) <= 90.0
-      lines.push(text)
-    }
+  entry = buttons_and_key(page).1[0]
+  var y = -9.0
+  for writing in entry.writing {
+    // A line with no size of its own has the key's.
+    size = if writing.size > 0.0 { writing.size } else { 2.8 }
+    expect writing.y >= y + size
+    expect 9.0 + size * writing.text.char_list().sum(in_arial) <= 90.0
+    y = writing.y
   }
 
-  expect lines.join(" ") == "12.5 mm {color}: use 1, 99 left 1"
-  box = numbers_in(page.cut_text(`viewBox="`).1?.cut('"').0)
-  expect groups_in(legend)[0].y + y <= box[1] + box[3]
+  expect entry.texts().join(" ") == "12.5 mm {color}: use 1, 99 left 1"
+  box = view_box(page)
+  expect entry.y + y <= box[1] + box[3]
 }
 
 test "a color with a long name doesn't push its counts out of the key" {

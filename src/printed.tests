@@ -1,4 +1,4 @@
-// Reads the pages of the sheets' file, as someone would off the paper. Lengths are in millimeters.
+// Reads the plan and the sheets, as someone would off the paper. Lengths are in millimeters.
 import html { Tag }
 import vectors { vec2 }
 import ./booklet
@@ -11,8 +11,10 @@ import ./sheets { SheetSize }
 
 pub data Writing { text: Text, x: F64, y: F64, size: F64 }
 
-// Its writing is placed from its center.
+// A button, or an entry of the plan's key. Its writing is placed from `x` and `y`.
 pub data Face { x: F64, y: F64, radius: F64 = 0.0, paint: Text = "", writing: List<Writing> = [] }
+
+pub fn Face.texts(self) -> List<Text> { @writing.map(writing => writing.text) }
 
 pub fn Face.box(self) -> Bounds { Bounds.of([vec2(@x, @y)]).grown(@radius) }
 
@@ -40,46 +42,53 @@ pub fn pages_of(plan: Plan, size: SheetSize = :a4, left_out: [Int] = []) -> List
 }
 
 pub fn read_page(source: Str) -> PrintedPage {
-  var page = PrintedPage {}, is_on_button = false
-  for token in html.tokens(source) {
-    match token {
-      :start(tag) => {
-        if tag.get("class") == "window" { page.window = numbers_of(tag, "viewbox") }
-        if tag.get("class") == "buttons" { is_on_button = true }
-        if is_on_button and numbers_of(tag, "transform") is [x, y] {
-          page.faces.push(Face { x, y })
-        }
-
-        if is_on_button and tag.name == "circle" and tag.get("fill") is some(paint) {
-          edit face = page.faces.last() else panic("a face is in a button")
-          face.radius = numbers_of(tag, "r")[0]
-          face.paint = paint
-        }
-
-        if page.tags.last() is some(group) and group.get("class") == "mark" {
-          place = numbers_of(group, "transform")
-          radius = numbers_of(tag, "r")[0] + numbers_of(tag, "stroke-width")[0] / 2.0
-          page.marks.push(Mark { center: vec2(place[0], place[1]), radius })
-        }
-
-        if tag.name == "rect" { is_on_button = false }
-        page.tags.push(tag)
-      }
-      :text(text)
-          if page.tags.last() is some(tag) and tag.name == "text" and not text.is_blank() => {
-        [x, y, size] = ["x", "y", "font-size"].map(name => numbers_of(tag, name)[0]) else continue
-        writing = Writing { text, x, y, size }
-        if is_on_button {
-          page.faces[page.faces.size - 1].writing.push(writing)
-        } else {
-          page.writing.push(writing)
-        }
-      }
-      else => {}
+  (before, rest) = source.cut_text(`<g class="buttons"`)
+  buttons = (rest else "").cut_text("<rect").0
+  var page = PrintedPage { faces: faces_in(buttons) }
+  for token in html.tokens(before + (rest else "")[buttons.size..]) {
+    if writing_in(token, page.tags.last()) is some(writing) { page.writing.push(writing) }
+    :start(tag) = token else continue
+    if tag.get("class") == "window" { page.window = numbers_of(tag, "viewbox") }
+    if page.tags.last() is some(group) and group.get("class") == "mark" {
+      place = numbers_of(group, "transform")
+      radius = numbers_of(tag, "r")[0] + numbers_of(tag, "stroke-width")[0] / 2.0
+      page.marks.push(Mark { center: vec2(place[0], place[1]), radius })
     }
+
+    page.tags.push(tag)
   }
 
   page
+}
+
+// Each face starts at a group that's moved to its place.
+pub fn faces_in(part: Str) -> List<Face> {
+  var faces = List<Face>(), last_tag: Tag? = none
+  for token in html.tokens(part) {
+    if token is :start(tag) {
+      if numbers_of(tag, "transform") is [x, y] { faces.push(Face { x, y }) }
+      if tag.name == "circle" and tag.get("fill") is some(paint) {
+        edit face = faces.last() else panic("a filled circle is in a group")
+        face.radius = numbers_of(tag, "r")[0]
+        face.paint = paint
+      }
+
+      last_tag = tag
+    } else if writing_in(token, last_tag) is some(writing) {
+      edit face = faces.last() else panic("writing is in a group")
+      face.writing.push(writing)
+    }
+  }
+
+  faces
+}
+
+fn writing_in(token: html.Token, last_tag: Tag?) -> Writing? {
+  :text(text) = token else return none
+  tag = try last_tag
+  if tag.name != "text" or text.is_blank() { return none }
+  [x, y, size] = ["x", "y", "font-size"].map(name => numbers_of(tag, name)[0]) else return none
+  Writing { text, x, y, size }
 }
 
 pub fn PrintedPage.of_class(self, name: Str) -> List<Tag> {
