@@ -73,7 +73,7 @@ test "a second circle is a copy just when it's within 0.1 mm of the first" (
   expect is_rim_ignored(distance, 10_000, turn) == (distance.abs() <= 10)
 }
 
-test "that limit is at finished size, however large that is" {
+test "the 0.1 mm between copies is at finished size, however large that is" {
   (distance, width) = (each(-11, -10, 0, 10, 11), each(10_000, 200_000))
   expect is_rim_ignored(distance, width, each(0, 7)) == (distance.abs() <= 10)
 }
@@ -90,7 +90,7 @@ test "two outlines that part anywhere aren't copies, whichever comes first" (dis
   expect is_ignored == (distance.abs() <= 10)
 }
 
-test "a copy of a copy doesn't count either" {
+test "a copy of a copy is left out" {
   rims = "<circle r='30.08'/><circle r='30.16'/>"
   expect reading("<svg>{square}<circle r='30'/>{rims}</svg>")
     == reading("<svg>{square}<circle r='30'/></svg>")

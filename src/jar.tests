@@ -2,8 +2,8 @@ fn summary(text: Str) -> List<Text> {
   parse(text).map(kind => "{kind.count} {kind.color} {kind.diameter} {kind.paint}")
 }
 
-fn refusal(rows: Str) -> Text {
-  _ = parse("diameter,color,count,paint\n{rows}") catch e { return e.message }
+fn refusal(text: Str) -> Text {
+  _ = parse(text) catch e { return e.message }
   "accepted"
 }
 
@@ -15,24 +15,6 @@ test "kinds are sorted by size, and rows of one kind are added up" {
 test "a color of her own needs its paint only once" {
   expect summary("diameter,color,count,paint\n10,pearl,1,#f2ead8\n15,Pearl,2,\n")
     == ["1 pearl 1000 #f2ead8", "2 pearl 1500 #f2ead8"]
-}
-
-test "a spreadsheet's semicolons, decimal commas, capitals and empty rows are read" {
-  expect summary("\u{feff}Count;Colour;Diameter\r\n7;tan;11,5\r\n;;\r\n") == ["7 tan 1150 #d2b48c"]
-}
-
-test refusal {
-  ""                              => "the jar has no buttons"
-  "10,red,0,"                     => "the jar has no buttons"
-  "0,red,1,"                      => "diameter: must be from 0.01 to 100000 mm, on line 2"
-  "10.125,red,1,"                 => "diameter: must be a number with at most 2 decimal places, on line 2"
-  "10,red,-1,"                    => "count: must be from 0 to 4294967295, on line 2"
-  "10,red"                        => "a row has a different number of cells than the header, on line 2"
-  "10, ,1,"                       => "the color is blank, on line 2"
-  "10,pearl,1,"                   => "pearl isn't a CSS color, so it needs one such as #f2ead8 in a paint column, on line 2"
-  "10,pearl,1,shiny"              => "the paint shiny isn't a CSS color, on line 2"
-  "10,red,1,\n12,red,1,blue"      => "red is given a second paint, on line 3"
-  "10,red,4294967295,\n10,red,1," => "there are too many red buttons to count, on line 3"
 }
 
 // With so few sizes and spellings, many rows are of the same kind.
@@ -66,6 +48,10 @@ test "each size and color is listed once, with all that its rows add up to" (
     == had
 }
 
+test "a spreadsheet's semicolons, decimal commas, capitals and empty rows are read" {
+  expect summary("\u{feff}Count;Colour;Diameter\r\n7;tan;11,5\r\n;;\r\n") == ["7 tan 1150 #d2b48c"]
+}
+
 test "a comma in a paint doesn't make a decimal point a mistake" {
   expect summary("diameter;color;count;paint\n11.5;pearl;5;rgb(1,2,3)\n")
     == ["5 pearl 1150 #010203"]
@@ -88,9 +74,23 @@ test "how a row is read doesn't depend on the punctuation of any other cell" (
   expect Map.of(kinds, kind => (Int(kind.diameter), Int(kind.count))) == had
 }
 
-fn said_of(text: Str) -> Text {
-  _ = parse(text) catch e { return e.message }
-  "accepted"
+const full_header = "diameter,color,count,paint\n"
+
+test refusal {
+  ""                                      => "the jar has no buttons"
+  ",,\n"                                  => "the jar has no buttons"
+  "diameter,color\n9,red\n"               => "count: there's no column with this name, on line 2"
+  "{full_header}"                         => "the jar has no buttons"
+  "{full_header}10,red,0,"                => "the jar has no buttons"
+  "{full_header}0,red,1,"                 => "diameter: must be from 0.01 to 100000 mm, on line 2"
+  "{full_header}10.125,red,1,"            => "diameter: must be a number with at most 2 decimal places, on line 2"
+  "{full_header}10,red,-1,"               => "count: must be from 0 to 4294967295, on line 2"
+  "{full_header}10,red"                   => "a row has a different number of cells than the header, on line 2"
+  "{full_header}10, ,1,"                  => "the color is blank, on line 2"
+  "{full_header}10,pearl,1,"              => "pearl isn't a CSS color, so it needs one such as #f2ead8 in a paint column, on line 2"
+  "{full_header}10,pearl,1,shiny"         => "the paint shiny isn't a CSS color, on line 2"
+  "{full_header}10,red,1,\n12,red,1,blue" => "red is given a second paint, on line 3"
+  "{full_header}10,red,4294967295,\n10,red,1," => "there are too many red buttons to count, on line 3"
 }
 
 type Few = Int where 8 <= it <= 10
@@ -101,8 +101,8 @@ test "any jar that's right but for its header is told what a header needs" (rows
   (separator, end) = (each(",", ";", "\t"), each("", "\n", "\r\n\r\n"))
   lines = rows.map(((diameter, spelling, count)) => "{diameter}|{spelling.written}|{count}")
   text = (lines.join("\n") + end).replace("|", separator)
-  expect said_of("diameter|color|count\n".replace("|", separator) + text) == "accepted"
-  expect ["header", "diameter", "color", "count"].all(word => said_of(text).contains(word))
+  expect refusal("diameter|color|count\n".replace("|", separator) + text) == "accepted"
+  expect ["header", "diameter", "color", "count"].all(word => refusal(text).contains(word))
 }
 
 test "a jar with no rows is told that it has no buttons just when its header is right" (
@@ -110,16 +110,10 @@ test "a jar with no rows is told that it has no buttons just when its header is 
 ) {
   names = ["Count", " colour", "diameter", "paint"]
   header = List.filled_by(4, at => if columns[at] { names[at] } else { "note {at}" }).join(",")
-  said = said_of(header + each("", "\n", "\n,,,\n"))
+  said = refusal(header + each("", "\n", "\n,,,\n"))
   if columns[..3].has(false) {
     expect said.contains("header")
   } else {
     expect said == "the jar has no buttons"
   }
-}
-
-test said_of {
-  ""                        => "the jar has no buttons"
-  ",,\n"                    => "the jar has no buttons"
-  "diameter,color\n9,red\n" => "count: there's no column with this name, on line 2"
 }

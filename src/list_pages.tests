@@ -91,7 +91,7 @@ test "lists run on to further pages, whole and at full size" (counts: Counts, is
   _ = check_lists("red", counts.map(((small, large)) => (Int(small), Int(large))), width, height)
 }
 
-test "so does one size and color that's longer than a page, and a list of 200 blank sheets" {
+test "one size and color that's longer than a page runs on, and so do the lists of 200 blank sheets" {
   expect check_lists("red", [(3, 2000), (1, 1)], 190, 277) > 3
   expect check_lists("red", List.filled(200, (0, 0)), 277, 190) > 3
 }

@@ -66,6 +66,17 @@ test "each size is used in the jar's proportions of color" (seed: u32, width: Ha
   }
 }
 
+test "a jar that's half red and half navy in every size makes a picture that's half of each" {
+  rows = List.filled_by(170, i => {
+    size = geometry.in_mm(800 + 10 * i)
+    "{size},red,2\n{size},navy,2"
+  })
+
+  plan = layout.make(hare(150), jar_of(rows.join("\n")))
+  red = plan.buttons.count(button => plan.stock[button.kind].color == "red")
+  expect (2 * red - plan.buttons.size).abs() <= 1
+}
+
 // The worst of 2,000 such plans had an error of 7.4, and 5.4 missing.
 test "every neighborhood has about its share of every color" (seed: u32, width: HareWidth) {
   worst = unevenness(mixed_plan(seed, width))
@@ -103,17 +114,6 @@ test "buttons of one color touch far less often than by chance" (seed: u32, widt
   // Touching buttons form triangles, so a color that's over a third of them can't avoid itself.
   commonest = all.group_by(seen => seen.color).map((_, same) => same.size).max() else 0
   if commonest * 3 <= all.size and touching >= 100.0 { expect alike < by_chance / 2.0 }
-}
-
-test "a jar that's half red and half navy in every size makes a picture that's half of each" {
-  rows = List.filled_by(170, i => {
-    size = geometry.in_mm(800 + 10 * i)
-    "{size},red,2\n{size},navy,2"
-  })
-
-  plan = layout.make(hare(150), jar_of(rows.join("\n")))
-  red = plan.buttons.count(button => plan.stock[button.kind].color == "red")
-  expect (2 * red - plan.buttons.size).abs() <= 1
 }
 
 // For each button, how many of its nearest 30 have the commonest color there. The fewest come
@@ -180,6 +180,29 @@ test "any stretch of wall has its share of each color, from sizes within a fifth
   }
 }
 
+test "a millimeter doesn't keep a color off a disc's edge" {
+  disc = outline.parse("<svg><circle r='1'/></svg>", 30_000)
+  plan = layout.make(disc, jar_of("10,red,700\n11,navy,200"))
+  edge = plan.buttons.filter(button => button.stage == :edge)
+  expect edge.count(button => plan.stock[button.kind].color == "navy") * 10 >= edge.size
+}
+
+test "a millimeter doesn't keep a color off the hare's ears or its front leg" {
+  plan = layout.make(hare(300), jar_of("10,red,300\n11,navy,250"))
+  (left, top, right, bottom) = each((45, 0, 95, 100), (100, 10, 170, 100), (35, 315, 102, 390))
+  on_walls = plan.buttons.filter(button => {
+    at = plain.place(button.disc.center)
+    F64(left) < at.x < F64(right)
+      and F64(top) < at.y < F64(bottom)
+      and plain.is_on_wall(plan.shape, button.disc)
+  })
+
+  expect on_walls.size >= 10
+  for kind in 0..2 {
+    expect on_walls.count(button => button.kind == kind) * 4 >= on_walls.size
+  }
+}
+
 // The colors in each of the cross's arms, from its tip inward.
 fn arms_of(rows: Str) -> List<List<Text>> {
   plan = layout.make(outline.parse(cross_drawing, 40_000), jar_of(rows))
@@ -197,28 +220,5 @@ test "a tenth of a millimeter doesn't keep a color out of the cross's arms" {
   for arm in arms_of(each("11.4,red,300\n11.5,navy,290", "11.4,red,30\n11.5,navy,29")) {
     expect ["red", "navy"].all(color => arm.count(seen => seen == color) * 3 >= arm.size)
     expect arm.size >= 12 and arm.chunks_by(color => color).all(run => run.size <= 4)
-  }
-}
-
-test "a millimeter doesn't keep a color off a disc's edge" {
-  disc = outline.parse("<svg><circle r='1'/></svg>", 30_000)
-  plan = layout.make(disc, jar_of("10,red,700\n11,navy,200"))
-  edge = plan.buttons.filter(button => button.stage == :edge)
-  expect edge.count(button => plan.stock[button.kind].color == "navy") * 10 >= edge.size
-}
-
-test "nor does it keep a color off the hare's ears or its front leg" {
-  plan = layout.make(hare(300), jar_of("10,red,300\n11,navy,250"))
-  (left, top, right, bottom) = each((45, 0, 95, 100), (100, 10, 170, 100), (35, 315, 102, 390))
-  on_walls = plan.buttons.filter(button => {
-    at = plain.place(button.disc.center)
-    F64(left) < at.x < F64(right)
-      and F64(top) < at.y < F64(bottom)
-      and plain.is_on_wall(plan.shape, button.disc)
-  })
-
-  expect on_walls.size >= 10
-  for kind in 0..2 {
-    expect on_walls.count(button => button.kind == kind) * 4 >= on_walls.size
   }
 }
