@@ -14,7 +14,7 @@ import ./paper
 import ./path_data
 import ./shapes { Element, Shape }
 import ./silhouette { Silhouette }
-import ./style { Property, Sheet, Style, Values }
+import ./style { Property, StyleSheet, Style, Values }
 import ./transform { Transform }
 import ./xml_names
 
@@ -121,7 +121,7 @@ data Drawing { shapes: List<Shape>, branches: List<Branch>, page: Page }
 
 fn read_shapes(source: Str) -> Drawing {
   svg = xml_names.resolve(source)
-  sheet = read_sheet(svg)
+  style_sheet = read_style_sheet(svg)
   clips = clipping.read(svg)
   var shapes = List<Shape>(), branches = List<Branch>(), open = List<Open>(), page = Page {}
   for token in html.tokenizer(svg) {
@@ -129,7 +129,14 @@ fn read_shapes(source: Str) -> Drawing {
       :start(tag) if tag.name == "svg" or not open.is_empty() => {
         outer = open.last()?.context else Context {}
         first_shape = shapes.size
-        context = enter(tag, sheet, clips, page, outer, edit shapes) catch scan.ParseError(e) {
+        context = enter(
+          tag,
+          style_sheet,
+          clips,
+          page,
+          outer,
+          edit shapes,
+        ) catch scan.ParseError(e) {
           fail BadOutline { message: "in a <{tag.name}>: {e.message}" }
         }
 
@@ -185,7 +192,7 @@ fn has_any(shapes: [Shape], start: Int, end: Int) -> Bool {
 }
 
 // A rule applies to the whole drawing, wherever its <style> is.
-fn read_sheet(svg: Str) -> Sheet {
+fn read_style_sheet(svg: Str) -> StyleSheet {
   var css = "", is_in_style = false
   for token in html.tokenizer(svg) {
     match token {
@@ -202,13 +209,13 @@ fn read_sheet(svg: Str) -> Sheet {
 // Adds the element's own shape, if it has one.
 fn enter(
   tag: Tag,
-  sheet: Sheet,
+  style_sheet: StyleSheet,
   clips: Clips,
   page: Page,
   outer: Context,
   edit shapes: List<Shape>,
 ) -> Context {
-  own = sheet.style_for(tag, outer.style)
+  own = style_sheet.style_for(tag, outer.style)
   values = own.values
   if not outer.is_shown or is_hidden(tag, values) { return Context { is_shown: false } }
 
@@ -219,11 +226,11 @@ fn enter(
   var windows = outer.windows
   if (values.get(:mask) else "none") != "none" { windows.push(none) }
   if values.get(:clip_path) is some(reference) and reference != "none" {
-    windows.push(window_of(reference, sheet, clips, placement))
+    windows.push(window_of(reference, style_sheet, clips, placement))
   }
 
   if (values.get(:visibility) else "visible") is not "hidden" | "collapse" {
-    if own.geometry(tag.name) is some(property) and sheet.paints(own) != false {
+    if own.geometry(tag.name) is some(property) and style_sheet.paints(own) != false {
       fail set_by_style(tag, property)
     }
 
@@ -231,7 +238,7 @@ fn enter(
     element = Element { number: shapes.size, name: name_of(tag), is_evenodd }
     measured = page.measure(tag)
     for contour in placed_shape(measured else tag, placement) {
-      is_painted = sheet.paints(own)
+      is_painted = style_sheet.paints(own)
       if is_painted == false { continue }
       points = rough_corners(contour)
       firm_objection = motion.map(property => set_by_style(tag, property).message)
@@ -251,7 +258,7 @@ fn enter(
         none
       }
 
-      is_blank: Bool? = if clipping.may_reshape(windows, contour) {
+      is_white: Bool? = if clipping.may_reshape(windows, contour) {
         false
       } else {
         own.is_plain_white()
@@ -262,7 +269,7 @@ fn enter(
         box: Bounds.of(points),
         thickness: hulls.thickness(points),
         element,
-        is_blank,
+        is_white,
         objection,
         firm_objection,
       })
@@ -312,9 +319,14 @@ fn unit_mistake(rect: Tag) -> Text? {
   none
 }
 
-fn window_of(reference: Str, sheet: Sheet, clips: Clips, placement: Transform) -> Contour? {
+fn window_of(
+  reference: Str,
+  style_sheet: StyleSheet,
+  clips: Clips,
+  placement: Transform,
+) -> Contour? {
   shape = try clips.only_shape(reference)
-  own = sheet.style_for(shape, Style {})
+  own = style_sheet.style_for(shape, Style {})
   if (own.geometry(shape.name) else own.motion()) is not none { return none }
   [window] = placed_shape(shape, placement.after(own_transform(shape, own.values))) else return none
   window

@@ -117,12 +117,12 @@ test "a part is in the silhouette just when the strongest style that it has show
   switch: Switch,
   styles: Map<Source, Bool>,
 ) {
-  var sheet = "", attributes = ""
+  var css = "", attributes = ""
   for source, is_on in styles {
     value = if is_on { switch.on } else { switch.off }
     weight = if source == :important { " !important" } else { "" }
     if source.selector is some(selector) {
-      sheet.add("{selector} \{ fill: red; {switch.name}: {value}{weight} }\n")
+      css.add("{selector} \{ fill: red; {switch.name}: {value}{weight} }\n")
     } else if source == :inline {
       attributes.add(" style='{switch.name}:{value}'")
     } else {
@@ -132,7 +132,7 @@ test "a part is in the silhouette just when the strongest style that it has show
 
   shown = "style='{switch.name}:{switch.on}'"
   svg = """
-    <svg {shown}><defs><style>{sheet} .unused \{ {switch.name}: {switch.off} }</style></defs>
+    <svg {shown}><defs><style>{css} .unused \{ {switch.name}: {switch.off} }</style></defs>
       <rect width='20' height='20' {shown}/>
       <a id='hole' class='red layer' {attributes}>
         <circle cx='10' cy='10' r='3' style='display:inline; opacity:1; visibility:inherit'/>
@@ -149,9 +149,9 @@ test "a part may be visible in an invisible group, but not in one that isn't dis
   expect refusal(drawing("<g display='none'>{inner}</g>")) == "it has no shapes"
 }
 
-fn with_sheet(css: Str) -> Text { refusal(drawing("<style>{css}</style>{framed}")) }
+fn refusal_of_css(css: Str) -> Text { refusal(drawing("<style>{css}</style>{framed}")) }
 
-test with_sheet {
+test refusal_of_css {
   `rect{fill:none}`                              => "it has no shapes"
   `rect{fill:none} g > rect{stroke:red}`         => "the style for g > rect has to be saved on the shapes themselves"
   `@charset "UTF-8"; rect{display:none}`         => "it has no shapes"

@@ -30,21 +30,21 @@ pub fn part_of_picture(shapes: [Shape], view_box: Contour?, width: Length) -> Li
   if held.is_empty() { on_page } else { scraps.on_page(held, view_box) }
 }
 
-// A blank rectangle that may be the paper. `slack` is how far a shape may cross its edge.
+// A white rectangle that may be the paper. `slack` is how far a shape may cross its edge.
 data Paper { shape: Shape, box: Bounds, slack: F64 }
 
 fn Paper.of(shape: Shape, width: Length) -> Paper? {
-  box = try blank_rectangle(shape)
+  box = try white_rectangle(shape)
   Paper { shape, box, slack: box.size().x * least_crossing / F64(width) }
 }
 
 // A white copy of the paper goes with it, even one that's not quite a rectangle.
 fn Paper.is_drawn_by(self, shape: Shape) -> Bool {
-  if shape.is_blank == false { return false }
+  if shape.is_white == false { return false }
   other = Bounds.of(curves.control_points(shape.contour))
   other.grown(@slack).holds(@box)
     and @holds(other)
-    and (blank_rectangle(shape) is not none
+    and (white_rectangle(shape) is not none
       or copies.are_copies(@shape, shape, least_crossing / @slack))
 }
 
@@ -56,10 +56,10 @@ fn on_paper(shapes: [Shape], width: Length) -> List<Shape>? {
   others = shapes.filter(shape => not paper.is_drawn_by(shape))
   holds_all = others.all(shape => paper.holds(shape.box))
   if not holds_all or others.is_empty() { return none }
-  if shapes[0].is_blank is none { fail UnknownPaint { element: shapes[0].element.name } }
+  if shapes[0].is_white is none { fail UnknownPaint { element: shapes[0].element.name } }
   others
 }
 
-fn blank_rectangle(shape: Shape) -> Bounds? {
-  if shape.is_blank != false { curves.upright_rectangle(shape.contour) } else { none }
+fn white_rectangle(shape: Shape) -> Bounds? {
+  if shape.is_white != false { curves.upright_rectangle(shape.contour) } else { none }
 }

@@ -53,15 +53,15 @@ test "white paper is left out just when it holds the whole picture" (margins: [M
   expect reading("<svg>{white}{picture}</svg>") == reading("<svg>{same}</svg>")
 }
 
-const sheet = "<rect x='-5' y='-5' width='30' height='30' fill='white'/>"
+const white_paper = "<rect x='-5' y='-5' width='30' height='30' fill='white'/>"
 
 test "paper is left out when it's doubled, oversized, or measured by the page" {
   start = each(
-    "<svg>{sheet}{sheet}",
-    "<svg>{sheet}<path d='M-5-5L9-4.99L25-5V25H-5.01z' fill='white'/>",
+    "<svg>{white_paper}{white_paper}",
+    "<svg>{white_paper}<path d='M-5-5L9-4.99L25-5V25H-5.01z' fill='white'/>",
     "<svg><rect x='0.01' width='30' height='30' fill='white'/>",
     "<svg><rect width='30' height='1e6' fill='white'/>",
-    "<svg><clipPath id='a'><rect width='20' height='20'/></clipPath><g clip-path='url(#a)'>{sheet}</g>",
+    "<svg><clipPath id='a'><rect width='20' height='20'/></clipPath><g clip-path='url(#a)'>{white_paper}</g>",
     "<svg viewBox='0,0,20,20'><rect x='-10%' y='-10%' width='120%' height='120%' fill='white'/>",
     "<svg width='20px' height='25'><rect width='100%' height='100%' fill='white'/>",
     "<svg width='210mm' height='297mm'><rect width='100%' height='100%' fill='white'/>",
@@ -71,7 +71,7 @@ test "paper is left out when it's doubled, oversized, or measured by the page" {
 }
 
 test "a white rectangle with nothing on it is the picture" {
-  expect outline.parse("<svg>{sheet.repeat(each(1, 2))}</svg>", 10_000).edges.size == 4
+  expect outline.parse("<svg>{white_paper.repeat(each(1, 2))}</svg>", 10_000).edges.size == 4
 }
 
 test "a black square that covers its paper exactly is still the picture" {
@@ -90,7 +90,7 @@ test "a percentage that's no background's, or of an unknown size, is refused" {
 }
 
 test "a white rectangle that a mask cuts to shape isn't taken for paper" {
-  expect refusal("<svg><g mask='url(#hare)'>{sheet}</g>{framed}</svg>").contains("mask")
+  expect refusal("<svg><g mask='url(#hare)'>{white_paper}</g>{framed}</svg>").contains("mask")
 }
 
 test "paper is refused if a rule that may not apply decides whether it's white" {

@@ -8,7 +8,7 @@ pub const least_crossing = 10.0
 // messages.
 pub data Element { number: Int, name: Text, is_evenodd: Bool }
 
-// `is_blank` says that it's painted as paper is, and is none if its style leaves that open.
+// `is_white` says that it's plain white, as paper is, and is none if its style leaves that open.
 // `objection` is a reason to refuse the drawing, unless this shape is left out of the picture.
 // `firm_objection` is one that holds unless the shape is a line.
 pub data Shape {
@@ -16,7 +16,7 @@ pub data Shape {
   box: Bounds,
   thickness: F64,
   element: Element,
-  is_blank: Bool?,
+  is_white: Bool?,
   objection: Text?,
   firm_objection: Text?,
 }

@@ -92,9 +92,9 @@ data Rule {
 
 // The rules go from the weakest to the strongest. `unknown_paint` is the selector of one that was
 // left out, since it only paints.
-pub type Sheet { rules: List<Rule>, possible_rules: List<Rule>, unknown_paint: Text? }
+pub type StyleSheet { rules: List<Rule>, possible_rules: List<Rule>, unknown_paint: Text? }
 
-pub fn parse(css: Str) -> Sheet {
+pub fn parse(css: Str) -> StyleSheet {
   text = css_syntax.strip_comments(css)
   var rules = List<Rule>(), rest = text[..], unknown_paint: Text? = none
   while css_syntax.cut_outside(rest, "\{") is (head, some(body)) {
@@ -122,7 +122,7 @@ pub fn parse(css: Str) -> Sheet {
     }
   }
 
-  Sheet {
+  StyleSheet {
     rules: rules.sorted_by(rule => rule.specificity),
     possible_rules: possible_rules(text),
     unknown_paint,
@@ -177,7 +177,7 @@ fn needed_names(part: Str) -> List<Text> {
   names_in(part.cut(':').0.cut('[').0) else []
 }
 
-pub fn Sheet.style_for(self, tag: Tag, outer: Style) -> Style {
+pub fn StyleSheet.style_for(self, tag: Tag, outer: Style) -> Style {
   var names = (tag.get("class") else "").words().map(class => ".{class}")
   names.push(tag.name)
   if tag.get("id") is some(id) { names.push("#{id}") }
@@ -201,14 +201,14 @@ fn matching(rules: [Rule], names: [Text], outer_names: Set<Text>) -> List<Declar
   declarations
 }
 
-// The element's values, from the one that it's in, its attributes, the sheet and its `style`.
-fn cascade(tag: Tag, from_sheet: [Declaration], outer: Values) -> Values {
+// The element's values, from the one that it's in, its attributes, the style sheet and its `style`.
+fn cascade(tag: Tag, from_rules: [Declaration], outer: Values) -> Values {
   var declarations = Property.all.filter_map(property => {
     if property.role is :geometry | :motion { return none }
     declaration(property, try tag.get(property.written))
   })
 
-  declarations.extend(from_sheet)
+  declarations.extend(from_rules)
   declarations.append(declarations_in(css_syntax.strip_comments(tag.get("style") else "")))
 
   var values = Map<Property, Text>()
@@ -259,7 +259,7 @@ fn is_still(property: Property, value: Str) -> Bool {
 
 // Whether the shape has a fill or a stroke that can be seen. It's none if that depends on a rule
 // that may not apply.
-pub fn Sheet.paints(self, own: Style) -> Bool? {
+pub fn StyleSheet.paints(self, own: Style) -> Bool? {
   is_painted = has_paint(own.values)
   if not is_painted and @unknown_paint is some(selector) { fail UnknownSelector { selector } }
   if is_painted == has_paint(own.possible) { is_painted } else { none }
