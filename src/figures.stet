@@ -3,8 +3,8 @@
 import markup
 import vectors { vec2 }
 import ./curves { Bounds, Vector }
-import ./drawing { short }
 import ./geometry { Length, in_mm }
+import ./svg_parts { short }
 
 // As a multiple of the font's size. The viewer chooses the font, so these allow for a large one.
 const digit_width = 0.65
@@ -19,7 +19,7 @@ pub type Figures { number: Line, diameter: Line }
 pub fn Figures.of(number: Int, diameter: Length) -> Figures {
   radius = F64(diameter) / 200.0
   written = in_mm(diameter)
-  large = drawing.number_size(number, radius)
+  large = svg_parts.number_size(number, radius)
   small = min(0.65 * large, 1.7 * radius / F64(written.size))
   half_height = (large * (digit_height + line_gap) + small * digit_height) / 2.0
   Figures {

@@ -3,8 +3,8 @@ import colors { Color }
 import markup
 import unicode/wrapping
 import ./counting { SheetList }
-import ./drawing { bold_width }
 import ./jar { Kind }
+import ./svg_parts { bold_width }
 
 const line_height = 5
 const font_size = 3.2
@@ -18,7 +18,7 @@ data Entry { paint: Color, name: List<Text>, numbers: List<Text> }
 fn Entry.of(kind: Kind, numbers: [Int], page_width: Int) -> Entry {
   Entry {
     paint: kind.paint,
-    name: wrapped("{drawing.name_of(kind)}: use {numbers.size}", name_width),
+    name: wrapped("{svg_parts.name_of(kind)}: use {numbers.size}", name_width),
     numbers: wrapped(numbers.map(number => "{number}").join(", "), page_width - numbers_left),
   }
 }

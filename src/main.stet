@@ -10,13 +10,13 @@ import system
 import ./blanks
 import ./booklet
 import ./counting
-import ./drawing
 import ./geometry { Millimeters }
 import ./jar
 import ./layout
 import ./marks
 import ./outline
 import ./plan { Plan }
+import ./plan_svg
 import ./report
 import ./sheets { Grid, SheetSize }
 
@@ -136,7 +136,7 @@ fn run(options: Options) {
   }
 
   {
-    io.save_or_print(options.out.path(), add => add(drawing.svg(plan)))
+    io.save_or_print(options.out.path(), add => add(plan_svg.draw(plan)))
     if options.sheets is some(file) { save_sheets(pages, file, options.out) }
     io.with_stdout(add => add(listing))
   } catch io.Error(e) {

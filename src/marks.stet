@@ -3,10 +3,10 @@
 import markup
 import vectors { vec2 }
 import ./curves { Bounds, Vector }
-import ./drawing { short }
 import ./figures { Figures }
 import ./plan { Plan }
 import ./sheets { Grid, mm }
+import ./svg_parts { short }
 
 const full_radius = 3.0
 

@@ -1,8 +1,8 @@
 // Draws a small map of the sheets over the silhouette. One unit is a millimeter.
 import markup
-import ./drawing { short }
 import ./sheets { Grid, Window, mm }
 import ./silhouette { Silhouette }
+import ./svg_parts { short }
 
 const top = 8
 const largest_scale = 0.15
@@ -44,7 +44,7 @@ pub fn draw(
   map: Html = """
     <text x="1" y="4" font-size="4" font-weight="bold">Map of the sheets: {grid.summary()}</text>
     <g class="map" transform="translate(1 {top}) scale({scale})" stroke-width="{short(0.2 / scale)}" stroke-linejoin="round">
-    <path d="{drawing.path_of(shape.edges)}" fill="#d9d2c3" fill-rule="evenodd" stroke="#555"/>
+    <path d="{svg_parts.path_of(shape.edges)}" fill="#d9d2c3" fill-rule="evenodd" stroke="#555"/>
     <g fill="none" stroke="#2a62a8">
     {windows}</g>{crosses}</g>
     <g text-anchor="middle" font-weight="bold">

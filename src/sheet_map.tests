@@ -9,7 +9,7 @@ test "the page after the sheets has a map of them over the silhouette, and then 
   pages = pages_of(plan)
   page = pages[grid.count()]
   expect page.texts()[0] == "Map of the sheets: {grid.summary()}"
-  expect page.tags.any(tag => tag.get("d") == drawing.path_of(plan.shape.edges))
+  expect page.tags.any(tag => tag.get("d") == svg_parts.path_of(plan.shape.edges))
 
   windows = page.tags.filter(tag => tag.name == "rect").map(tag => {
     ["x", "y", "width", "height"].map(name => numbers_of(tag, name)[0])

@@ -2,12 +2,12 @@
 import markup
 import vectors { vec2 }
 import ./curves { Bounds }
-import ./drawing
 import ./figures { Figures }
 import ./geometry { Disc, Edge, Point, in_mm }
 import ./marks { Mark }
 import ./plan { Plan }
 import ./sheets { Grid, Window, mm }
+import ./svg_parts
 
 pub const footer_height = 15
 
@@ -17,14 +17,14 @@ pub fn draw(plan: Plan, grid: Grid, marks: [Mark], left_out: [Int], sheet: Int) 
   for at, button in plan.buttons {
     if not is_near(window, button.disc) { continue }
     kind = plan.stock[button.kind]
-    figures = Figures.of(at + 1, button.disc.diameter).svg(drawing.ink_on(kind.paint))
-    buttons.push(drawing.button_with(figures, button, kind, at + 1))
+    figures = Figures.of(at + 1, button.disc.diameter).svg(svg_parts.ink_on(kind.paint))
+    buttons.push(svg_parts.button_with(figures, button, kind, at + 1))
   }
 
   shown_marks = marks.filter(mark => mark.box().meets(box_of(window))).map(mark => mark.svg())
   (left, top) = (in_mm(window.left), in_mm(window.top))
   (width, height) = (grid.across.window / mm, grid.down.window / mm)
-  outline = drawing.path_of(edges_for(window, plan.shape.edges))
+  outline = svg_parts.path_of(edges_for(window, plan.shape.edges))
   """
     <svg class="window" width="{width}" height="{height}" viewBox="{left} {top} {width} {height}" overflow="hidden">
     <path class="outline" d="{outline}" fill="#e9e4da" fill-rule="evenodd" stroke="#555" stroke-width="0.3" stroke-linejoin="round"/>

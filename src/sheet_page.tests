@@ -109,7 +109,7 @@ test "an outline looks the same in the window, once its corners outside are cut"
   }
 
   // Each stroke of the path still ends where it began.
-  for stroke in drawing.path_of(kept).split('M').filter(part => not part.is_empty()) {
+  for stroke in svg_parts.path_of(kept).split('M').filter(part => not part.is_empty()) {
     expect stroke.cut('L').0 == stroke.cut_last('L').1
   }
 }

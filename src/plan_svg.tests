@@ -19,19 +19,19 @@ fn buttons_and_key(page: Str) -> (List<Face>, List<Face>) {
 fn view_box(page: Str) -> List<F64> { numbers_of(read_page(page).tags[0], "viewbox") }
 
 test "the page is at true size, with the outline and its hole" {
-  page = svg(sample_plan())
+  page = draw(sample_plan())
   expect page.contains(`width="200mm" height="152mm" viewBox="-10 -10 200 152"`)
   expect page.contains(`d="M0 0L100 0L100 100L0 100L0 0M35 35L65 35L65 65L35 65L35 35"`)
 }
 
 test "each button is drawn in its place, at its size and in its color" {
-  (buttons, _) = buttons_and_key(svg(sample_plan()))
+  (buttons, _) = buttons_and_key(draw(sample_plan()))
   expect buttons.map(drawn => (drawn.x, drawn.y, drawn.radius, drawn.paint))
     == [(5.0, 6.0, 5.0, "#ff0000"), (80.5, 20.01, 6.125, "#000080"), (20.0, 90.0, 5.0, "#ff0000")]
 }
 
 test "buttons are numbered in order, and the key lists the numbers of each kind that's used" {
-  texts = html.tokens(svg(sample_plan())).filter_map(token => {
+  texts = html.tokens(draw(sample_plan())).filter_map(token => {
     if token is :text(text) and not text.is_blank() { text } else { none }
   })
 
@@ -56,7 +56,7 @@ test "a whole plan shows each button once, and its key names the same ones" (
   width: HareWidth,
 ) {
   plan = mixed_plan(seed, width)
-  (buttons, entries) = buttons_and_key(svg(plan))
+  (buttons, entries) = buttons_and_key(draw(plan))
   expect buttons.size == plan.buttons.size
   for at, button in plan.buttons {
     drawn = buttons[at]
@@ -86,7 +86,7 @@ test "the key's entries are on the page, clear of the picture and of each other"
   width: HareWidth,
 ) {
   plan = mixed_plan(seed, width)
-  page = svg(plan)
+  page = draw(plan)
   box = view_box(page)
   picture_bottom = F64(plan.shape.edges.map(edge => edge.from.y).max() else 0) / 100.0
   (_, entries) = buttons_and_key(page)
@@ -102,8 +102,6 @@ test "the key's entries are on the page, clear of the picture and of each other"
   }
 }
 
-expect ink_on(colors.rgb(0, 0, 128)) == "white" and ink_on(colors.rgb(255, 255, 240)) == "black"
-
 // About how wide a character is in Arial Bold, as a fraction of the font's size.
 table in_arial(character: Char) -> F64 {
   ' ' or ',' or '.' or ':' or 'i' or 'l' => 0.28
@@ -118,7 +116,7 @@ table in_arial(character: Char) -> F64 {
 fn check_entry_for(color: Str) {
   var plan = Plan.new(frame(), jar.parse("diameter,color,count,paint\n12.5,{color},100,tan"))
   plan.glue(0, point(10, 10), :edge)
-  page = svg(plan)
+  page = draw(plan)
   entry = buttons_and_key(page).1[0]
   var y = -9.0
   for writing in entry.writing {

@@ -2,9 +2,10 @@
 import colors { Color }
 import markup
 import unicode/wrapping
-import ./geometry { Edge, in_mm }
+import ./geometry
 import ./jar { Kind }
 import ./plan { Button, Plan }
+import ./svg_parts { bold_width, button_with, ink_on, name_of, number_size, path_of, short }
 
 const margin = 10
 const column_width = 90
@@ -13,7 +14,7 @@ const characters_per_line = 48.0
 const heading_size = 3.5
 const heading_width = 79.0
 
-pub fn svg(plan: Plan) -> Text {
+pub fn draw(plan: Plan) -> Text {
   width = max(whole_mm(plan.shape.edges.map(edge => edge.from.x)), 2 * column_width)
   ruler_top = whole_mm(plan.shape.edges.map(edge => edge.from.y)) + margin
   (entries, bottom) = key(plan, width / column_width, ruler_top + margin)
@@ -43,19 +44,6 @@ pub fn svg(plan: Plan) -> Text {
 
 fn whole_mm(coordinates: [geometry.Coordinate]) -> Int { (coordinates.max() else 0).ceil_div(100) }
 
-pub fn path_of(edges: [Edge]) -> Text {
-  var path = ""
-  for at, edge in edges {
-    if at == 0 or edges[at - 1].to != edge.from {
-      path.add("M{in_mm(edge.from.x)} {in_mm(edge.from.y)}")
-    }
-
-    path.add("L{in_mm(edge.to.x)} {in_mm(edge.to.y)}")
-  }
-
-  path
-}
-
 fn numbered(button: Button, kind: Kind, number: Int) -> Html {
   size = number_size(number, F64(button.disc.diameter) / 200.0)
   figure: Html = """
@@ -63,30 +51,6 @@ fn numbered(button: Button, kind: Kind, number: Int) -> Html {
     """
   button_with([figure], button, kind, number)
 }
-
-pub fn number_size(number: Int, radius: F64) -> F64 {
-  radius * min(0.75, 2.0 / F64("{number}".size))
-}
-
-// The first circle is the button's exact size. Its rim and the ring on its face are drawn inside
-// that, so that buttons which touch don't seem to overlap.
-pub fn button_with(figures: List<Html>, button: Button, kind: Kind, number: Int) -> Html {
-  (x, y) = (in_mm(button.disc.center.x), in_mm(button.disc.center.y))
-  radius = F64(button.disc.diameter) / 200.0
-  ink = ink_on(kind.paint)
-  """
-    <g transform="translate({x} {y})"><title>{number}: {name_of(kind)}, {button.stage.title}</title><circle r="{radius}" fill="{kind.paint.text()}"/><g fill="none" stroke-width="{short(radius * 0.06)}"><circle r="{short(radius * 0.97)}" stroke="black" opacity="0.45"/><circle r="{short(radius * 0.76)}" stroke="{ink}" opacity="0.2"/></g>{figures}</g>
-
-    """
-}
-
-pub fn short(length: F64) -> F64 { (length * 1000.0).round() / 1000.0 }
-
-pub fn ink_on(paint: Color) -> Str {
-  if paint.to_oklab().0 < 0.6 and paint.alpha() > 127 { "white" } else { "black" }
-}
-
-pub fn name_of(kind: Kind) -> Text { "{in_mm(kind.diameter)} mm {kind.color}" }
 
 // The numbers of each kind's buttons.
 fn numbers_by_kind(plan: Plan) -> List<List<Int>> {
@@ -133,17 +97,6 @@ fn key(plan: Plan, columns: Int, top: Int) -> (List<Html>, Int) {
   }
 
   (entries, bottom)
-}
-
-// As a multiple of the font's size. The viewer chooses the font, so this allows for a wide one.
-pub fn bold_width(text: Str) -> F64 {
-  text.char_list().sum(character => match character {
-    ' ' | ',' | '.' | ':' | 'i' | 'l' => 0.4
-    'm' | 'w' | 'M' | 'W' | '@' | '%' => 1.1
-    'A'..='Z' => 0.85
-    '!'..='~' => 0.7
-    else => 1.1
-  })
 }
 
 fn key_entry(paint: Color, headings: [Text], lines: [Text], x: Int, y: Int) -> Html {
