@@ -32,7 +32,8 @@ pub type Board {
 pub fn Board.new(shape: Silhouette, stock: [Kind]) -> Board {
   claim result.spots.is_empty()
 
-  half = F64(shape.edges.map(edge => max(edge.from.x, edge.from.y)).max() else 0) / 2.0
+  corner = shape.far_corner()
+  half = F64(max(corner.x, corner.y)) / 2.0
   square = Square { center: vec2(half, half), half }
   var walls = Obstacles.new(square)
   for edge in shape.edges {

@@ -1,13 +1,13 @@
 // The HTML file that a browser prints. Each of its pages is an SVG picture as large as the paper.
 import markup
 import ./counting { SheetList }
-import ./geometry { in_mm }
+import ./geometry { in_mm, mm }
 import ./list_pages
 import ./marks { Mark }
 import ./plan { Plan }
 import ./sheet_map
 import ./sheet_page
-import ./sheets { Grid, mm }
+import ./sheets { Grid }
 
 // In millimeters. Nothing is drawn this near the paper's edge.
 const margin = 10

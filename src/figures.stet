@@ -3,7 +3,7 @@
 import markup
 import vectors { vec2 }
 import ./curves { Bounds, Vector }
-import ./geometry { Length, in_mm }
+import ./geometry { Length, in_mm, radius_in_mm }
 import ./svg_parts { short }
 
 // As a multiple of the font's size. The viewer chooses the font, so these allow for a large one.
@@ -17,7 +17,7 @@ data Line { text: Text, size: F64, baseline: F64 }
 pub type Figures { number: Line, diameter: Line }
 
 pub fn Figures.of(number: Int, diameter: Length) -> Figures {
-  radius = F64(diameter) / 200.0
+  radius = radius_in_mm(diameter)
   written = in_mm(diameter)
   large = svg_parts.number_size(number, radius)
   small = min(0.65 * large, 1.7 * radius / F64(written.size))

@@ -4,6 +4,9 @@ part proofs/geometry, proofs/rays
 
 import vectors { Vec2, vec2 }
 
+// One millimeter.
+pub const mm = 100
+
 // 100 meters, which keeps every product below within its type.
 pub const max_length = 10_000_000
 
@@ -16,6 +19,8 @@ pub type Hundredths = Decimal(2)
 
 // Writes a length in millimeters, as in "12.5".
 pub fn in_mm(units: Int) -> Text { Hundredths.units(units).text().without_trailing_zeros() }
+
+pub fn radius_in_mm(diameter: Length) -> F64 { F64(diameter) / F64(2 * mm) }
 
 pub data Point { x: Coordinate, y: Coordinate }
 pub data Disc { center: Point, diameter: Length }

@@ -10,7 +10,7 @@ import system
 import ./blanks
 import ./booklet
 import ./counting
-import ./geometry { Millimeters }
+import ./geometry { Millimeters, mm }
 import ./jar
 import ./layout
 import ./marks
@@ -96,7 +96,8 @@ fn overwrite_of(file: cli.File) -> Failure {
 fn cut_into_sheets(plan: Plan, size: SheetSize) -> Grid {
   sheets.cut(plan, size) catch refusal {
     message = match refusal {
-      :overlap_too_wide => "the largest button would make the sheets overlap by over {sheets.max_overlap / sheets.mm} mm"
+      :overlap_too_wide =>
+        "the largest button would make the sheets overlap by over {sheets.max_overlap / mm} mm"
       :too_many_sheets => "the picture needs over {sheets.max_sheets} sheets"
     }
 

@@ -4,8 +4,9 @@ import markup
 import vectors { vec2 }
 import ./curves { Bounds, Vector }
 import ./figures { Figures }
+import ./geometry { mm }
 import ./plan { Plan }
-import ./sheets { Grid, mm }
+import ./sheets { Grid }
 import ./svg_parts { short }
 
 const full_radius = 3.0

@@ -8,7 +8,7 @@ import ./board { Board, only_adds, room_for }
 import ./border { Border, Station }
 import ./curves { Vector }
 import ./gaps { Region }
-import ./geometry { Length }
+import ./geometry { Length, mm }
 import ./obstacles { Obstacles }
 import ./tally { Tally }
 
@@ -259,7 +259,7 @@ fn in_turns(sites: [Site]) -> List<Site> {
   var turns_taken = Map<Int, Int>(), queue = List<(Int, Site)>()
 
   // Widths are rounded to a millimeter, so that the sites on parallel walls stay in order.
-  for site in sites.sorted_by(site => (site.width / 100.0).round()) {
+  for site in sites.sorted_by(site => (site.width / F64(mm)).round()) {
     edit turn = turns_taken.get_or_insert(site.stretch, 0)
     queue.push((turn, site))
     turn += 1

@@ -2,7 +2,7 @@
 import colors { Color }
 import markup
 import unicode/wrapping
-import ./geometry
+import ./geometry { mm, radius_in_mm }
 import ./jar { Kind }
 import ./plan { Button, Plan }
 import ./svg_parts { bold_width, button_with, ink_on, name_of, number_size, path_of, short }
@@ -15,8 +15,9 @@ const heading_size = 3.5
 const heading_width = 79.0
 
 pub fn draw(plan: Plan) -> Text {
-  width = max(whole_mm(plan.shape.edges.map(edge => edge.from.x)), 2 * column_width)
-  ruler_top = whole_mm(plan.shape.edges.map(edge => edge.from.y)) + margin
+  corner = plan.shape.far_corner()
+  width = max(corner.x.ceil_div(mm), 2 * column_width)
+  ruler_top = corner.y.ceil_div(mm) + margin
   (entries, bottom) = key(plan, width / column_width, ruler_top + margin)
 
   var buttons = List<Html>()
@@ -42,10 +43,8 @@ pub fn draw(plan: Plan) -> Text {
   page.xml()
 }
 
-fn whole_mm(coordinates: [geometry.Coordinate]) -> Int { (coordinates.max() else 0).ceil_div(100) }
-
 fn numbered(button: Button, kind: Kind, number: Int) -> Html {
-  size = number_size(number, F64(button.disc.diameter) / 200.0)
+  size = number_size(number, radius_in_mm(button.disc.diameter))
   figure: Html = """
     <text y="{short(size * 0.36)}" font-size="{short(size)}" fill="{ink_on(kind.paint)}">{number}</text>
     """

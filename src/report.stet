@@ -4,7 +4,7 @@ import unicode
 import ./board { Board, room_for }
 import ./counting { SheetList }
 import ./gaps
-import ./geometry { in_mm }
+import ./geometry { in_mm, mm }
 import ./plan { Plan, Stage }
 import ./sheets { Grid }
 
@@ -67,7 +67,7 @@ fn verdict(plan: Plan) -> Text {
   cover = plan.buttons.sum(button => (F64(button.disc.diameter) / 2.0).powi(2) * math.pi) / area
   if cover >= bare_cover or plan.left.any(count => count > 0) { return summary }
 
-  width = F64(plan.shape.edges.map(edge => edge.from.x).max() else 0) / 100.0
+  width = F64(plan.shape.far_corner().x) / F64(mm)
   better_width = (width * max((cover / full_cover).sqrt(), least_scale(plan))).ceil()
   advice = if better_width < width { " Try --width {better_width}." } else { "" }
   "{summary}The jar ran out with {(cover * 100.0).round()}% of the picture covered.{advice}\n"

@@ -1,6 +1,7 @@
 // Draws a small map of the sheets over the silhouette. One unit is a millimeter.
 import markup
-import ./sheets { Grid, Window, mm }
+import ./geometry { mm }
+import ./sheets { Grid, Window }
 import ./silhouette { Silhouette }
 import ./svg_parts { short }
 

@@ -3,10 +3,10 @@ import markup
 import vectors { vec2 }
 import ./curves { Bounds }
 import ./figures { Figures }
-import ./geometry { Disc, Edge, Point, in_mm }
+import ./geometry { Disc, Edge, Point, in_mm, mm }
 import ./marks { Mark }
 import ./plan { Plan }
-import ./sheets { Grid, Window, mm }
+import ./sheets { Grid, Window }
 import ./svg_parts
 
 pub const footer_height = 15

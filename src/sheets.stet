@@ -1,8 +1,7 @@
 // Cuts the picture into sheets for a home printer. Lengths are in hundredths of a millimeter.
-import ./geometry { Coordinate, Point }
+import ./geometry { Coordinate, Point, mm }
 import ./plan { Button, Plan }
 
-pub const mm = 100
 const least_overlap = 15 * mm
 pub const max_overlap = 100 * mm
 pub const max_sheets = 200

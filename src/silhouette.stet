@@ -108,7 +108,7 @@ pub fn Silhouette.far_corner(self) -> Point {
 
 // The area in square hundredths of a millimeter, measured along a thousand level lines.
 pub fn Silhouette.rough_area(self) -> F64 {
-  step = F64(@edges.map(edge => edge.from.y).max() else 0) / 1000.0
+  step = F64(@far_corner().y) / 1000.0
   var area = 0.0
   for row in 0..1000 {
     y = (F64(row) + 0.5) * step

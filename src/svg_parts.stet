@@ -1,7 +1,7 @@
 // What the plan and the sheets both draw or write. One unit is a millimeter.
 import colors { Color }
 import markup
-import ./geometry { Edge, in_mm }
+import ./geometry { Edge, in_mm, radius_in_mm }
 import ./jar { Kind }
 import ./plan { Button }
 
@@ -22,7 +22,7 @@ pub fn path_of(edges: [Edge]) -> Text {
 // that, so that buttons which touch don't seem to overlap.
 pub fn button_with(figures: List<Html>, button: Button, kind: Kind, number: Int) -> Html {
   (x, y) = (in_mm(button.disc.center.x), in_mm(button.disc.center.y))
-  radius = F64(button.disc.diameter) / 200.0
+  radius = radius_in_mm(button.disc.diameter)
   ink = ink_on(kind.paint)
   """
     <g transform="translate({x} {y})"><title>{number}: {name_of(kind)}, {button.stage.title}</title><circle r="{radius}" fill="{kind.paint.text()}"/><g fill="none" stroke-width="{short(radius * 0.06)}"><circle r="{short(radius * 0.97)}" stroke="black" opacity="0.45"/><circle r="{short(radius * 0.76)}" stroke="{ink}" opacity="0.2"/></g>{figures}</g>
