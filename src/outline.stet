@@ -1,18 +1,17 @@
 // Reads the outline and its holes from an SVG drawing.
 import html { Tag }
 import scan
-import vectors { vec2 }
 import ./clipping { Clips }
 import ./copies
-import ./curves { Bounds, Contour, Ellipse, Vector, corners }
+import ./curves { Bounds, Contour, Vector, corners }
+import ./elements { contours_of, name_of, own_transform, unsupported }
 import ./geometry { Length, Point, max_length }
 import ./hulls
 import ./lines
 import ./overlaps
 import ./page { Page }
 import ./paper
-import ./path_data
-import ./shapes { Element, Shape }
+import ./shapes { BadOutline, Element, Shape }
 import ./silhouette { Silhouette }
 import ./style { Property, StyleSheet, Style, Values }
 import ./transform { Transform }
@@ -20,8 +19,6 @@ import ./xml_names
 
 // How far the straight edges may stray from a curve, in hundredths of a millimeter.
 const curve_tolerance = 2.0
-
-pub data BadOutline { message: Text }
 
 // Scales the drawing's shapes so that together they're `width` wide, with the top left at 0, 0.
 pub fn parse(svg: Str, width: Length) -> Silhouette {
@@ -236,8 +233,7 @@ fn enter(
 
     is_evenodd = own.possible.get(:fill_rule) == "evenodd"
     element = Element { number: shapes.size, name: name_of(tag), is_evenodd }
-    measured = page.measure(tag)
-    for contour in placed_shape(measured else tag, placement) {
+    for contour in contours_of(page.measure(tag) else tag, placement) {
       is_painted = style_sheet.paints(own)
       if is_painted == false { continue }
       points = rough_corners(contour)
@@ -248,8 +244,8 @@ fn enter(
         fail BadOutline { message }
       }
 
-      objection: Text? = if measured is not none and not page.is_filled_by(tag) {
-        unit_mistake(tag)
+      objection: Text? = if page.stray_percentage(tag) is some(attribute) {
+        elements.unit_mistake(tag, attribute).message
       } else if clipping.may_cut(windows, contour) {
         "a clip or a mask may cut a <{tag.name}>, so it has to be applied or removed first"
       } else if is_painted is none or is_conditional {
@@ -310,15 +306,6 @@ fn set_by_style(tag: Tag, property: Property) -> BadOutline {
   }
 }
 
-fn name_of(tag: Tag) -> Text {
-  if tag.get("id") is some(id) { "<{tag.name} id=\"{id}\">" } else { "<{tag.name}>" }
-}
-
-fn unit_mistake(rect: Tag) -> Text? {
-  _ = rectangle(rect) catch BadOutline(e) { return e.message }
-  none
-}
-
 fn window_of(
   reference: Str,
   style_sheet: StyleSheet,
@@ -328,31 +315,8 @@ fn window_of(
   shape = try clips.only_shape(reference)
   own = style_sheet.style_for(shape, Style {})
   if (own.geometry(shape.name) else own.motion()) is not none { return none }
-  [window] = placed_shape(shape, placement.after(own_transform(shape, own.values))) else return none
+  [window] = contours_of(shape, placement.after(own_transform(shape, own.values))) else return none
   window
-}
-
-fn placed_shape(tag: Tag, placement: Transform) -> List<Contour> {
-  shape_of(tag).map(contour => contour.map(curve => placement.move_curve(curve)))
-}
-
-fn own_transform(tag: Tag, values: Values) -> Transform {
-  in_force = values.get(:transform) else "none"
-  if in_force == "none" { return Transform {} }
-  attribute = (tag.get("transform") else "").trim()
-  styled: Property? = if in_force != attribute.lower_ascii() {
-    :transform
-  } else {
-    [Property.transform_origin, :transform_box].first_where(property => values.has(property))
-  }
-
-  if styled is some(property) {
-    fail BadOutline {
-      message: "in a <{tag.name}>: only a plain transform attribute can move a shape, and not a style with {property.written}",
-    }
-  }
-
-  transform.parse(attribute)
 }
 
 // A name that still has a prefix is an editor's own, and isn't drawn.
@@ -361,58 +325,4 @@ fn is_hidden(tag: Tag, values: Values) -> Bool {
     or tag.name.has(':')
     or values.get(:display) == "none"
     or style.is_clear(values.get(:opacity))
-}
-
-fn shape_of(tag: Tag) -> List<Contour> {
-  match tag.name {
-    "path" => path_data.parse(tag.get("d") else "")
-    "polygon" | "polyline" => {
-      points = tag.get("points") else ""
-      if points.is_blank() { [] } else { path_data.parse("M{points}") }
-    }
-    "circle" => ellipse(tag, vec2(length(tag, "r"), length(tag, "r")))
-    "ellipse" => ellipse(tag, radii(tag))
-    "rect" => rectangle(tag)
-    "use" | "text" | "flowroot" => fail unsupported(tag)
-    else => []
-  }
-}
-
-fn unsupported(tag: Tag) -> BadOutline {
-  BadOutline { message: "a <{tag.name}> in the drawing has to be converted to a path first" }
-}
-
-fn ellipse(tag: Tag, radii: Vector) -> List<Contour> {
-  if radii.x <= 0.0 or radii.y <= 0.0 { return [] }
-  [Ellipse { center: vec2(length(tag, "cx"), length(tag, "cy")), radii }.whole()]
-}
-
-fn rectangle(tag: Tag) -> List<Contour> {
-  size = vec2(length(tag, "width"), length(tag, "height"))
-  if size.x <= 0.0 or size.y <= 0.0 { return [] }
-  round = radii(tag).abs().min(size * 0.5)
-  side = size - round * 2.0
-  (x, y) = (round.x, round.y)
-  arc = "a{x} {y} 0 0 1"
-  path_data.parse("""
-    M{length(tag, "x") + x} {length(tag, "y")}
-    h{side.x} {arc} {x} {y} v{side.y} {arc} {-x} {y}
-    h{-side.x} {arc} {-x} {-y} v{-side.y} {arc} {x} {-y}
-    """)
-}
-
-// If only one radius is given, it stands for both.
-fn radii(tag: Tag) -> Vector {
-  vec2(
-    length(tag, if tag.get("rx") is none { "ry" } else { "rx" }),
-    length(tag, if tag.get("ry") is none { "rx" } else { "ry" }),
-  )
-}
-
-// SVG takes a missing length as 0.
-fn length(tag: Tag, name: Str) -> F64 {
-  text = tag.get(name) else return 0.0
-  [number] = (path_data.numbers(text.trim().trim_suffix("px")) catch _ { [] })
-    else fail BadOutline { message: "in a <{tag.name}>: {name} has to be a number with no unit" }
-  number
 }

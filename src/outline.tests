@@ -1,3 +1,4 @@
+import vectors { vec2 }
 import ./samples { frame, framed, point, reading, refusal }
 
 fn drawing(body: Str) -> Text { "<svg xmlns='http://www.w3.org/2000/svg'>{body}</svg>" }

@@ -54,8 +54,12 @@ pub fn Page.measure(self, tag: Tag) -> Tag? {
   if lengths.is_empty() { none } else { with_lengths(tag, lengths) }
 }
 
-// Whether the <rect> is a background whose true size is known.
-pub fn Page.is_filled_by(self, tag: Tag) -> Bool { @size is not none and fills_page(tag) }
+// The first of a <rect>'s attributes that's in percent, unless it's a background whose true size is
+// known. Such a rectangle is only measured to tell whether it can be left out.
+pub fn Page.stray_percentage(self, tag: Tag) -> Str? {
+  if tag.name != "rect" or (@size is not none and fills_page(tag)) { return none }
+  ["width", "height", "x", "y"].first_where(name => percentage(tag, name) is not none)
+}
 
 fn fills_page(tag: Tag) -> Bool {
   percentage(tag, "width") == 100.0 and percentage(tag, "height") == 100.0

@@ -1,6 +1,9 @@
 // The closed loops that a drawing shows.
 import ./curves { Bounds, Contour }
 
+// Why a drawing is refused.
+pub data BadOutline { message: Text }
+
 // At finished size, in hundredths of a millimeter. Shapes that cross by less than this only touch.
 pub const least_crossing = 10.0
 
