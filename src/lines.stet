@@ -1,29 +1,19 @@
 // Finds the shapes that are so thin that they're only lines, or specks.
-//
-// How thin a shape is at finished size depends on how wide the picture is. That depends on the
-// paper and the scraps, which can only be told once the lines are gone. So the shapes are measured
-// against more and more of the picture, since what's thin beside a part of it is thin beside the
-// whole.
-import ./curves { Bounds, Contour }
+import ./curves { Bounds }
 import ./geometry { Length }
-import ./paper
-import ./shapes { Shape }
+import ./shapes { Shape, box_around }
 
 // At finished size, in hundredths of a millimeter. The rest is for rounding errors.
 const line_thickness = 10.0 + 1e-4
 
-// If they're all that thin, they're all kept.
-pub fn without_lines(shapes: [Shape], view_box: Contour?, width: Length) -> List<Shape> {
+// Whether any is a line, if they're all in the picture.
+pub fn has_any(shapes: [Shape], width: Length) -> Bool {
   whole = box_around(shapes)
-  if not shapes.any(shape => is_thin(shape, whole, width)) { return shapes }
-
-  var kept = thick_beside(paper.part_of_picture(shapes, view_box, width), shapes, width)
-  if kept.is_empty() { return shapes }
-  kept = thick_beside(paper.picture_among(kept, view_box, width), kept, width)
-  if kept.is_empty() { shapes } else { kept }
+  shapes.any(shape => is_thin(shape, whole, width))
 }
 
-fn thick_beside(picture: [Shape], shapes: [Shape], width: Length) -> List<Shape> {
+// The shapes that aren't lines, if `picture` is `width` wide.
+pub fn thick_beside(picture: [Shape], shapes: [Shape], width: Length) -> List<Shape> {
   box = box_without_lines(picture, width)
   shapes.filter(shape => not is_thin(shape, box, width))
 }
@@ -39,10 +29,6 @@ fn box_without_lines(picture: [Shape], width: Length) -> Bounds {
   }
 
   box
-}
-
-fn box_around(shapes: [Shape]) -> Bounds {
-  Bounds.of(shapes.flat_map(shape => [shape.box.low, shape.box.high]))
 }
 
 // Whether it's a line, if it and the box together are `width` wide.

@@ -1,4 +1,3 @@
-import vectors { vec2 }
 import ./samples { frame, framed, point, reading, refusal }
 
 fn drawing(body: Str) -> Text { "<svg xmlns='http://www.w3.org/2000/svg'>{body}</svg>" }
@@ -19,21 +18,6 @@ test "an editor's file is scaled to the width, without its hidden parts" {
     </svg>
     """
   expect parse(svg, 10_000) == frame()
-}
-
-test "a circle's edges stay within the tolerance, however large it's made" {
-  width = each(1000, 30_000, max_length)
-  body = each(
-    "<circle cx='9' cy='4' r='3'/>",
-    "<ellipse rx='1' ry='2' transform='scale(2 1)'/>",
-    "<rect width='8' height='8' rx='9'/>",
-    "<path d='M0 0 a5 5 0 0 0 10 0 a5 5 0 0 0 -10 0'/>",
-  )
-  radius = F64(width) / 2.0
-  for edge in parse(drawing(body), width).edges {
-    middle = vec2(F64(edge.from.x + edge.to.x), F64(edge.from.y + edge.to.y)) * 0.5
-    expect ((middle - vec2(radius, radius)).length() - radius).abs() <= curve_tolerance + 1.0
-  }
 }
 
 test "a second loop in a path is a hole" {

@@ -1,8 +1,8 @@
-// Finds two shapes that share some area, where neither holds the other.
+// Refuses two shapes that share some area, where neither holds the other.
 import ./areas { Area }
 import ./curves { Bounds, Vector }
 import ./obstacles { Obstacle, Square }
-import ./shapes { Shape, least_crossing }
+import ./shapes { BadOutline, Element, Shape, least_crossing }
 
 // How far the straight sides may stray from a curve, in hundredths of a millimeter. It's finer than
 // the silhouette's, so that it hardly adds to a crossing.
@@ -12,9 +12,9 @@ const curve_tolerance = 0.25
 const few_shapes = 4
 const most_splits = 10
 
-// Returns the first such pair. `scale` brings the shapes to their finished size.
-pub fn find(shapes: [Shape], scale: F64) -> (Shape, Shape)? {
-  if shapes.size == 1 { return none }
+// The refusal names the first such pair. `scale` brings the shapes to their finished size.
+pub fn check(shapes: [Shape], scale: F64) {
+  if shapes.size == 1 { return }
   loops = shapes.map(shape => {
     curves.corners_within(shape.contour, curve_tolerance / scale).map(corner => corner * scale)
   })
@@ -25,10 +25,20 @@ pub fn find(shapes: [Shape], scale: F64) -> (Shape, Shape)? {
   for (first, second) in neighbors(loops) {
     if shapes[first].may_overlap(shapes[second]) { continue }
     for at in [first, second] { _ = areas.get_or_insert_by(at, () => Area.of(loops[at])) }
-    if overlap(areas[first], areas[second], depth) { return (shapes[first], shapes[second]) }
+    if overlap(areas[first], areas[second], depth) {
+      fail refusal_of(shapes[first].element, shapes[second].element)
+    }
+  }
+}
+
+fn refusal_of(first: Element, second: Element) -> BadOutline {
+  both = if first == second {
+    "two loops of a {first.name}"
+  } else {
+    "a {first.name} and a {second.name}"
   }
 
-  none
+  BadOutline { message: "{both} overlap, so merge or subtract them first" }
 }
 
 // It's quickest to start from the smaller, which is usually a hole.

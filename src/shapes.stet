@@ -27,3 +27,7 @@ pub data Shape {
 pub fn Shape.may_overlap(self, other: Shape) -> Bool {
   @element.is_evenodd and @element.first_shape == other.element.first_shape
 }
+
+pub fn box_around(shapes: [Shape]) -> Bounds {
+  Bounds.of(shapes.flat_map(shape => [shape.box.low, shape.box.high]))
+}
