@@ -123,10 +123,13 @@ fn Reader.add_shapes(edit self, tag: Tag, context: Context) {
     if is_painted == false { return }
     points = rough_corners(contour)
     objections.check_scaling(tag, context, contour)
+    is_straight = curves.is_straight(contour)
     @drawing.shapes.push(Shape {
       box: Bounds.of(points),
       thickness: hulls.thickness(points),
       element,
+      is_straight,
+      is_on_page: not is_straight and @drawing.page.shares_with(contour),
       is_white: is_white(context, contour),
       objection: objections.find(tag, context, contour, @drawing.page, is_painted),
       contour,

@@ -2,6 +2,7 @@
 import html { Tag }
 import vectors { vec2 }
 import ./curves { Contour, Vector }
+import ./grounds { Ground }
 import ./path_data
 import ./transform { Transform }
 
@@ -9,7 +10,7 @@ import ./transform { Transform }
 const far = 1e50
 
 // `size` is what percentages are of, if the drawing gives it in its own units.
-pub data Page { size: Vector? = none, view_box: Contour? = none }
+pub data Page { size: Vector? = none, view_box: Ground? = none }
 
 // `placement` is the element's own transform. A viewBox that's malformed or has no area is ignored.
 pub fn Page.of(root: Tag, placement: Transform) -> Page {
@@ -22,11 +23,21 @@ pub fn Page.of(root: Tag, placement: Transform) -> Page {
     ].map(corner => placement.move(corner))
     sides = List.filled_by(4, at => curves.line(corners[at], corners[(at + 1) % 4]))
     if corners.all(corner => corner.length() < far) and not curves.is_straight(sides) {
-      return Page { size: vec2(width, height), view_box: sides }
+      return Page { size: vec2(width, height), view_box: Ground.of(sides) }
     }
   }
 
   Page { size: plain_size(root) }
+}
+
+// With no viewBox, nothing is on the page. The contour mustn't be straight.
+pub fn Page.shares_with(self, contour: Contour) -> Bool {
+  @view_box is some(ground) and ground.shares_with(contour)
+}
+
+// A curve keeps between its control points, so it's on the page if they are.
+pub fn Page.surely_holds(self, contour: Contour) -> Bool {
+  @view_box is some(ground) and ground.has_control_points_of(contour)
 }
 
 fn plain_size(root: Tag) -> Vector? {

@@ -13,13 +13,14 @@ pub const least_crossing = 10.0
 // `name` is for messages.
 pub data Element { first_shape: Int, name: Text, is_evenodd: Bool }
 
-// `is_white` says that it's plain white, as paper is, and is none if its style leaves that open.
 pub data Shape {
   contour: Contour,
   box: Bounds,
   thickness: F64,
   element: Element,
-  is_white: Bool?,
+  is_straight: Bool,  // it has no area at all
+  is_on_page: Bool,   // it shares some area with the viewBox
+  is_white: Bool?,    // it's plain white, as paper is, or none if its style leaves that open
   objection: Objection?,
 }
 
