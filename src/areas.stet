@@ -1,4 +1,4 @@
-// Compares the insides of two loops, which may touch, share sides or cross themselves.
+// Compares two loops, which may touch, share sides or cross themselves.
 //
 // Two loops divide the page into parts, by which of them a point is in. A part counts only if it's
 // deep enough: at some point of it, the distances to the two loops add up to a given depth. Where
@@ -31,6 +31,28 @@ pub fn Area.shares_with(self, other: Area, depth: F64) -> Bool {
 
 pub fn Area.holds(self, other: Area, depth: F64) -> Bool {
   not Search { inside: other, other: self, is_in_other: false, depth }.succeeds_in(other.box)
+}
+
+// Whether all of this loop is within `reach` of the other. A piece that's shorter than `shortest`
+// is judged by its middle.
+pub fn Area.runs_along(self, other: Area, reach: F64, shortest: F64) -> Bool {
+  @sides.all(side => other.is_near_all_of(side, reach, shortest))
+}
+
+// Halves the piece until one side is near both of its ends, and so near all of it.
+fn Area.is_near_all_of(self, piece: Obstacle, reach: F64, shortest: F64) -> Bool {
+  middle = piece.from.mix(piece.to, 0.5)
+  near = @sides.meeting(Bounds.of([middle]).grown(reach))
+    .filter(side => side.seen_from(middle).distance <= reach)
+  if near.is_empty() { return false }
+
+  is_settled = (piece.to - piece.from).length() < shortest or near.any(side => {
+    max(side.seen_from(piece.from).distance, side.seen_from(piece.to).distance) <= reach
+  })
+
+  is_settled
+    or (@is_near_all_of(Obstacle { ..piece, to: middle }, reach, shortest)
+      and @is_near_all_of(Obstacle { ..piece, from: middle }, reach, shortest))
 }
 
 // A search for a deep point that's in one area, and is or isn't in the other.

@@ -1,7 +1,7 @@
 // Finds the shapes that only repeat an earlier one. A copy that lies on its original would be a
 // hole in it that leaves nothing.
-import ./curves { Bounds, Vector }
-import ./obstacles { Obstacle, Obstacles, Square }
+import ./areas { Area }
+import ./curves { Bounds }
 import ./shapes { Shape }
 
 // Lengths are at finished size, in hundredths of a millimeter. Two outlines are copies if they're
@@ -18,19 +18,19 @@ const box_reach = copy_distance + 2.0 * rough_tolerance
 
 // A copy of a copy is left out too. `scale` brings the shapes to their finished size.
 pub fn without_copies(shapes: [Shape], scale: F64) -> List<Shape> {
-  boxes = shapes.map(shape => Bounds.of(cut(shape, scale, rough_tolerance)))
+  boxes = shapes.map(shape => Bounds.of(shape.corners_at(scale, rough_tolerance)))
   by_left = List.filled_by(shapes.size, at => at).sorted_by(at => boxes[at].low.x)
-  var loops = Map<Int, Loop>(), originals = List<Shape>()
+  var areas = Map<Int, Area>(), originals = List<Shape>()
   for at, box in boxes {
     start = by_left.partition_point(other => boxes[other].low.x < box.low.x - box_reach)
     end = by_left.partition_point(other => boxes[other].low.x <= box.low.x + box_reach)
     is_copy = by_left[start..end].any(other => {
       if other >= at or not are_close(box, boxes[other]) { return false }
       for one in [at, other] {
-        _ = loops.get_or_insert_by(one, () => Loop.of(shapes[one], scale))
+        _ = areas.get_or_insert_by(one, () => area_of(shapes[one], scale))
       }
 
-      loops[at].is_copy_of(loops[other])
+      coincide(areas[at], areas[other])
     })
 
     if not is_copy { originals.push(shapes[at]) }
@@ -40,44 +40,15 @@ pub fn without_copies(shapes: [Shape], scale: F64) -> List<Shape> {
 }
 
 pub fn are_copies(a: Shape, b: Shape, scale: F64) -> Bool {
-  Loop.of(a, scale).is_copy_of(Loop.of(b, scale))
+  coincide(area_of(a, scale), area_of(b, scale))
 }
 
-fn cut(shape: Shape, scale: F64, tolerance: F64) -> List<Vector> {
-  curves.corners_within(shape.contour, tolerance / scale).map(corner => corner * scale)
+fn area_of(shape: Shape, scale: F64) -> Area { Area.of(shape.corners_at(scale, fine_tolerance)) }
+
+fn coincide(a: Area, b: Area) -> Bool {
+  a.runs_along(b, reach, fine_tolerance) and b.runs_along(a, reach, fine_tolerance)
 }
 
 fn are_close(a: Bounds, b: Bounds) -> Bool {
   a.grown(box_reach).holds(b) and b.grown(box_reach).holds(a)
-}
-
-// `tree` has the same sides, for finding those near a point.
-type Loop { sides: List<Obstacle>, tree: Obstacles }
-
-fn Loop.of(shape: Shape, scale: F64) -> Loop {
-  corners = cut(shape, scale, fine_tolerance)
-  sides = obstacles.sides_of(corners)
-  var tree = Obstacles.new(Square.around(Bounds.of(corners)))
-  for side in sides { tree.add(side) }
-  Loop { sides, tree }
-}
-
-fn Loop.is_copy_of(self, other: Loop) -> Bool {
-  @sides.all(side => other.is_near_all_of(side)) and other.sides.all(side => @is_near_all_of(side))
-}
-
-// Halves the piece until one side is near both of its ends, and so near all of it.
-fn Loop.is_near_all_of(self, piece: Obstacle) -> Bool {
-  middle = piece.from.mix(piece.to, 0.5)
-  near = @tree.meeting(Bounds.of([middle]).grown(reach))
-    .filter(side => side.seen_from(middle).distance <= reach)
-  if near.is_empty() { return false }
-
-  is_settled = (piece.to - piece.from).length() < fine_tolerance or near.any(side => {
-    max(side.seen_from(piece.from).distance, side.seen_from(piece.to).distance) <= reach
-  })
-
-  is_settled
-    or (@is_near_all_of(Obstacle { ..piece, to: middle })
-      and @is_near_all_of(Obstacle { ..piece, from: middle }))
 }

@@ -111,6 +111,10 @@ pub fn Obstacles.all_within(self, point: Vector, reach: F64) -> List<Nearest> {
   found
 }
 
+pub fn Obstacles.all(self, is_true_of: fn(Obstacle) -> Bool) -> Bool {
+  @items.all(is_true_of) and @children.all(child => child.all(is_true_of))
+}
+
 // The obstacles whose own boxes meet this one.
 pub fn Obstacles.meeting(self, box: Bounds) -> List<Obstacle> {
   if not box.meets(Bounds { low: @low, high: @high }) { return [] }

@@ -15,9 +15,7 @@ const most_splits = 10
 // The refusal names the first such pair. `scale` brings the shapes to their finished size.
 pub fn check(shapes: [Shape], scale: F64) {
   if shapes.size == 1 { return }
-  loops = shapes.map(shape => {
-    curves.corners_within(shape.contour, curve_tolerance / scale).map(corner => corner * scale)
-  })
+  loops = shapes.map(shape => shape.corners_at(scale, curve_tolerance))
 
   // A crossing of just the limit has to be found, in spite of rounding.
   depth = least_crossing - 0.03

@@ -4,12 +4,16 @@ import ./curves { Bounds }
 import ./geometry { Length }
 import ./shapes { BadOutline, Shape, least_crossing }
 
-// A white rectangle that may be the paper. `slack` is how far a shape may cross its edge.
-pub type Paper { shape: Shape, box: Bounds, slack: F64 }
+// A white rectangle that may be the paper. `slack` is how far a shape may cross its edge, and
+// `scale` brings the drawing to finished size.
+pub type Paper { shape: Shape, box: Bounds, slack: F64, scale: F64 }
 
+// The finished size isn't known until the paper is gone, so it's taken to be the size that the
+// paper would have as the picture. That's the one at which the slack is `least_crossing` long.
 pub fn Paper.of(shape: Shape, width: Length) -> Paper? {
   box = try white_rectangle(shape)
-  Paper { shape, box, slack: box.size().x * least_crossing / F64(width) }
+  slack = box.size().x * least_crossing / F64(width)
+  Paper { shape, box, slack, scale: least_crossing / slack }
 }
 
 // A white copy of the paper goes with it, even one that's not quite a rectangle.
@@ -18,8 +22,7 @@ pub fn Paper.is_drawn_by(self, shape: Shape) -> Bool {
   other = Bounds.of(curves.control_points(shape.contour))
   other.grown(@slack).holds(@box)
     and @holds(other)
-    and (white_rectangle(shape) is not none
-      or copies.are_copies(@shape, shape, least_crossing / @slack))
+    and (white_rectangle(shape) is not none or copies.are_copies(@shape, shape, @scale))
 }
 
 pub fn Paper.holds(self, other: Bounds) -> Bool { @box.grown(@slack).holds(other) }

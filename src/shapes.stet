@@ -1,5 +1,5 @@
 // The closed loops that a drawing shows.
-import ./curves { Bounds, Contour }
+import ./curves { Bounds, Contour, Vector }
 import ./objections { Objection }
 
 // Why a drawing is refused.
@@ -22,6 +22,12 @@ pub data Shape {
   is_on_page: Bool,   // it shares some area with the viewBox
   is_white: Bool?,    // it's plain white, as paper is, or none if its style leaves that open
   objection: Objection?,
+}
+
+// Cuts it into straight sides at finished size, which `scale` brings it to. They stray from its
+// curves by at most `tolerance`, at that size.
+pub fn Shape.corners_at(self, scale: F64, tolerance: F64) -> List<Vector> {
+  curves.corners_within(@contour, tolerance / scale).map(corner => corner * scale)
 }
 
 // In a path whose fill rule is evenodd, an overlap is drawn as the hole that it's read as.
