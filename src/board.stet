@@ -58,10 +58,6 @@ pub fn Board.new(shape: Silhouette, stock: [Kind]) -> Board {
 // How far from everything else the center of such a button has to be.
 pub fn room_for(diameter: Length) -> F64 { F64(diameter) / 2.0 + play }
 
-// Whether two sizes are within a fifth of each other, so that either may take the other's place for
-// its color.
-pub fn are_alike(a: Length, b: Length) -> Bool { 5 * min(a, b) >= 4 * max(a, b) }
-
 // The distance to the nearest wall or button, or `limit` if that's less.
 pub fn Board.room_at(self, point: Vector, limit: F64 = F64.infinity()) -> F64 {
   @walls.distance(point, @buttons.distance(point, limit))

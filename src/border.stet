@@ -1,9 +1,9 @@
 // Places along the outline and the holes, where a button can sit against the wall.
-import ./board { Board, are_alike, only_adds, room_for }
+import ./board { Board, only_adds, room_for }
 import ./curves { Vector }
 import ./geometry { Edge, Length }
+import ./near_sizes { NearSizes, Tally }
 import ./plan { Stage }
-import ./tally { Tally }
 import ./silhouette { Silhouette }
 
 // Stations are this fraction of the smallest button's radius apart, unless that would make more
@@ -106,12 +106,11 @@ fn Border.best_seat(
   edit tally: Tally,
 ) -> (Vector, Length)? {
   (center, usual) = try @largest_seat(board, at, limit)
-  alike = board.supplies.filter(supply => are_alike(supply.diameter, usual))
-  if alike.size == 1 { return (center, usual) }
+  near = NearSizes.of(board, usual)
+  if not near.has_choice() { return (center, usual) }
 
-  (_, largest) = try @largest_seat(board, at, alike[alike.size - 1].diameter)
-  choices = alike.filter(supply => supply.diameter <= largest)
-  @largest_seat(board, at, tally.choose(board, choices, usual, center))
+  (_, largest) = try @largest_seat(board, at, near.largest())
+  @largest_seat(board, at, near.up_to(largest).for_wall(board, center, edit tally))
 }
 
 fn Border.largest_seat(self, board: Board, at: Size, limit: Length) -> (Vector, Length)? {

@@ -4,9 +4,10 @@
 // center of a square puts a bound on the room anywhere in it, and splitting the square with the
 // highest bound closes in on the largest gap. New buttons only take room away, so the bounds stay
 // true, and one queue of squares serves for the whole job.
-import ./board { Board, are_alike, only_adds, room_for }
+import ./board { Board, only_adds, room_for }
 import ./curves { Vector }
 import ./geometry { Length }
+import ./near_sizes { NearSizes }
 import ./obstacles { Nearest, Obstacles, Square }
 import ./plan { Stage }
 
@@ -50,23 +51,10 @@ pub fn fill(edit board: Board, stage: Stage, region: Region = :everywhere) {
 }
 
 // The largest size that fits, unless one that's nearly as large has colors that the neighbors lack.
-// Otherwise a color that comes in a size of its own would fill the middle of the picture.
 fn size_for(board: Board, gap: Gap) -> Length {
   largest = board.largest_left(gap.room) else panic("a gap fits the smallest button")
-  choices = board.supplies.filter(supply => {
-    supply.diameter <= largest and are_alike(supply.diameter, largest)
-  })
-
-  if choices.size == 1 { return largest }
-  neighbors = board.buttons.all_within(gap.middle, gap.room + F64(largest) / 2.0)
-  around = board.palettes.blend(neighbors.map(neighbor => (neighbor.diameter(), 1)))
-  in_jar = board.palettes.blend(choices.map(supply => (Int(supply.diameter), supply.left)))
-
-  // To be a tenth smaller, its color has to be a tenth further behind its share.
-  choices.map(supply => supply.diameter).max_by(diameter => {
-    lack = board.palettes.share_in(in_jar, diameter) - board.palettes.share_in(around, diameter)
-    lack + F64(diameter) / F64(largest)
-  }) else panic("the largest is a choice")
+  near = NearSizes.of(board, largest).up_to(largest)
+  if near.has_choice() { near.for_gap(board, gap.middle, gap.room) } else { largest }
 }
 
 // The width of the largest gap, or none if no button fits.

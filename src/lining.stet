@@ -3,10 +3,10 @@ import random
 import ./board { Board, only_adds }
 import ./border { Border }
 import ./geometry { Length }
-import ./tally { Tally }
+import ./near_sizes { Tally }
 
-// Buttons over `largest` would blur the shape. So it only uses those within a fifth of a size that
-// isn't, for their colors, until the others have run out.
+// Buttons over `largest` would blur the shape, so the row is drawn from the others while they last.
+// A place may still take a size that's within a fifth of the one drawn, for its color.
 pub fn line(edit board: Board, border: Border, largest: Length) {
   claim only_adds(old board.spots, board.spots, :edge)
 

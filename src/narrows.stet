@@ -9,8 +9,8 @@ import ./border { Border, Station }
 import ./curves { Vector }
 import ./gaps { Region }
 import ./geometry { Length, mm }
+import ./near_sizes { Tally }
 import ./obstacles { Obstacles }
-import ./tally { Tally }
 
 // The cosine of the largest angle between two walls that still face each other, 60 degrees.
 const facing = 0.5

@@ -4,8 +4,9 @@ import ./jar { Kind }
 // Each color's share.
 pub type Palette = Map<Text, F64>
 
-pub fn add(edit total: Palette, palette: Palette, amount: F64) {
-  for color, share in palette { total.get_or_insert(color, 0.0) += share * amount }
+// Adds each share, times `amount` and over `out_of`.
+pub fn add(edit total: Palette, palette: Palette, amount: F64, out_of: F64 = 1.0) {
+  for color, share in palette { total.get_or_insert(color, 0.0) += share * amount / out_of }
 }
 
 pub type Palettes { by_size: Map<Int, Palette> }
@@ -25,9 +26,7 @@ pub fn Palettes.blend(self, group: [(Int, Int)]) -> Palette {
   total = group.sum(((_, count)) => F64(count))
   var blend: Palette = Map()
   for (diameter, count) in group {
-    for color, share in @of_size(diameter) {
-      blend.get_or_insert(color, 0.0) += share * F64(count) / total
-    }
+    add(edit blend, @of_size(diameter), F64(count), out_of: total)
   }
 
   blend
