@@ -48,20 +48,28 @@ fn read_rows(text: Str) -> List<Kind> {
   kinds
 }
 
-// A header that only lacks some columns is left to the next row, whose message says which.
 fn check_header(text: Str, separator: csv.Separator) {
   var reader = csv.reader(text, separator)
   if not reader.next() or is_blank(reader.row) { return }
   names = reader.row.map(column_name)
   has_columns = ["diameter", "color", "count"].map(column => names.has(column))
   if not has_columns.has(false) { return }
-  while has_columns.has(true) and reader.next() {
-    if not is_blank(reader.row) { return }
-  }
+
+  // A header that only lacks some columns is left to the next row, whose message says which.
+  if has_columns.has(true) and skip_to_row(edit reader) { return }
 
   fail BadJar {
     message: "the jar needs a header that names its columns: diameter, color and count",
   }
+}
+
+// Moves on to the next row that isn't blank, and says whether there is one.
+fn skip_to_row(edit reader: csv.Reader) -> Bool {
+  while reader.next() {
+    if not is_blank(reader.row) { return true }
+  }
+
+  false
 }
 
 fn column_name(heading: Str) -> Text { heading.trim().lower_ascii().replace("colour", "color") }

@@ -8,6 +8,7 @@ import ./lining
 import ./mixing
 import ./narrows
 import ./plan { Button, Plan }
+import ./reserving
 import ./silhouette { Silhouette }
 import ./tour
 
@@ -58,8 +59,8 @@ fn gluing_order(spot: Spot) -> (Int, Int) {
 
 fn find_spots(shape: Silhouette, stock: [Kind], narrow_width: Length?) -> List<Spot> {
   // The narrow parts have finished picking before anything else takes a button.
-  claim before lining.line(_, _, _) { narrows.reserve returned _ }
-  claim before gaps.fill(_, stage, _) { stage == :narrow or narrows.reserve returned _ }
+  claim before lining.line(_, _, _) { reserving.reserve returned _ }
+  claim before gaps.fill(_, stage, _) { stage == :narrow or reserving.reserve returned _ }
 
   // The spots are in the order that they took their buttons, and no stage cuts in on an earlier
   // one.
@@ -71,7 +72,7 @@ fn find_spots(shape: Silhouette, stock: [Kind], narrow_width: Length?) -> List<S
   claim after lining.line returned _ { gaps.fill(_, :fill, :everywhere) returned _ }
 
   // The narrow parts keep their picks, and the answer is the picture that the last search left.
-  claim every narrows.reserve(reserved, _, _, _) returned _ {
+  claim every reserving.reserve(reserved, _, _, _) returned _ {
     reserved.spots.size <= result.size and every at, spot in reserved.spots { result[at] == spot }
   }
 
@@ -83,7 +84,7 @@ fn find_spots(shape: Silhouette, stock: [Kind], narrow_width: Length?) -> List<S
   width = narrow_width.map(given => F64(given)) else narrows.usual_width(board, small)
   border = Border.new(shape, board)
 
-  narrows.reserve(edit board, border, width, small)
+  reserving.reserve(edit board, border, width, small)
   lining.line(edit board, border, edge_size)
   gaps.fill(edit board, :fill)
   board.spots

@@ -1,15 +1,13 @@
-// Finds the narrow parts, such as ears and legs, and gives them their pick of the small buttons.
+// Finds the narrow parts, such as ears and legs, and the order that they pick in.
 //
 // A place is narrow if a disc of less than the narrow width touches walls on both sides of it. That
 // takes in tapering tips, necks, and the strip between a hole and the edge, but not plain corners.
 // A corner that's shut in by narrow places, as at the tip of a square ear, is narrow too.
-import random
-import ./board { Board, only_adds, room_for }
+import ./board { Board, room_for }
 import ./border { Border, Station }
 import ./curves { Vector }
 import ./gaps { Region }
 import ./geometry { Length, mm }
-import ./near_sizes { Tally }
 import ./obstacles { Obstacles }
 
 // The cosine of the largest angle between two walls that still face each other, 60 degrees.
@@ -23,20 +21,34 @@ const roughness = 0.02
 // corners have to face each other.
 const mouth_ratio = 1.2
 
-// The largest disc, up to the narrow width, that touches the wall at a station. `touch` is the
-// other wall that stops it from growing.
-data Span { center: Vector, radius: F64, touch: Touch }
+// The largest disc, up to the narrow width, that touches the wall at a station.
+data Span {
+  center: Vector,
+  radius: F64,
+  touch: Touch,          // the other wall that stops it from growing
+  has_room: Bool,        // the smallest button may fit in it
+  shut_in: F64? = none,  // the width of the narrow part that it's in a corner of
+}
+
 type Touch = nothing | beside | across
 
+fn Span.crosses_part(self) -> Bool { @has_room and @touch == :across }
+
+// The width of the part that it's in, if that's narrow and a button may fit here.
+fn Span.part_width(self) -> F64? {
+  if not @has_room { return none }
+  if @touch == :across { @radius * 2.0 } else { @shut_in }
+}
+
 // A station in a narrow part. A stretch is a run of such stations, such as the rim of one ear.
-data Site { station: Size, width: F64, stretch: Int }
+pub data Site { station: Size, width: F64, stretch: Int }
 
 // The narrow places that the same sizes fit. Its sites are in the order that they pick in, and
 // `discs` are the positions of its spans.
-data Tier { sites: List<Site> = [], discs: List<Size> = [], widest: F64 = 0.0 }
+pub type Tier { pub readonly sites: List<Site> = [], discs: List<Size> = [], widest: F64 = 0.0 }
 
 // The tiers that fewer sizes fit come first, since they have the least choice.
-data Narrows { region: Region, spans: List<Span>, tiers: List<Tier> }
+pub type Narrows { pub readonly region: Region, pub readonly tiers: List<Tier>, spans: List<Span> }
 
 // Five small buttons abreast, but at most half the widest place, so that a small picture still has
 // a broad part.
@@ -44,115 +56,43 @@ pub fn usual_width(board: Board, small: Length) -> F64 {
   min(5.0 * F64(small), (gaps.widest(board) else 0.0) / 2.0)
 }
 
-// Lines the narrow parts and fills them, until they have no room for any button that's left. Their
-// walls get buttons up to `small`, or within a fifth of one, until those have run out.
-pub fn reserve(edit board: Board, border: Border, narrow_width: F64, small: Length) {
-  claim only_adds(old board.spots, board.spots, :narrow)
-  claim every gaps.fill(_, stage, _) returned _ { stage == :narrow }
+pub fn find(board: Board, border: Border, narrow_width: F64) -> Narrows? {
+  least_radius = room_for(try board.smallest_left()) * (1.0 - 2.0 * roughness)
+  var spans = border.stations.map(station => {
+    span_at(station, board.walls, narrow_width / 2.0, least_radius)
+  })
 
-  // It always looks for narrow parts, and fills the whole region that it finds, on the board that
-  // it keeps.
-  claim any find(_, _, width) returned _ { identical(width, narrow_width) }
-  claim after find returned some(found) {
-    any gaps.fill(filled, _, region) returned _ {
-      identical(region, found.region) and filled.spots == board.spots
-    }
+  mark_shut_in(edit spans, border.loop_ends)
+  for at, edit span in spans {
+    span.shut_in =
+      span.shut_in else width_beyond(border.stations[at], span, board.walls, narrow_width)
   }
 
-  narrows = find(board, border, narrow_width) else return
+  // The last disc at the base of an ear bulges into the head, where the full-size discs reach too.
+  narrow = discs_of(spans, board, span => span.part_width() is not none)
+  broad = discs_of(spans, board, span => span.touch == :nothing)
+  region = Region.within(narrow, except: broad)
 
-  // The rows are neatest if every wall is lined before any middle is filled.
-  untouched = board
-  pick(edit board, border, narrows.tiers.flat_map(tier => tier.sites), small)
-  gaps.fill(edit board, :narrow, narrows.region)
-  if not narrows.is_starved(board, untouched.smallest_left()) { return }
-
-  // There are too few small buttons for that, so each tier is finished before the next begins.
-  board = untouched
-  for tier in narrows.tiers {
-    pick(edit board, border, tier.sites, small)
-    gaps.fill(edit board, :narrow, narrows.region_of(tier, board))
-  }
-
-  gaps.fill(edit board, :narrow, narrows.region)
-}
-
-fn pick(edit board: Board, border: Border, sites: [Site], small: Length) {
-  claim only_adds(old board.spots, board.spots, :narrow)
-
-  var rng = random.new(1), tally = Tally.new()
-  for site in sites {
-    border.occupy(
-      edit board,
-      site.station,
-      :narrow,
-      edit tally,
-      now => size_for(site, now, small, edit rng),
-    )
-  }
-}
-
-// Whether a tier has room for a button that went to a later one. `smallest` is the jar's smallest
-// size, for which no room is left if it has lasted.
-fn Narrows.is_starved(self, board: Board, smallest: Length?) -> Bool {
-  if board.smallest_left() == smallest { return false }
-  var later = board.spots.map(spot => spot.disc).filter(disc => @region.has(disc.center.vector()))
-  for tier in @tiers {
-    region = @region_of(tier, board)
-    later.retain(disc => not region.has(disc.center.vector()))
-    taken = later.map(disc => disc.diameter).min() else return false
-    if gaps.has_room(board, region, taken) { return true }
-  }
-
-  false
+  Narrows { tiers: tiers_of(sites_in(region, spans, board), spans, board), region, spans }
 }
 
 // It leaves out where the tier's last discs bulge into a wider part.
-fn Narrows.region_of(self, tier: Tier, board: Board) -> Region {
-  wider = discs_of(@spans, board, at => match @spans[at].touch {
+pub fn Narrows.region_of(self, tier: Tier, board: Board) -> Region {
+  wider = discs_of(@spans, board, span => match span.touch {
     :nothing => true
-    :across => @spans[at].radius * 2.0 > tier.widest * mouth_ratio
+    :across => span.radius * 2.0 > tier.widest * mouth_ratio
     :beside => false
   })
 
   Region.within(discs_of(tier.discs.map(at => @spans[at]), board, _ => true), except: wider)
 }
 
-// Two buttons abreast follow both walls. Where no two fit, one that nearly spans the part is best.
-fn size_for(site: Site, board: Board, small: Length, edit rng: random.Rng) -> Length {
-  if board.largest_left(site.width / 4.0) is some(abreast) {
-    return board.draw_size(min(abreast, small), edit rng)
-  }
-
-  min(board.largest_left(site.width / 2.0) else board.smallest_left() else small, small)
-}
-
-fn find(board: Board, border: Border, narrow_width: F64) -> Narrows? {
-  least_radius = room_for(try board.smallest_left()) * (1.0 - 2.0 * roughness)
-  spans = border.stations.map(station => span_at(station, board.walls, narrow_width / 2.0))
-  is_across = spans.map(span => span.touch == :across and span.radius >= least_radius)
-  var shut_in = shut_in_widths(spans, is_across, border.loop_ends)
-  for at, span in spans {
-    shut_in[at] =
-      shut_in[at] else width_beyond(border.stations[at], span, board.walls, narrow_width)
-  }
-
-  widths = List.filled_by(spans.size, at => {
-    if is_across[at] { return spans[at].radius * 2.0 }
-    if spans[at].radius >= least_radius { shut_in[at] } else { none }
-  })
-
-  across = discs_of(spans, board, at => is_across[at])
-  narrow = discs_of(spans, board, at => widths[at] is not none)
-
-  // The last disc at the base of an ear bulges into the head, where the full-size discs reach too.
-  broad = discs_of(spans, board, at => spans[at].touch == :nothing)
-  region = Region.within(narrow, except: broad)
-
-  // This also takes in the walls around a blunt tip, which face nothing themselves.
+// This also takes in the walls around a blunt tip, which face nothing themselves.
+fn sites_in(region: Region, spans: [Span], board: Board) -> List<Site> {
+  across = discs_of(spans, board, span => span.crosses_part())
   var sites = List<Site>(), stretch = 0
   for at, span in spans {
-    width = across.nearest(span.center, 0.0).map(disc => disc.radius * 2.0) else shut_in[at]
+    width = across.nearest(span.center, 0.0).map(disc => disc.radius * 2.0) else span.shut_in
     if region.has(span.center) and width is some(known) {
       sites.push(Site { station: at, width: known, stretch })
     } else {
@@ -160,36 +100,34 @@ fn find(board: Board, border: Border, narrow_width: F64) -> Narrows? {
     }
   }
 
-  Narrows { region, tiers: tiers_of(sites, widths, board), spans }
+  sites
 }
 
-// A run of wall is shut in if it leads from one narrow span to the next, and no full-size disc
-// touches it. Its stations get the width of the part that they're in, and not of their own corner,
-// so that they don't pick ahead of a thinner part.
-fn shut_in_widths(spans: [Span], is_narrow: [Bool], loop_ends: [Size]) -> List<F64?> {
-  var widths = List<F64?>(), start = 0
-  widths.grow_to(spans.size, none)
+// A run of wall is shut in if it leads from one span across a narrow part to the next, and no
+// full-size disc touches it. Its spans get the width of the part that they're in, and not of their
+// own corner, so that they don't pick ahead of a thinner part.
+fn mark_shut_in(edit spans: [Span], loop_ends: [Size]) {
+  var start = 0
   for end in loop_ends {
-    narrow = List.filled_by(end - start, i => start + i).filter(at => is_narrow[at])
+    narrow = List.filled_by(end - start, i => start + i).filter(at => spans[at].crosses_part())
     for i, from in narrow {
       to = narrow[(i + 1) % narrow.size]
       count = (to - from - 1).floor_mod(end - start)
       run = List.filled_by(count, step => start + (from - start + 1 + step) % (end - start))
       if run.any(at => spans[at].touch == :nothing) { continue }
-      for at in run { widths[at] = max(spans[from].radius, spans[to].radius) * 2.0 }
+      width = max(spans[from].radius, spans[to].radius) * 2.0
+      for at in run { spans[at].shut_in = width }
     }
 
     start = end
   }
-
-  widths
 }
 
 // Neighboring discs are nearly the same, so this keeps only those that have moved on a little.
-fn discs_of(spans: [Span], board: Board, is_wanted: fn(Int) -> Bool) -> Obstacles {
+fn discs_of(spans: [Span], board: Board, is_wanted: fn(Span) -> Bool) -> Obstacles {
   var discs = Obstacles.new(board.square), last: Vector? = none
-  for at, span in spans {
-    if not is_wanted(at) { continue }
+  for span in spans {
+    if not is_wanted(span) { continue }
     if last is some(center) and (span.center - center).length() < span.radius / 8.0 { continue }
     discs.add(obstacles.disc(span.center, span.radius))
     last = span.center
@@ -199,7 +137,7 @@ fn discs_of(spans: [Span], board: Board, is_wanted: fn(Int) -> Bool) -> Obstacle
 }
 
 // Shrinks a disc of radius `limit` until it's clear of the walls.
-fn span_at(station: Station, walls: Obstacles, limit: F64) -> Span {
+fn span_at(station: Station, walls: Obstacles, limit: F64, least_radius: F64) -> Span {
   var radius = limit
   while radius >= board.play
       and walls.nearest(station.at_depth(radius), radius * (1.0 - roughness)) is some(wall) {
@@ -207,12 +145,13 @@ fn span_at(station: Station, walls: Obstacles, limit: F64) -> Span {
   }
 
   center = station.at_depth(radius)
-  if radius == limit { return Span { center, radius, touch: :nothing } }
+  has_room = radius >= least_radius
+  if radius == limit { return Span { center, radius, has_room, touch: :nothing } }
 
   // A little deeper, the nearest wall is the one that stopped the disc, and not the station's own.
   wall = walls.nearest(station.at_depth(radius * (1.0 + roughness))) else panic("there are walls")
   is_across = (wall.core - center).dot(station.inward) > radius * facing
-  Span { center, radius, touch: if is_across { :across } else { :beside } }
+  Span { center, radius, has_room, touch: if is_across { :across } else { :beside } }
 }
 
 // In a part that's no longer than it's wide, only the disc at its very middle touches the far wall,
@@ -233,11 +172,10 @@ fn radius_through(station: Station, point: Vector) -> F64 {
   chord.length_squared() / (2.0 * chord.dot(station.inward))
 }
 
-// `widths` has the width of the part that each span is in, if that's narrow.
-fn tiers_of(sites: [Site], widths: [F64?], board: Board) -> List<Tier> {
+fn tiers_of(sites: [Site], spans: [Span], board: Board) -> List<Tier> {
   var tiers = List.filled(board.supplies.size + 1, Tier {})
-  for at, found in widths {
-    width = found else continue
+  for at, span in spans {
+    width = span.part_width() else continue
     edit tier = tiers[sizes_that_fit(width, board)]
     tier.discs.push(at)
     tier.widest = max(tier.widest, width)
