@@ -1,10 +1,36 @@
-// The drawings here are 100 units wide, and are read at 100 mm unless a test says otherwise.
 import math { tau }
 import random
 import vectors { vec2 }
 import ./curves { Vector, direction }
 import ./outline
-import ./samples { reading }
+import ./samples { frame, framed, hole_or_refusal, in_svg, reading }
+
+test "a hole that's drawn twice, as a fill and as a stroke, is still a hole" {
+  eye = "<circle cx='10' cy='10' r='3'"
+  expect hole_or_refusal("{eye} fill='white'/>{eye} fill='none' stroke='black'/>") == "hole"
+}
+
+// Each copy is of the outline or the hole, and is drawn from any corner, in either direction.
+test "copies of a shape don't change the silhouette" (copies: List<(Bool, u8, Bool)>) {
+  var body: Text = framed
+  for (is_hole, start, is_reversed) in copies {
+    corners = if is_hole {
+      ["7,7", "13,7", "13,13", "7,13"]
+    } else {
+      ["0,0", "20,0", "20,20", "0,20"]
+    }
+
+    points = List.filled_by(4, i => corners[(start + if is_reversed { 4 - i } else { i }) % 4])
+    body.add("<polygon points='{points.join(" ")}'/>")
+  }
+
+  expect outline.parse(in_svg(body), 10_000) == frame()
+}
+
+test "two shapes with the same corners in another order aren't copies" {
+  svg = in_svg("<polygon points='0,0 9,0 9,9 0,9'/><polygon points='0,0 9,9 9,0 0,9'/>")
+  expect outline.parse(svg, 10_000).edges.size == 8
+}
 
 fn polygon(corners: [Vector]) -> Text {
   "<polygon points='{corners.map(corner => "{corner.x},{corner.y}").join(" ")}'/>"
@@ -53,6 +79,8 @@ test "a copy of the outline or a hole changes nothing, however it's drawn" (
     == outline.parse("<svg>{originals}</svg>", width)
 }
 
+// From here on, the drawings are 100 units wide, and are read at 100 mm unless a test says
+// otherwise.
 const square = "<rect x='-50' y='-50' width='100' height='100'/>"
 
 // In hundredths of a millimeter.

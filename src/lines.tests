@@ -1,5 +1,34 @@
 import ./outline
-import ./samples { frame, framed, reading, refusal }
+import ./samples { frame, framed, in_svg, reading, refusal }
+
+test "a line is ignored, whichever element draws it, and so is a stray point" {
+  mark = each(
+    "<line x1='5' y1='5' x2='60' y2='5'/>",
+    "<path d='M5 5H60'/>",
+    "<polyline points='5,5 60,5'/>",
+    "<path d='M60 60h0'/>",
+    "<polygon points=''/>",
+  )
+  expect outline.parse(in_svg("{framed}{mark}"), 10_000) == frame()
+}
+
+test "nothing that's drawn along one straight line changes the silhouette" (
+  start: (i8, i8),
+  step: (i8, i8),
+  strokes: List<(Bool, i8, i8)>,
+  turn: u8,
+) {
+  var path = "M{start.0} {start.1}"
+  for (is_curve, first, second) in strokes {
+    path.add(if is_curve { "q" } else { "l" })
+    for count in [first, second] {
+      path.add(" {F64(count) * F64(step.0) / 10.0} {F64(count) * F64(step.1) / 10.0}")
+    }
+  }
+
+  expect outline.parse(in_svg("<path transform='rotate({turn})' d='{path}'/>{framed}"), 10_000)
+    == frame()
+}
 
 // Each goes from 0 to 1 along its length, and across it.
 table Form | markup: Str {

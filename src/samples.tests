@@ -32,6 +32,8 @@ pub fn frame() -> Silhouette {
 // A drawing of that frame.
 pub const framed = "<rect width='20' height='20'/><rect x='7' y='7' width='6' height='6'/>"
 
+pub fn in_svg(body: Str) -> Text { "<svg xmlns='http://www.w3.org/2000/svg'>{body}</svg>" }
+
 // Why a drawing is refused at a width of 100 mm.
 pub fn refusal(svg: Str) -> Text {
   _ = outline.parse(svg, 10_000) catch e { return e.message }
@@ -42,6 +44,15 @@ pub fn refusal(svg: Str) -> Text {
 pub fn reading(svg: Str) -> Text {
   shape = outline.parse(svg, 10_000) catch e { return e.message }
   "{shape.edges}"
+}
+
+// What becomes of the middle of a square that's 20 units wide, once this is drawn on it.
+pub fn hole_or_refusal(body: Str) -> Text {
+  shape = outline.parse(in_svg("<rect width='20' height='20'/>{body}"), 10_000) catch e {
+    return e.message
+  }
+
+  if shape.surrounds(point(50, 50)) { "solid" } else { "hole" }
 }
 
 // Each row is a diameter, a color and a count.
