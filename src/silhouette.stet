@@ -106,8 +106,9 @@ pub fn Silhouette.far_corner(self) -> Point {
   }
 }
 
-// The area in square hundredths of a millimeter, measured along a thousand level lines.
-pub fn Silhouette.rough_area(self) -> F64 {
+// The area in square hundredths of a millimeter, measured along a thousand level lines. Without
+// `simd` it runs nearly half as many instructions again.
+pub simd fn Silhouette.rough_area(self) -> F64 {
   step = F64(@far_corner().y) / 1000.0
   var area = 0.0
   for row in 0..1000 {
