@@ -29,9 +29,10 @@ These are the ones that neither SPEC.md nor README.md gives.
   width. A square corner isn't narrow, unless it's shut in by narrow places, as at the tip of a square ear.
 - Lay the whole jar in a row, by size. Buttons up to the size at its middle are small. A narrow part's walls
   get small buttons while those last, and in a wide ear the gaps between get the largest that fit.
-- Narrow places that the same sizes fit take turns to line their walls, and then the largest gaps between go
-  first. All the narrow walls are lined before any middle is filled, unless that would break rule 4. Where
-  one place tapers into another, their widths are told apart to about a fifth.
+- Narrow places that fewer sizes fit go first. Those that the same sizes fit take turns to line their walls,
+  and then the largest gaps between go first. All the narrow walls are lined before any middle is filled,
+  unless that would break rule 4. Where one place tapers into another, their widths are told apart to about
+  a fifth.
 - An ear that's thinner than every button stays bare, and only the plan shows that.
 - The edge is lined corners first, from the smaller three quarters of the jar's row while they last. Holes
   are lined too. The edge's numbers go in that order: the corners, and then along each wall.

@@ -8,6 +8,7 @@ import math
 import os
 import re
 import subprocess
+import textwrap
 from collections import Counter, namedtuple
 from itertools import combinations
 from pathlib import Path
@@ -63,6 +64,7 @@ plan_file = Path("plan.svg").resolve()
 command = [os.environ["PROGRAM"], drawing, jar_file, "--width", width, "-o", plan_file]
 run = subprocess.run(command, cwd=PROJECT, check=True, capture_output=True, text=True)
 assert run.stderr == "" and "Try" not in run.stdout, "the example's jar should suit its width"
+assert f"\n\n{textwrap.indent(run.stdout, '    ')}\n" in readme, "README.md should show what it prints"
 
 loops = loops_of(PROJECT / drawing)
 origin = complex(min(point.real for point in loops[0]), min(point.imag for point in loops[0]))
