@@ -2,8 +2,8 @@
 import ./areas { Area }
 import ./curves { Bounds, Contour }
 
-// The finished size isn't known yet, so these are fractions of a shape's own
-// size: how far its straight sides may stray from a curve, and from a straight line.
+// The finished size isn't known yet, so these are fractions of a shape's own size: how far its
+// straight sides may stray from a curve, and from a straight line.
 const curve_tolerance = 1e-5
 const rounding = 1e-7
 
